@@ -1,0 +1,59 @@
+// An agreement's calendar: when it renews, and when an exit notice ends it.
+import time { Date }
+
+// The upper limits are the length of the calendar, which stops at the year 9999.
+pub type Years = Int where 1 <= it <= 9999
+pub type Days = Int where 0 <= it <= 3_652_424
+
+// An agreement first runs for `years`, and each anniversary adds one more. An exit notice stops
+// every renewal that's at least `notice_days` away.
+pub data Renewal { years: Years, notice_days: Days }
+
+pub data Agreement { name: Text, start: Date }
+
+// What binds a piece of land. The date in `ending` is its first day without protection.
+pub type Cover = open | renewing(Agreement) | ending(Agreement, Date)
+
+pub fn Cover.protects_on(self, day: Date) -> Bool {
+  match self {
+    :open => false
+    :renewing(_) => true
+    :ending(_, end) => day < end
+  }
+}
+
+// The name that a history uses for land under this cover. An agreement can only end on an
+// anniversary, so the year is enough to tell its end dates apart.
+pub fn Cover.label(self) -> Text {
+  match self {
+    :open => "open"
+    :renewing(agreement) => agreement.name
+    :ending(agreement, end) => "{agreement.name}/{end.year}"
+  }
+}
+
+// Returns the day that protection ends if an exit notice is given on `notice`, or none if that's
+// past the end of the calendar.
+pub fn Agreement.end_after_notice(self, notice: Date, renewal: Renewal) -> Date? {
+  // The first term is always served in full.
+  claim if result is some(end) { end.year >= @start.year + renewal.years }
+  claim if result is some(end) {
+    end.month == @start.month and (end.day == @start.day or (end.month == 2 and end.day == 28))
+  }
+
+  // Even a notice that's just in time leaves all but one year of a term to run.
+  claim if result is some(end) {
+    (end.year - (renewal.years - 1), end.month, @start.day)
+      >= (notice.year, notice.month, notice.day)
+  }
+
+  earliest_stop = try notice.plus_days(renewal.notice_days)
+  var first_stopped = max(earliest_stop.year, @start.year + 1)
+  if (try @anniversary_in(first_stopped)) < earliest_stop { first_stopped += 1 }
+  @anniversary_in(first_stopped - 1 + renewal.years)
+}
+
+// An agreement that starts on February 29 renews on February 28 in a common year.
+fn Agreement.anniversary_in(self, year: Int) -> Date? {
+  Date.of(year, @start.month, @start.day) else Date.of(year, @start.month, 28)
+}
