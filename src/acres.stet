@@ -1,0 +1,18 @@
+// Acreage is exact, to the thousandth of an acre that a survey gives.
+pub type Acres = Decimal(3)
+
+// More than all the land on Earth. Holding a register to this keeps every sum in range.
+pub const max_acres: Acres = 40_000_000_000
+
+// The size of some real piece of land.
+pub type Area = Acres where 0 < it <= max_acres
+
+// Writes "1 acre" or "1,200.5 acres".
+pub fn in_words(acres: Acres) -> Text {
+  number = acres.text().without_trailing_zeros().with_commas()
+  if acres == 1 { "1 acre" } else { "{number} acres" }
+}
+
+expect in_words(1) == "1 acre"
+expect in_words(1200.5) == "1,200.5 acres"
+expect in_words(0) == "0 acres"

@@ -1,0 +1,110 @@
+// The land in one parcel, as a portion for each agreement and end date.
+import time { Date }
+import ./acres { Acres, Area }
+import ./agreement { Cover }
+import ./refusal { Refusal }
+
+// House sites belong to a portion and not to the parcel, so that they lapse with the agreement
+// that granted them, and a merger can't move them onto another agreement's land.
+pub data Portion { acres: Area, sites: Size }
+
+pub type Land { pub readonly portions: Map<Cover, Portion> = Map() }
+
+pub fn Land.new() -> Land { Land {} }
+
+pub spec fn Land.acres_under(self, cover: Cover) -> Int {
+  if @portions.get(cover) is some(portion) { portion.acres.units } else { 0 }
+}
+
+pub spec fn Land.sites_under(self, cover: Cover) -> Int {
+  if @portions.get(cover) is some(portion) { portion.sites } else { 0 }
+}
+
+pub fn Land.acres(self) -> Acres {
+  var total: Acres = 0
+  for _, portion in @portions { total += portion.acres }
+  total
+}
+
+pub fn Land.protected_acres(self, day: Date) -> Acres {
+  var total: Acres = 0
+  for cover, portion in @portions {
+    if cover.protects_on(day) { total += portion.acres }
+  }
+
+  total
+}
+
+pub fn Land.sites_left(self, day: Date) -> Int {
+  var total = 0
+  for cover, portion in @portions {
+    if cover.protects_on(day) { total += portion.sites }
+  }
+
+  total
+}
+
+// Finds the portion with this label. The label may be left out if there's only one portion.
+pub fn Land.find(self, label: Text?) -> Cover fails Refusal {
+  claim if succeeds { @portions.has(result) }
+  claim if succeeds {
+    if label is some(asked) { result.label() == asked } else { @portions.size == 1 }
+  }
+
+  covers = @portions.keys()
+  asked = label else {
+    [only] = covers else fail Refusal.portion_needed(@labels())
+    return only
+  }
+
+  covers.first_where(cover => cover.label() == asked)
+    else fail Refusal.unknown_portion(asked, @labels())
+}
+
+fn Land.labels(self) -> List<Text> { @portions.keys().map(cover => cover.label()) }
+
+pub fn Land.add(edit self, cover: Cover, portion: Portion) {
+  claim @acres_under(cover) == (old self).acres_under(cover) + portion.acres.units
+  claim @sites_under(cover) == (old self).sites_under(cover) + portion.sites
+  claim every other: Cover {
+    other == cover or @portions.get(other) == (old @portions).get(other)
+  }
+
+  @portions[cover] = if @portions.get(cover) is some(held) {
+    Portion { acres: held.acres + portion.acres, sites: held.sites + portion.sites }
+  } else {
+    portion
+  }
+}
+
+// Takes some acres and house sites out of a portion, and returns them.
+pub fn Land.split_off(edit self, cover: Cover, acres: Area, sites: Size) -> Portion fails Refusal {
+  spec acres_kept = (old self).acres_under(cover) - acres.units
+  spec sites_kept = (old self).sites_under(cover) - sites
+
+  claim succeeds == ((acres_kept > 0 and sites_kept >= 0) or (acres_kept == 0 and sites_kept == 0))
+  claim if fails { identical(self, old self) }
+  claim if succeeds { result.acres == acres and result.sites == sites }
+  claim if succeeds {
+    @acres_under(cover) == acres_kept and @sites_under(cover) == sites_kept
+  }
+
+  claim every other: Cover {
+    other == cover or @portions.get(other) == (old @portions).get(other)
+  }
+
+  held = @portions.get(cover) else fail Refusal.too_many_acres(cover.label(), 0)
+  if acres > held.acres { fail Refusal.too_many_acres(cover.label(), held.acres) }
+  if sites > held.sites { fail Refusal.too_many_sites(cover.label(), held.sites) }
+  if acres < held.acres {
+    @portions[cover] = Portion { ..held, acres: held.acres - acres, sites: held.sites - sites }
+  } else {
+    if sites < held.sites {
+      fail Refusal.sites_left_over(cover.label(), held.sites - sites)
+    }
+
+    _ = @portions.swap_remove(cover)
+  }
+
+  Portion { ..held, acres, sites }
+}

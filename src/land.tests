@@ -1,0 +1,42 @@
+import ./agreement { Agreement }
+import ./helpers { date }
+
+const a1 = Agreement { name: "A1", start: date("2010-01-01") }
+const renewing = Cover.renewing(a1)
+const ending = Cover.ending(a1, date("2030-01-01"))
+
+fn mixed_land() -> Land {
+  var land = Land.new()
+  land.add(renewing, Portion { acres: 60, sites: 1 })
+  land.add(ending, Portion { acres: 50.5, sites: 1 })
+  land.add(:open, Portion { acres: 5, sites: 0 })
+  land.add(renewing, Portion { acres: 40, sites: 1 })
+  land
+}
+
+test "acres and house sites stop counting when their protection ends" {
+  land = mixed_land()
+  expect land.acres() == 155.5 and land.portions.size == 3
+  expect land.protected_acres(date("2029-12-31")) == 150.5
+  expect land.protected_acres(date("2030-01-01")) == 100
+  expect land.sites_left(date("2029-12-31")) == 3 and land.sites_left(date("2030-01-01")) == 2
+}
+
+test "a portion has to be named unless it's the only one" {
+  var land = mixed_land()
+  expect land.find("A1/2030") == ending
+  expect land.find(none) fails :portion_needed(["A1", "A1/2030", "open"])
+  expect land.find("A2") fails :unknown_portion("A2", _)
+  _ = land.split_off(renewing, 100, 2)
+  _ = land.split_off(:open, 5, 0)
+  expect land.find(none) == ending
+}
+
+test "a portion gives no more than it has, and keeps no sites without land" {
+  var land = mixed_land()
+  expect land.split_off(renewing, 100.001, 0) fails :too_many_acres("A1", _)
+  expect land.split_off(renewing, 10, 3) fails :too_many_sites("A1", 2)
+  expect land.split_off(renewing, 100, 1) fails :sites_left_over("A1", 1)
+  expect land.split_off(renewing, 30, 2).acres == 30
+  expect land.portions[renewing].acres == 70 and land.portions[renewing].sites == 0
+}

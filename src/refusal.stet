@@ -1,0 +1,25 @@
+import ./acres { Acres, in_words }
+
+// Why an entry can't be recorded. A portion is named by its label.
+pub type Refusal =
+  | unknown_portion(asked: Text, choices: List<Text>)
+  | portion_needed(choices: List<Text>)
+  | too_many_acres(portion: Text, left: Acres)
+  | too_many_sites(portion: Text, left: Int)
+  | sites_left_over(portion: Text, left: Int)
+
+Refusal is Shown {
+  fn text(self) -> Text {
+    match self {
+      :unknown_portion(asked, choices) =>
+        "the parcel has no portion {asked}, only {choices.join(", ")}"
+      :portion_needed(choices) => "say which portion is meant: {choices.join(", ")}"
+      :too_many_acres(portion, left) => "portion {portion} has only {in_words(left)} to give"
+      :too_many_sites(portion, left) => "portion {portion} has only {sites_in_words(left)} to give"
+      :sites_left_over(portion, left) =>
+        "{sites_in_words(left)} of portion {portion} would be left with no land"
+    }
+  }
+}
+
+fn sites_in_words(sites: Int) -> Text { sites.with_noun("house site", "house sites") }
