@@ -1,4 +1,25 @@
 // Shorthand that the tests share.
 import time { Date }
+import ./agreement { Renewal }
+import ./land { Land }
+import ./terms { Terms }
 
 pub fn date(text: Str) -> Date { Date.parse(text) else panic("a test names a real date") }
+
+pub const board_terms = Terms {
+  renewal: Renewal { years: 10, notice_days: 90 },
+  acres_per_site: 40,
+}
+
+// Lists each portion as "label acres sites", in the order of the labels.
+pub fn portions_of(land: Land) -> Text {
+  land.portions
+    .map(
+      (
+        cover,
+        portion,
+      ) => "{cover.label()} {portion.acres.text().without_trailing_zeros()} {portion.sites}"
+    )
+    .sorted()
+    .join(", ")
+}

@@ -1,4 +1,5 @@
 // The land in one parcel, as a portion for each agreement and end date.
+import decimal
 import time { Date }
 import ./acres { Acres, Area }
 import ./agreement { Cover }
@@ -7,6 +8,14 @@ import ./refusal { Refusal }
 // House sites belong to a portion and not to the parcel, so that they lapse with the agreement
 // that granted them, and a merger can't move them onto another agreement's land.
 pub data Portion { acres: Area, sites: Size }
+
+// Returns the house sites that go with some of a portion's acres, to the nearest whole site.
+pub fn Portion.sites_with(self, acres: Area) -> Size {
+  if acres >= @acres { return @sites }
+  shares = decimal.split_by_weights(@sites, [acres.units, (@acres - acres).units])
+    else panic("both weights are positive")
+  shares[0]
+}
 
 pub type Land { pub readonly portions: Map<Cover, Portion> = Map() }
 

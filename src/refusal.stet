@@ -7,6 +7,9 @@ pub type Refusal =
   | too_many_acres(portion: Text, left: Acres)
   | too_many_sites(portion: Text, left: Int)
   | sites_left_over(portion: Text, left: Int)
+  | already_protected
+  | not_renewing
+  | past_calendar
 
 Refusal is Shown {
   fn text(self) -> Text {
@@ -18,6 +21,9 @@ Refusal is Shown {
       :too_many_sites(portion, left) => "portion {portion} has only {sites_in_words(left)} to give"
       :sites_left_over(portion, left) =>
         "{sites_in_words(left)} of portion {portion} would be left with no land"
+      :already_protected => "that land is already protected"
+      :not_renewing => "none of that land is under an agreement that still renews"
+      :past_calendar => "the agreement would end after the year 9999"
     }
   }
 }

@@ -1,0 +1,131 @@
+// One parcel, and the events that change it without moving its boundary.
+import time { Date }
+import ./acres { Acres, Area }
+import ./agreement { Agreement, Cover, Renewal }
+import ./land { Land, Portion }
+import ./refusal { Refusal }
+
+pub data Parcel { owner: Text, land: Land }
+
+// Some acres of one portion. Its label may be left out if the parcel has only one.
+pub data Tract { acres: Area, portion: Text? = none }
+
+// The land that an exit notice names. If it doesn't say how many house sites go with a tract, they
+// follow the acreage.
+pub type Noticed = whole | tract(Tract, sites: Size?)
+
+pub fn Parcel.new(owner: Str, acres: Area) -> Parcel {
+  var land = Land.new()
+  land.add(:open, Portion { acres, sites: 0 })
+  Parcel { owner, land }
+}
+
+// Puts a tract under a new agreement, or with no tract, all the land that isn't protected.
+pub fn Parcel.enroll(edit self, agreement: Agreement, tract: Tract?, acres_per_site: Area)
+    fails Refusal {
+  claim if fails { identical(self, old self) }
+
+  // Enrolling again is no way to change the end date or the house sites of protected land.
+  claim every cover: Cover {
+    if cover.protects_on(agreement.start) and cover != :renewing(agreement) {
+      @land.portions.get(cover) == (old @land).portions.get(cover)
+    }
+  }
+
+  var land = copy @land, acres: Acres = 0
+  if tract is some(named) {
+    cover = land.find(named.portion)
+    if cover.protects_on(agreement.start) { fail Refusal.already_protected }
+    lapsed_sites = land.portions[cover].sites_with(named.acres)
+    acres = land.split_off(cover, named.acres, lapsed_sites).acres
+  } else {
+    for cover, portion in @land.portions {
+      if cover.protects_on(agreement.start) { continue }
+      acres += land.split_off(cover, portion.acres, portion.sites).acres
+    }
+  }
+
+  if acres == 0 { fail Refusal.already_protected }
+  land.add(:renewing(agreement), Portion { acres, sites: acres.units / acres_per_site.units })
+  @land = land
+}
+
+// Stops the named land from renewing.
+pub fn Parcel.give_notice(edit self, noticed: Noticed, day: Date, renewal: Renewal) fails Refusal {
+  spec was = old @land
+
+  claim if fails { identical(self, old self) }
+
+  // Land that already has an end date keeps it, and none becomes open land.
+  claim every cover: Cover {
+    cover is :renewing(_) or @land.acres_under(cover) >= was.acres_under(cover)
+  }
+
+  claim @land.acres_under(:open) == was.acres_under(:open)
+
+  // The only end date that land can get is the one that its own agreement gives.
+  claim every agreement: Agreement {
+    every end: Date {
+      if @land.acres_under(:ending(agreement, end)) > was.acres_under(:ending(agreement, end)) {
+        agreement.end_after_notice(day, renewal) == end
+      }
+    }
+  }
+
+  // A notice on a tract leaves every other acre renewing.
+  claim if noticed is :tract(tract, _) {
+    every cover: Cover {
+      spec is_named = tract.portion is none or tract.portion == cover.label()
+      @land.acres_under(cover)
+        >= was.acres_under(cover) - if is_named { tract.acres.units } else { 0 }
+    }
+  }
+
+  var land = copy @land
+  match noticed {
+    :whole => {
+      if not land.portions.any((cover, _) => cover is :renewing(_)) { fail Refusal.not_renewing }
+      for cover, portion in @land.portions {
+        :renewing(agreement) = cover else continue
+        stop_renewing(edit land, agreement, portion.acres, portion.sites, day, renewal)
+      }
+    }
+    :tract(tract, stated_sites) => {
+      cover = land.find(tract.portion)
+      :renewing(agreement) = cover else fail Refusal.not_renewing
+      sites = stated_sites else land.portions[cover].sites_with(tract.acres)
+      stop_renewing(edit land, agreement, tract.acres, sites, day, renewal)
+    }
+  }
+
+  @land = land
+}
+
+fn stop_renewing(
+  edit land: Land,
+  agreement: Agreement,
+  acres: Area,
+  sites: Size,
+  day: Date,
+  renewal: Renewal,
+) fails Refusal {
+  // Exactly those acres and house sites get the end date, and nothing else changes.
+  claim if succeeds {
+    agreement.end_after_notice(day, renewal) is some(end) and every cover: Cover {
+      spec gain = if cover == :ending(agreement, end) {
+        1
+      } else if cover == :renewing(agreement) {
+        -1
+      } else {
+        0
+      }
+
+      land.acres_under(cover) == (old land).acres_under(cover) + gain * acres.units
+        and land.sites_under(cover) == (old land).sites_under(cover) + gain * sites
+    }
+  }
+
+  end = agreement.end_after_notice(day, renewal) else fail Refusal.past_calendar
+  portion = land.split_off(:renewing(agreement), acres, sites)
+  land.add(:ending(agreement, end), portion)
+}

@@ -1,0 +1,8 @@
+import ./acres { Area }
+import ./agreement { Renewal }
+
+// The terms that the board sets for every agreement.
+pub data Terms {
+  renewal: Renewal,
+  acres_per_site: Area,  // An enrollment grants a house site for each whole multiple of this.
+}
