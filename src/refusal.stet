@@ -1,7 +1,14 @@
+import time { Date }
 import ./acres { Acres, in_words }
 
 // Why an entry can't be recorded. A portion is named by its label.
 pub type Refusal =
+  | out_of_order(latest: Date)
+  | unknown_parcel(Text)
+  | parcel_exists(Text)
+  | too_much_land
+  | agreement_exists(Text)
+  | bad_agreement_name
   | unknown_portion(asked: Text, choices: List<Text>)
   | portion_needed(choices: List<Text>)
   | too_many_acres(portion: Text, left: Acres)
@@ -14,6 +21,12 @@ pub type Refusal =
 Refusal is Shown {
   fn text(self) -> Text {
     match self {
+      :out_of_order(latest) => "the register already has an entry for {latest}, which is later"
+      :unknown_parcel(name) => "there's no parcel {name} on that date"
+      :parcel_exists(name) => "there's already a parcel {name}"
+      :too_much_land => "the parcels add up to more land than there is on Earth"
+      :agreement_exists(name) => "there's already an agreement {name}"
+      :bad_agreement_name => "an agreement can't be called open, or have a / in its name"
       :unknown_portion(asked, choices) =>
         "the parcel has no portion {asked}, only {choices.join(", ")}"
       :portion_needed(choices) => "say which portion is meant: {choices.join(", ")}"

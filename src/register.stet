@@ -1,0 +1,80 @@
+// The county's register of parcels, which changes only by recording one entry after another.
+import time { Date }
+import ./acres { Acres, Area, max_acres }
+import ./agreement { Agreement }
+import ./parcel { Noticed, Parcel, Tract }
+import ./refusal { Refusal }
+import ./terms { Terms }
+
+pub type Event =
+  | add(parcel: Text, acres: Area, owner: Text)
+  | enroll(parcel: Text, agreement: Text, tract: Tract?)
+  | sell(parcel: Text, buyer: Text)
+  | notice(parcel: Text, Noticed)
+
+pub data Entry { date: Date, event: Event }
+
+pub type Register {
+  pub readonly terms: Terms,
+  pub readonly parcels: Map<Text, Parcel> = Map(),
+  pub readonly latest: Date? = none,  // The date of the last entry.
+  agreements: Set<Text> = Set(),
+  acres_added: Acres = 0,
+}
+
+pub fn Register.new(terms: Terms) -> Register { Register { terms } }
+
+// Records an entry, which can't be earlier than the one before it.
+pub fn Register.record(edit self, entry: Entry) fails Refusal {
+  spec was = old @parcels
+
+  claim if fails { identical(self, old self) }
+
+  // A sale changes the owner's name and nothing else.
+  claim if succeeds and entry.event is :sell(name, buyer) {
+    was.has(name) and identical(@parcels.get(name), Parcel { ..was[name], owner: buyer })
+  }
+
+  // Neither a sale nor an exit notice touches another parcel.
+  claim if entry.event is :sell(name, _) | :notice(name, _) {
+    every other: Text {
+      other == name or identical(@parcels.get(other), was.get(other))
+    }
+  }
+
+  day = entry.date
+  if @latest is some(latest) and day < latest { fail Refusal.out_of_order(latest) }
+  match entry.event {
+    :add(name, acres, owner) => @add(name, acres, owner)
+    :enroll(name, agreement, tract) =>
+      @enroll(name, Agreement { name: agreement, start: day }, tract)
+    :sell(name, buyer) => @parcel(name).owner = buyer
+    :notice(name, noticed) => {
+      renewal = @terms.renewal
+      @parcel(name).give_notice(noticed, day, renewal)
+    }
+  }
+
+  @latest = day
+}
+
+fn Register.parcel(self, name: Str) -> edit Parcel fails Refusal {
+  @parcels.get(name) else fail Refusal.unknown_parcel(name)
+}
+
+fn Register.add(edit self, name: Str, acres: Area, owner: Str) fails Refusal {
+  if @parcels.has(name) { fail Refusal.parcel_exists(name) }
+  if acres > max_acres - @acres_added { fail Refusal.too_much_land }
+  @parcels[name] = Parcel.new(owner, acres)
+  @acres_added += acres
+}
+
+fn Register.enroll(edit self, name: Str, agreement: Agreement, tract: Tract?) fails Refusal {
+  // Either of these could give two portions the same label.
+  if @agreements.has(agreement.name) { fail Refusal.agreement_exists(agreement.name) }
+  if agreement.name == "open" or agreement.name.contains("/") { fail Refusal.bad_agreement_name }
+
+  acres_per_site = @terms.acres_per_site
+  @parcel(name).enroll(agreement, tract, acres_per_site)
+  @agreements.add(agreement.name)
+}
