@@ -86,6 +86,15 @@ pub fn Land.add(edit self, cover: Cover, portion: Portion) {
   }
 }
 
+pub fn Land.add_all(edit self, other: Land) {
+  claim every cover: Cover {
+    @acres_under(cover) == (old self).acres_under(cover) + other.acres_under(cover)
+      and @sites_under(cover) == (old self).sites_under(cover) + other.sites_under(cover)
+  }
+
+  for cover, portion in other.portions { @add(cover, portion) }
+}
+
 // Takes some acres and house sites out of a portion, and returns them.
 pub fn Land.split_off(edit self, cover: Cover, acres: Area, sites: Size) -> Portion fails Refusal {
   spec acres_kept = (old self).acres_under(cover) - acres.units

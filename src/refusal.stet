@@ -17,6 +17,9 @@ pub type Refusal =
   | already_protected
   | not_renewing
   | past_calendar
+  | too_few_parcels
+  | named_twice(Text)
+  | different_owners(Text, Text)
 
 Refusal is Shown {
   fn text(self) -> Text {
@@ -37,6 +40,10 @@ Refusal is Shown {
       :already_protected => "that land is already protected"
       :not_renewing => "none of that land is under an agreement that still renews"
       :past_calendar => "the agreement would end after the year 9999"
+      :too_few_parcels => "that takes at least two parcels"
+      :named_twice(name) => "parcel {name} is named twice"
+      :different_owners(one, other) =>
+        "the owners differ ({one} and {other}), so enter a sale first"
     }
   }
 }

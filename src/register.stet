@@ -1,7 +1,8 @@
 // The county's register of parcels, which changes only by recording one entry after another.
 import time { Date }
 import ./acres { Acres, Area, max_acres }
-import ./agreement { Agreement }
+import ./agreement { Agreement, Cover }
+import ./land { Land }
 import ./parcel { Noticed, Parcel, Tract }
 import ./refusal { Refusal }
 import ./terms { Terms }
@@ -11,6 +12,7 @@ pub type Event =
   | enroll(parcel: Text, agreement: Text, tract: Tract?)
   | sell(parcel: Text, buyer: Text)
   | notice(parcel: Text, Noticed)
+  | merge(parcels: List<Text>, into: Text)
 
 pub data Entry { date: Date, event: Event }
 
@@ -24,11 +26,29 @@ pub type Register {
 
 pub fn Register.new(terms: Terms) -> Register { Register { terms } }
 
+spec fn acres_under(parcels: Map<Text, Parcel>, cover: Cover) -> Int {
+  parcels.values().sum(parcel => parcel.land.acres_under(cover))
+}
+
+spec fn sites_under(parcels: Map<Text, Parcel>, cover: Cover) -> Int {
+  parcels.values().sum(parcel => parcel.land.sites_under(cover))
+}
+
+// The county has the same acres and house sites under each agreement and end date.
+spec fn same_totals(was: Map<Text, Parcel>, now: Map<Text, Parcel>) -> Bool {
+  every cover: Cover {
+    acres_under(now, cover) == acres_under(was, cover)
+      and sites_under(now, cover) == sites_under(was, cover)
+  }
+}
+
 // Records an entry, which can't be earlier than the one before it.
 pub fn Register.record(edit self, entry: Entry) fails Refusal {
   spec was = old @parcels
 
   claim if fails { identical(self, old self) }
+
+  claim if entry.event is :merge(_, _) { same_totals(was, @parcels) }
 
   // A sale changes the owner's name and nothing else.
   claim if succeeds and entry.event is :sell(name, buyer) {
@@ -53,6 +73,7 @@ pub fn Register.record(edit self, entry: Entry) fails Refusal {
       renewal = @terms.renewal
       @parcel(name).give_notice(noticed, day, renewal)
     }
+    :merge(names, into) => @merge(names, into)
   }
 
   @latest = day
@@ -77,4 +98,38 @@ fn Register.enroll(edit self, name: Str, agreement: Agreement, tract: Tract?) fa
   acres_per_site = @terms.acres_per_site
   @parcel(name).enroll(agreement, tract, acres_per_site)
   @agreements.add(agreement.name)
+}
+
+// The merged parcel may keep the name of one that it replaces.
+fn Register.merge(edit self, names: [Text], into: Str) fails Refusal {
+  claim if fails { identical(self, old self) }
+  claim same_totals(old @parcels, @parcels)
+
+  [first, _, ..] = names else fail Refusal.too_few_parcels
+  owner = @parcel(first).owner
+  var seen = Set<Text>()
+  for name in names {
+    if seen.has(name) { fail Refusal.named_twice(name) }
+    seen.add(name)
+    other_owner = @parcel(name).owner
+    if other_owner != owner { fail Refusal.different_owners(owner, other_owner) }
+  }
+
+  if @parcels.has(into) and not names.has(into) { fail Refusal.parcel_exists(into) }
+
+  var merged = Parcel { owner, land: Land.new() }
+  for at, name in names {
+    invariant if @parcels.has(into) { names[at..].has(into) }
+    invariant every cover: Cover {
+      acres_under(@parcels, cover) + merged.land.acres_under(cover)
+          == acres_under(old @parcels, cover)
+        and sites_under(@parcels, cover) + merged.land.sites_under(cover)
+          == sites_under(old @parcels, cover)
+    }
+
+    parcel = @parcels.swap_remove(name) else panic("each parcel exists, and is named once")
+    merged.land.add_all(parcel.land)
+  }
+
+  @parcels[into] = merged
 }

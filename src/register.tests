@@ -40,3 +40,33 @@ test "an agreement's name can't be mistaken for another portion's" {
     :enroll("east", each("open", "A1/2030"), none),
   ) fails :bad_agreement_name
 }
+
+test "a merged parcel keeps each portion's own end date" {
+  var register = two_farms()
+  register.on("2020-06-01", :notice("north", :whole))
+  register.on("2021-01-01", :merge(["north", "south"], "north"))
+  expect register.parcels.keys() == ["north"]
+  expect register.portions("north") == "A1/2030 160 4, A2 90 2"
+}
+
+test "two parcels that are each too small for a house site don't gain one by merging" {
+  var register = Register.new(board_terms)
+  for name in ["a", "b"] {
+    register.on("2010-01-01", :add(name, 39, "Ada"))
+    register.on("2010-01-01", :enroll(name, name.upper_ascii(), none))
+  }
+
+  register.on("2011-01-01", :merge(["a", "b"], "c"))
+  expect register.portions("c") == "A 39 0, B 39 0"
+}
+
+test "a merger takes two different parcels of one owner, and overwrites no other" {
+  var register = two_farms()
+  register.on("2013-01-01", :add("east", 50, "Bo"))
+  day = "2014-01-01"
+  expect register.on(day, :merge(["north"], "all")) fails :too_few_parcels
+  expect register.on(day, :merge(["north", "north"], "all")) fails :named_twice("north")
+  expect register.on(day, :merge(["north", "west"], "all")) fails :unknown_parcel("west")
+  expect register.on(day, :merge(["north", "east"], "all")) fails :different_owners("Ada", "Bo")
+  expect register.on(day, :merge(["north", "south"], "east")) fails :parcel_exists("east")
+}
