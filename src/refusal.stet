@@ -13,6 +13,7 @@ pub type Refusal =
   | portion_needed(choices: List<Text>)
   | too_many_acres(portion: Text, left: Acres)
   | too_many_sites(portion: Text, left: Int)
+  | acres_left_over(portion: Text, left: Acres)
   | sites_left_over(portion: Text, left: Int)
   | already_protected
   | not_renewing
@@ -35,6 +36,8 @@ Refusal is Shown {
       :portion_needed(choices) => "say which portion is meant: {choices.join(", ")}"
       :too_many_acres(portion, left) => "portion {portion} has only {in_words(left)} to give"
       :too_many_sites(portion, left) => "portion {portion} has only {sites_in_words(left)} to give"
+      :acres_left_over(portion, left) =>
+        "no parcel gets the last {in_words(left)} of portion {portion}"
       :sites_left_over(portion, left) =>
         "{sites_in_words(left)} of portion {portion} would be left with no land"
       :already_protected => "that land is already protected"

@@ -1,0 +1,75 @@
+// Divides a parcel's land among its successors.
+import decimal
+import ./acres { Acres }
+import ./agreement { Cover }
+import ./land { Land }
+import ./parcel { Tract }
+import ./refusal { Refusal }
+
+// A tract, and the successor that gets it. A successor may get several.
+pub data Share { parcel: Text, tract: Tract, sites: Size? = none }
+
+// Returns each successor's land. The shares have to account for every acre.
+pub fn divide(land: Land, shares: [Share]) -> Map<Text, Land> fails Refusal {
+  claim if succeeds {
+    every cover: Cover {
+      result.values().sum(piece => piece.acres_under(cover)) == land.acres_under(cover)
+        and result.values().sum(piece => piece.sites_under(cover)) == land.sites_under(cover)
+    }
+  }
+
+  claim if succeeds {
+    every share in shares { result.has(share.parcel) }
+  }
+
+  var covers = List<Cover>()
+  for share in shares { covers.push(land.find(share.tract.portion)) }
+  sites = allot_sites(land, shares, covers)
+
+  var rest = copy land, pieces = Map<Text, Land>()
+  for at, share in shares {
+    invariant every cover: Cover {
+      pieces.values().sum(piece => piece.acres_under(cover)) + rest.acres_under(cover)
+          == land.acres_under(cover)
+        and pieces.values().sum(piece => piece.sites_under(cover)) + rest.sites_under(cover)
+          == land.sites_under(cover)
+    }
+
+    portion = rest.split_off(covers[at], share.tract.acres, sites[at])
+    pieces.get_or_insert(share.parcel, Land.new()).add(covers[at], portion)
+  }
+
+  for cover, portion in rest.portions { fail Refusal.acres_left_over(cover.label(), portion.acres) }
+  if pieces.size < 2 { fail Refusal.too_few_parcels }
+  pieces
+}
+
+// Returns the house sites for each share, where `covers` says which portion each comes from. A
+// share gets the number that it states, and the rest of a portion's sites follow the acreage of the
+// shares that state none.
+fn allot_sites(land: Land, shares: [Share], covers: [Cover]) -> List<Size> fails Refusal {
+  var sites: List<Size> = shares.map(share => share.sites else 0)
+  for cover, positions in List.filled_by(shares.size, at => at).group_by(at => covers[at]) {
+    held = land.portions[cover]
+
+    // Too many acres would skew the allotment, and then be reported as a mistake in the sites.
+    var acres_left: Acres = held.acres, unstated = held.sites
+    for at in positions {
+      if shares[at].tract.acres > acres_left {
+        fail Refusal.too_many_acres(cover.label(), held.acres)
+      }
+
+      if sites[at] > unstated { fail Refusal.too_many_sites(cover.label(), held.sites) }
+      acres_left -= shares[at].tract.acres
+      unstated -= sites[at]
+    }
+
+    takers = positions.filter(at => shares[at].sites is none)
+    if takers.is_empty() { continue }
+    allotted = decimal.split_by_weights(unstated, takers.map(at => shares[at].tract.acres.units))
+      else panic("every tract has some acres")
+    for index, at in takers { sites[at] = allotted[index] }
+  }
+
+  sites
+}
