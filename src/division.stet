@@ -1,16 +1,72 @@
 // Divides a parcel's land among its successors.
 import decimal
-import ./acres { Acres }
+import time { Date }
+import ./acres { Acres, Area }
 import ./agreement { Cover }
+import ./breach { Breach }
 import ./land { Land }
-import ./parcel { Tract }
+import ./parcel { Parcel, Tract, acres_under, sites_under }
 import ./refusal { Refusal }
 
 // A tract, and the successor that gets it. A successor may get several.
 pub data Share { parcel: Text, tract: Tract, sites: Size? = none }
 
+// Returns the parcels that replace `parent`, in the division that's recorded as entry number
+// `entry`.
+pub fn successors(
+  parent: Parcel,
+  shares: [Share],
+  minimum: Area,
+  entry: Int,
+  day: Date,
+) -> Map<Text, Parcel> fails Refusal {
+  claim if succeeds {
+    every cover: Cover {
+      acres_under(result, cover) == parent.land.acres_under(cover)
+        and sites_under(result, cover) == parent.land.sites_under(cover)
+    }
+  }
+
+  claim if succeeds {
+    every share in shares { result.has(share.parcel) }
+  }
+
+  claim if succeeds {
+    every name, piece in result {
+      piece.breaches.has_all(parent.breaches)
+        and if piece.land.is_undersized(day, minimum) {
+          piece.breaches.has(Breach { entry, date: day, parcel: name, kind: :division })
+        } else {
+          piece.breaches == parent.breaches
+        }
+    }
+  }
+
+  lands = divide(parent.land, shares)
+  var pieces = Map<Text, Parcel>()
+  for name, land in lands {
+    invariant every done, _ in pieces { not _rest.has(done) }
+    invariant every cover: Cover {
+      spec rest = _rest.entry_list()
+      acres_under(pieces, cover) + rest.sum(piece => piece.value.acres_under(cover))
+          == parent.land.acres_under(cover)
+        and sites_under(pieces, cover) + rest.sum(piece => piece.value.sites_under(cover))
+          == parent.land.sites_under(cover)
+    }
+
+    var piece = Parcel { ..parent, land }
+    if 0 < land.protected_acres(day) < minimum {
+      piece.breaches.add(Breach { entry, date: day, parcel: name, kind: :division })
+    }
+
+    pieces[name] = piece
+  }
+
+  pieces
+}
+
 // Returns each successor's land. The shares have to account for every acre.
-pub fn divide(land: Land, shares: [Share]) -> Map<Text, Land> fails Refusal {
+fn divide(land: Land, shares: [Share]) -> Map<Text, Land> fails Refusal {
   claim if succeeds {
     every cover: Cover {
       result.values().sum(piece => piece.acres_under(cover)) == land.acres_under(cover)

@@ -8,6 +8,7 @@ pub fn date(text: Str) -> Date { Date.parse(text) else panic("a test names a rea
 
 pub const board_terms = Terms {
   renewal: Renewal { years: 10, notice_days: 90 },
+  minimum_size: 40,
   acres_per_site: 40,
 }
 

@@ -29,6 +29,15 @@ pub spec fn Land.sites_under(self, cover: Cover) -> Int {
   if @portions.get(cover) is some(portion) { portion.sites } else { 0 }
 }
 
+pub spec fn Land.protected_units(self, day: Date) -> Int {
+  @portions.entry_list()
+    .sum(entry => if entry.key.protects_on(day) { entry.value.acres.units } else { 0 })
+}
+
+pub spec fn Land.is_undersized(self, day: Date, minimum: Area) -> Bool {
+  0 < @protected_units(day) < minimum.units
+}
+
 pub fn Land.acres(self) -> Acres {
   var total: Acres = 0
   for _, portion in @portions { total += portion.acres }
@@ -36,6 +45,8 @@ pub fn Land.acres(self) -> Acres {
 }
 
 pub fn Land.protected_acres(self, day: Date) -> Acres {
+  claim result.units == @protected_units(day)
+
   var total: Acres = 0
   for cover, portion in @portions {
     if cover.protects_on(day) { total += portion.acres }

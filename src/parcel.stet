@@ -2,10 +2,11 @@
 import time { Date }
 import ./acres { Acres, Area }
 import ./agreement { Agreement, Cover, Renewal }
+import ./breach { Breach }
 import ./land { Land, Portion }
 import ./refusal { Refusal }
 
-pub data Parcel { owner: Text, land: Land }
+pub data Parcel { owner: Text, land: Land, breaches: Set<Breach> = Set() }
 
 // Some acres of one portion. Its label may be left out if the parcel has only one.
 pub data Tract { acres: Area, portion: Text? = none }
@@ -13,6 +14,14 @@ pub data Tract { acres: Area, portion: Text? = none }
 // The land that an exit notice names. If it doesn't say how many house sites go with a tract, they
 // follow the acreage.
 pub type Noticed = whole | tract(Tract, sites: Size?)
+
+pub spec fn acres_under(parcels: Map<Text, Parcel>, cover: Cover) -> Int {
+  parcels.values().sum(parcel => parcel.land.acres_under(cover))
+}
+
+pub spec fn sites_under(parcels: Map<Text, Parcel>, cover: Cover) -> Int {
+  parcels.values().sum(parcel => parcel.land.sites_under(cover))
+}
 
 pub fn Parcel.new(owner: Str, acres: Area) -> Parcel {
   var land = Land.new()

@@ -2,8 +2,10 @@
 import time { Date }
 import ./acres { Acres, Area, max_acres }
 import ./agreement { Agreement, Cover }
+import ./breach { Breach }
+import ./division { Share }
 import ./land { Land }
-import ./parcel { Noticed, Parcel, Tract }
+import ./parcel { Noticed, Parcel, Tract, acres_under, sites_under }
 import ./refusal { Refusal }
 import ./terms { Terms }
 
@@ -12,6 +14,7 @@ pub type Event =
   | enroll(parcel: Text, agreement: Text, tract: Tract?)
   | sell(parcel: Text, buyer: Text)
   | notice(parcel: Text, Noticed)
+  | divide(parcel: Text, List<Share>)
   | merge(parcels: List<Text>, into: Text)
 
 pub data Entry { date: Date, event: Event }
@@ -20,19 +23,12 @@ pub type Register {
   pub readonly terms: Terms,
   pub readonly parcels: Map<Text, Parcel> = Map(),
   pub readonly latest: Date? = none,  // The date of the last entry.
+  pub readonly entries: Int = 0,
   agreements: Set<Text> = Set(),
   acres_added: Acres = 0,
 }
 
 pub fn Register.new(terms: Terms) -> Register { Register { terms } }
-
-spec fn acres_under(parcels: Map<Text, Parcel>, cover: Cover) -> Int {
-  parcels.values().sum(parcel => parcel.land.acres_under(cover))
-}
-
-spec fn sites_under(parcels: Map<Text, Parcel>, cover: Cover) -> Int {
-  parcels.values().sum(parcel => parcel.land.sites_under(cover))
-}
 
 // The county has the same acres and house sites under each agreement and end date.
 spec fn same_totals(was: Map<Text, Parcel>, now: Map<Text, Parcel>) -> Bool {
@@ -48,7 +44,7 @@ pub fn Register.record(edit self, entry: Entry) fails Refusal {
 
   claim if fails { identical(self, old self) }
 
-  claim if entry.event is :merge(_, _) { same_totals(was, @parcels) }
+  claim if entry.event is :divide(_, _) | :merge(_, _) { same_totals(was, @parcels) }
 
   // A sale changes the owner's name and nothing else.
   claim if succeeds and entry.event is :sell(name, buyer) {
@@ -63,6 +59,7 @@ pub fn Register.record(edit self, entry: Entry) fails Refusal {
   }
 
   day = entry.date
+  number = @entries + 1
   if @latest is some(latest) and day < latest { fail Refusal.out_of_order(latest) }
   match entry.event {
     :add(name, acres, owner) => @add(name, acres, owner)
@@ -73,10 +70,12 @@ pub fn Register.record(edit self, entry: Entry) fails Refusal {
       renewal = @terms.renewal
       @parcel(name).give_notice(noticed, day, renewal)
     }
+    :divide(name, shares) => @divide(name, shares, number, day)
     :merge(names, into) => @merge(names, into)
   }
 
   @latest = day
+  @entries = number
 }
 
 fn Register.parcel(self, name: Str) -> edit Parcel fails Refusal {
@@ -100,10 +99,79 @@ fn Register.enroll(edit self, name: Str, agreement: Agreement, tract: Tract?) fa
   @agreements.add(agreement.name)
 }
 
+// One piece may keep the name of the parcel that's divided.
+fn Register.divide(edit self, name: Str, shares: [Share], entry: Int, day: Date) fails Refusal {
+  spec was = old @parcels
+
+  claim if fails { identical(self, old self) }
+  claim same_totals(was, @parcels)
+
+  // Each piece keeps its parent's breaches, and is flagged if it's protected and too small.
+  claim if succeeds {
+    was.has(name) and every share in shares {
+      @parcels.get(share.parcel) is some(piece)
+        and piece.breaches.has_all(was[name].breaches)
+        and if piece.land.is_undersized(day, @terms.minimum_size) {
+          piece.breaches.has(Breach { entry, date: day, parcel: share.parcel, kind: :division })
+        }
+    }
+  }
+
+  pieces = division.successors(@parcel(name), shares, @terms.minimum_size, entry, day)
+  @replace(name, pieces)
+}
+
+fn Register.replace(edit self, name: Str, pieces: Map<Text, Parcel>) fails Refusal {
+  proved require @parcels.has(name)
+  spec was = old @parcels
+
+  claim if fails { identical(self, old self) }
+  claim if succeeds {
+    every piece_name, piece in pieces { identical(@parcels.get(piece_name), piece) }
+  }
+
+  claim if succeeds {
+    every cover: Cover {
+      acres_under(@parcels, cover)
+          == acres_under(was, cover)
+            - was[name].land.acres_under(cover)
+            + acres_under(pieces, cover)
+        and sites_under(@parcels, cover)
+          == sites_under(was, cover)
+            - was[name].land.sites_under(cover)
+            + sites_under(pieces, cover)
+    }
+  }
+
+  for piece_name, _ in pieces {
+    if piece_name != name and @parcels.has(piece_name) { fail Refusal.parcel_exists(piece_name) }
+  }
+
+  _ = @parcels.swap_remove(name)
+  spec others = @parcels
+  for piece_name, piece in pieces {
+    invariant every each_name: Text { not (@parcels.has(each_name) and _rest.has(each_name)) }
+    invariant every cover: Cover {
+      spec rest = _rest.entry_list()
+      acres_under(@parcels, cover) + rest.sum(each => each.value.land.acres_under(cover))
+          == acres_under(others, cover) + acres_under(pieces, cover)
+        and sites_under(@parcels, cover) + rest.sum(each => each.value.land.sites_under(cover))
+          == sites_under(others, cover) + sites_under(pieces, cover)
+    }
+
+    @parcels[piece_name] = piece
+  }
+}
+
 // The merged parcel may keep the name of one that it replaces.
 fn Register.merge(edit self, names: [Text], into: Str) fails Refusal {
   claim if fails { identical(self, old self) }
   claim same_totals(old @parcels, @parcels)
+  claim if succeeds {
+    @parcels.has(into) and every name in names {
+      (old @parcels).get(name) is some(parent) and @parcels[into].breaches.has_all(parent.breaches)
+    }
+  }
 
   [first, _, ..] = names else fail Refusal.too_few_parcels
   owner = @parcel(first).owner
@@ -129,6 +197,7 @@ fn Register.merge(edit self, names: [Text], into: Str) fails Refusal {
 
     parcel = @parcels.swap_remove(name) else panic("each parcel exists, and is named once")
     merged.land.add_all(parcel.land)
+    merged.breaches.add_all(parcel.breaches)
   }
 
   @parcels[into] = merged

@@ -4,6 +4,14 @@ fn Register.on(edit self, day: Str, event: Event) { @record(Entry { date: date(d
 
 fn Register.portions(self, name: Str) -> Text { portions_of(@parcels[name].land) }
 
+fn Register.flags(self, name: Str) -> List<Text> {
+  @parcels[name].breaches.map(breach => "{breach.kind} on {breach.parcel}")
+}
+
+fn gets(parcel: Str, acres: Area, portion: Text? = none) -> Share {
+  Share { parcel, tract: Tract { acres, portion } }
+}
+
 fn two_farms() -> Register {
   var register = Register.new(board_terms)
   register.on("2010-01-01", :add("north", 160, "Ada"))
@@ -69,4 +77,54 @@ test "a merger takes two different parcels of one owner, and overwrites no other
   expect register.on(day, :merge(["north", "west"], "all")) fails :unknown_parcel("west")
   expect register.on(day, :merge(["north", "east"], "all")) fails :different_owners("Ada", "Bo")
   expect register.on(day, :merge(["north", "south"], "east")) fails :parcel_exists("east")
+}
+
+test "a division is flagged on each piece that's below the minimum size" {
+  var register = two_farms()
+  register.on("2015-01-01", :divide("north", [
+    gets("north", 80.001),
+    gets("a", 40),
+    gets("b", 39.999),
+  ]))
+  expect register.flags("north") == [] and register.flags("a") == []
+  expect register.flags("b") == ["division on b"]
+}
+
+test "only a piece's protected acres count toward the minimum size" {
+  var register = two_farms()
+  register.on("2013-01-01", :add("wood", 100, "Ada"))
+  register.on("2013-01-01", :merge(["north", "wood"], "all"))
+  register.on("2015-01-01", :divide("all", [
+    gets("a", 150, "A1"),
+    gets("b", 10, "A1"),
+    gets("b", 99, "open"),
+    gets("c", 1, "open"),
+  ]))
+  expect register.flags("b") == ["division on b"] and register.flags("c") == []
+}
+
+test "the minimum size applies until the day that protection ends" {
+  var register = two_farms()
+  register.on("2020-06-01", :notice("north", :whole))
+  register.on("2029-12-31", :divide("north", [gets("north", 159), gets("a", 1)]))
+  register.on("2030-01-01", :divide("north", [gets("north", 158), gets("b", 1)]))
+  expect register.flags("a") == ["division on a"] and register.flags("b") == []
+}
+
+test "a breach follows the land through divisions and mergers, and counts once" {
+  var register = two_farms()
+  register.on("2015-01-01", :divide("north", [gets("a", 130), gets("b", 30)]))
+  register.on("2016-01-01", :merge(["a", "b"], "c"))
+  register.on("2017-01-01", :divide("c", [gets("d", 80), gets("e", 80)]))
+  expect register.flags("d") == ["division on b"] and register.flags("e") == ["division on b"]
+  register.on("2018-01-01", :merge(["d", "e"], "f"))
+  expect register.flags("f") == ["division on b"]
+}
+
+test "a division overwrites no other parcel" {
+  var register = two_farms()
+  expect register.on("2015-01-01", :divide("north", [
+    gets("a", 80),
+    gets("south", 80),
+  ])) fails :parcel_exists("south")
 }

@@ -1,0 +1,11 @@
+import time { Date }
+
+pub type Kind = division
+
+// A breach stays open, and passes to every successor of its parcel, until the board resolves it.
+pub data Breach {
+  entry: Int,  // Which entry caused it, counting from 1. This tells two on the same day apart.
+  date: Date,
+  parcel: Text,  // Where it happened, which may since have been divided or merged.
+  kind: Kind,
+}
