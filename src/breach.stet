@@ -1,6 +1,8 @@
 import time { Date }
 
-pub type Kind = division
+pub type Kind =
+  | division  // A division left a protected piece below the minimum size.
+  | house     // A house was permitted on protected land with no site left.
 
 // A breach stays open, and passes to every successor of its parcel, until the board resolves it.
 pub data Breach {

@@ -137,3 +137,18 @@ pub fn Land.split_off(edit self, cover: Cover, acres: Area, sites: Size) -> Port
 
   Portion { ..held, acres, sites }
 }
+
+// Uses up one of a portion's house sites. Returns false if it has none left.
+pub fn Land.use_site(edit self, cover: Cover) -> Bool {
+  claim result == ((old self).sites_under(cover) > 0)
+  claim every each: Cover {
+    @acres_under(each) == (old self).acres_under(each)
+      and @sites_under(each)
+        == (old self).sites_under(each) - if result and each == cover { 1 } else { 0 }
+  }
+
+  edit portion = @portions.get(cover) else return false
+  if portion.sites == 0 { return false }
+  portion.sites -= 1
+  true
+}

@@ -2,7 +2,7 @@
 import time { Date }
 import ./acres { Acres, Area }
 import ./agreement { Agreement, Cover, Renewal }
-import ./breach { Breach }
+import ./breach { Breach, Kind }
 import ./land { Land, Portion }
 import ./refusal { Refusal }
 
@@ -137,4 +137,32 @@ fn stop_renewing(
   end = agreement.end_after_notice(day, renewal) else fail Refusal.past_calendar
   portion = land.split_off(:renewing(agreement), acres, sites)
   land.add(:ending(agreement, end), portion)
+}
+
+// Records a house permit on one portion. `flag` is the breach to add if there's no site for it.
+pub fn Parcel.permit_house(edit self, cover: Cover, flag: Breach) {
+  spec sites = (old @land).sites_under(cover)
+
+  // A house on protected land always either uses up a site or is flagged.
+  claim if cover.protects_on(flag.date) and sites > 0 { @land.sites_under(cover) == sites - 1 }
+  claim if cover.protects_on(flag.date) and sites == 0 {
+    @breaches.has(flag)
+  } else {
+    @breaches == old @breaches
+  }
+
+  if cover.protects_on(flag.date) and not @land.use_site(cover) { @breaches.add(flag) }
+}
+
+// Closes this parcel's open breaches of one kind.
+pub fn Parcel.resolve(edit self, kind: Kind) fails Refusal {
+  claim if fails { identical(self, old self) }
+  claim if succeeds {
+    every breach: Breach {
+      @breaches.has(breach) == ((old @breaches).has(breach) and breach.kind != kind)
+    }
+  }
+
+  if not @breaches.any(breach => breach.kind == kind) { fail Refusal.nothing_to_resolve(kind) }
+  @breaches.retain(breach => breach.kind != kind)
 }

@@ -1,5 +1,6 @@
 import time { Date }
 import ./acres { Acres, in_words }
+import ./breach { Kind }
 
 // Why an entry can't be recorded. A portion is named by its label.
 pub type Refusal =
@@ -21,6 +22,7 @@ pub type Refusal =
   | too_few_parcels
   | named_twice(Text)
   | different_owners(Text, Text)
+  | nothing_to_resolve(Kind)
 
 Refusal is Shown {
   fn text(self) -> Text {
@@ -47,6 +49,7 @@ Refusal is Shown {
       :named_twice(name) => "parcel {name} is named twice"
       :different_owners(one, other) =>
         "the owners differ ({one} and {other}), so enter a sale first"
+      :nothing_to_resolve(kind) => "the parcel has no open {kind.name} breach"
     }
   }
 }

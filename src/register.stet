@@ -2,7 +2,7 @@
 import time { Date }
 import ./acres { Acres, Area, max_acres }
 import ./agreement { Agreement, Cover }
-import ./breach { Breach }
+import ./breach { Breach, Kind }
 import ./division { Share }
 import ./land { Land }
 import ./parcel { Noticed, Parcel, Tract, acres_under, sites_under }
@@ -16,6 +16,8 @@ pub type Event =
   | notice(parcel: Text, Noticed)
   | divide(parcel: Text, List<Share>)
   | merge(parcels: List<Text>, into: Text)
+  | permit(parcel: Text, portion: Text?)
+  | resolve(parcel: Text, Kind)
 
 pub data Entry { date: Date, event: Event }
 
@@ -72,6 +74,12 @@ pub fn Register.record(edit self, entry: Entry) fails Refusal {
     }
     :divide(name, shares) => @divide(name, shares, number, day)
     :merge(names, into) => @merge(names, into)
+    :permit(name, portion) => {
+      edit permitted = @parcel(name)
+      cover = permitted.land.find(portion)
+      permitted.permit_house(cover, Breach { entry: number, date: day, parcel: name, kind: :house })
+    }
+    :resolve(name, kind) => @parcel(name).resolve(kind)
   }
 
   @latest = day

@@ -128,3 +128,44 @@ test "a division overwrites no other parcel" {
     gets("south", 80),
   ])) fails :parcel_exists("south")
 }
+
+test "each house uses a site, and each one past the last site is a breach" {
+  var register = two_farms()
+  for _ in 0..2 { register.on("2015-01-01", :permit("south", none)) }
+  expect register.portions("south") == "A2 90 0" and register.flags("south") == []
+  for _ in 0..2 { register.on("2015-01-01", :permit("south", none)) }
+  expect register.flags("south") == ["house on south", "house on south"]
+}
+
+test "a used site doesn't come back when the parcel is divided" {
+  var register = two_farms()
+  register.on("2015-01-01", :permit("south", none))
+  register.on("2016-01-01", :divide("south", [gets("a", 44), gets("b", 46)]))
+  expect register.portions("a") == "A2 44 0" and register.portions("b") == "A2 46 1"
+}
+
+test "a merger doesn't let a house use another agreement's site" {
+  var register = two_farms()
+  for _ in 0..2 { register.on("2015-01-01", :permit("south", none)) }
+  register.on("2016-01-01", :merge(["north", "south"], "all"))
+  expect register.on("2017-01-01", :permit("all", none)) fails :portion_needed(_)
+  register.on("2017-01-01", :permit("all", "A2"))
+  expect register.portions("all") == "A1 160 4, A2 90 0"
+    and register.flags("all") == ["house on all"]
+}
+
+test "a house needs no site once protection has ended" {
+  var register = two_farms()
+  register.on("2013-01-01", :notice("south", :whole))
+  for _ in 0..3 { register.on("2022-07-01", :permit("south", none)) }
+  expect register.flags("south") == []
+}
+
+test "resolving closes one kind of breach on one parcel" {
+  var register = two_farms()
+  for _ in 0..3 { register.on("2015-01-01", :permit("south", none)) }
+  register.on("2016-01-01", :divide("south", [gets("a", 80), gets("b", 10)]))
+  register.on("2017-01-01", :resolve("b", :house))
+  expect register.flags("a") == ["house on south"] and register.flags("b") == ["division on b"]
+  expect register.on("2017-01-01", :resolve("b", :house)) fails :nothing_to_resolve(:house)
+}
