@@ -3,6 +3,7 @@ import time { Date }
 pub type Kind =
   | division  // A division left a protected piece below the minimum size.
   | house     // A house was permitted on protected land with no site left.
+  | farming   // A report said that protected land wasn't being farmed.
 
 // A breach stays open, and passes to every successor of its parcel, until the board resolves it.
 pub data Breach {

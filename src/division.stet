@@ -33,7 +33,8 @@ pub fn successors(
 
   claim if succeeds {
     every name, piece in result {
-      piece.breaches.has_all(parent.breaches)
+      piece.land.has_reports_of(parent.land)
+        and piece.breaches.has_all(parent.breaches)
         and if piece.land.is_undersized(day, minimum) {
           piece.breaches.has(Breach { entry, date: day, parcel: name, kind: :division })
         } else {
@@ -78,12 +79,18 @@ fn divide(land: Land, shares: [Share]) -> Map<Text, Land> fails Refusal {
     every share in shares { result.has(share.parcel) }
   }
 
+  claim if succeeds {
+    every _, piece in result { piece.has_reports_of(land) }
+  }
+
   var covers = List<Cover>()
   for share in shares { covers.push(land.find(share.tract.portion)) }
   sites = allot_sites(land, shares, covers)
 
   var rest = copy land, pieces = Map<Text, Land>()
   for at, share in shares {
+    invariant rest.has_reports_of(land)
+    invariant every _, piece in pieces { piece.has_reports_of(land) }
     invariant every cover: Cover {
       pieces.values().sum(piece => piece.acres_under(cover)) + rest.acres_under(cover)
           == land.acres_under(cover)

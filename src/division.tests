@@ -7,7 +7,7 @@ const a1 = Agreement { name: "A1", start: date("2010-01-01") }
 
 fn enrolled(acres: Area, sites: Size) -> Land {
   var land = Land.new()
-  land.add(:renewing(a1), Portion { acres, sites })
+  land.add(:renewing(a1), Portion { acres, sites, reported: a1.start })
   land
 }
 
@@ -33,7 +33,7 @@ test "a deed may say where the house sites go" {
 
 test "each piece gets the portions that it's given" {
   var land = enrolled(100, 2)
-  land.add(:ending(a1, date("2030-01-01")), Portion { acres: 60, sites: 2 })
+  land.add(:ending(a1, date("2030-01-01")), Portion { acres: 60, sites: 2, reported: a1.start })
   expect pieces_of(land, [gets("a", 50, "A1"), gets("b", 50, "A1"), gets("b", 60, "A1/2030")])
     == ["a: A1 50 1", "b: A1 50 1, A1/2030 60 2"]
   expect divide(land, [gets("a", 100), gets("b", 60)]) fails :portion_needed(_)

@@ -10,6 +10,7 @@ pub const board_terms = Terms {
   renewal: Renewal { years: 10, notice_days: 90 },
   minimum_size: 40,
   acres_per_site: 40,
+  report_months: 12,
 }
 
 // Lists each portion as "label acres sites", in the order of the labels.

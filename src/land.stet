@@ -7,7 +7,11 @@ import ./refusal { Refusal }
 
 // House sites belong to a portion and not to the parcel, so that they lapse with the agreement
 // that granted them, and a merger can't move them onto another agreement's land.
-pub data Portion { acres: Area, sites: Size }
+pub data Portion {
+  acres: Area,
+  sites: Size,
+  reported: Date,  // Its last farming report, or its enrollment if there's been none since.
+}
 
 // Returns the house sites that go with some of a portion's acres, to the nearest whole site.
 pub fn Portion.sites_with(self, acres: Area) -> Size {
@@ -27,6 +31,17 @@ pub spec fn Land.acres_under(self, cover: Cover) -> Int {
 
 pub spec fn Land.sites_under(self, cover: Cover) -> Int {
   if @portions.get(cover) is some(portion) { portion.sites } else { 0 }
+}
+
+pub spec fn Land.has_no_report_after(self, cover: Cover, day: Date) -> Bool {
+  @portions.get(cover) is some(portion) and portion.reported <= day
+}
+
+// Each portion was last reported when the parent's portion was.
+pub spec fn Land.has_reports_of(self, parent: Land) -> Bool {
+  every cover, portion in @portions {
+    parent.portions.get(cover) is some(source) and portion.reported == source.reported
+  }
 }
 
 pub spec fn Land.protected_units(self, day: Date) -> Int {
@@ -86,12 +101,26 @@ fn Land.labels(self) -> List<Text> { @portions.keys().map(cover => cover.label()
 pub fn Land.add(edit self, cover: Cover, portion: Portion) {
   claim @acres_under(cover) == (old self).acres_under(cover) + portion.acres.units
   claim @sites_under(cover) == (old self).sites_under(cover) + portion.sites
+
+  // Land that's joined goes by the older of its two reports.
+  claim @portions.get(cover) is some(joined)
+    and (joined.reported == portion.reported
+      or (old @portions).get(cover)?.reported == joined.reported)
+  claim every day: Date {
+    @has_no_report_after(cover, day)
+      == ((old self).has_no_report_after(cover, day) or portion.reported <= day)
+  }
+
   claim every other: Cover {
     other == cover or @portions.get(other) == (old @portions).get(other)
   }
 
   @portions[cover] = if @portions.get(cover) is some(held) {
-    Portion { acres: held.acres + portion.acres, sites: held.sites + portion.sites }
+    Portion {
+      acres: held.acres + portion.acres,
+      sites: held.sites + portion.sites,
+      reported: if portion.reported < held.reported { portion.reported } else { held.reported },
+    }
   } else {
     portion
   }
@@ -103,7 +132,27 @@ pub fn Land.add_all(edit self, other: Land) {
       and @sites_under(cover) == (old self).sites_under(cover) + other.sites_under(cover)
   }
 
-  for cover, portion in other.portions { @add(cover, portion) }
+  claim every cover: Cover {
+    every day: Date {
+      @has_no_report_after(cover, day)
+        == ((old self).has_no_report_after(cover, day) or other.has_no_report_after(cover, day))
+    }
+  }
+
+  for cover, portion in other.portions {
+    invariant every each: Cover {
+      if other.portions.has(each) and not _rest.has(each) {
+        every day: Date {
+          @has_no_report_after(each, day)
+            == ((old self).has_no_report_after(each, day) or other.has_no_report_after(each, day))
+        }
+      } else {
+        @portions.get(each) == (old @portions).get(each)
+      }
+    }
+
+    @add(cover, portion)
+  }
 }
 
 // Takes some acres and house sites out of a portion, and returns them.
@@ -113,7 +162,8 @@ pub fn Land.split_off(edit self, cover: Cover, acres: Area, sites: Size) -> Port
 
   claim succeeds == ((acres_kept > 0 and sites_kept >= 0) or (acres_kept == 0 and sites_kept == 0))
   claim if fails { identical(self, old self) }
-  claim if succeeds { result.acres == acres and result.sites == sites }
+  claim if succeeds { result == Portion { ..(old @portions)[cover], acres, sites } }
+  claim if @portions.get(cover) is some(kept) { kept.reported == (old @portions)[cover].reported }
   claim if succeeds {
     @acres_under(cover) == acres_kept and @sites_under(cover) == sites_kept
   }
@@ -151,4 +201,20 @@ pub fn Land.use_site(edit self, cover: Cover) -> Bool {
   if portion.sites == 0 { return false }
   portion.sites -= 1
   true
+}
+
+pub fn Land.mark_reported(edit self, day: Date) {
+  for _, edit portion in @portions { portion.reported = day }
+}
+
+// Returns the last day to file the next farming report. That's none if no land is protected on
+// `day`, or if it's past the end of the calendar.
+pub fn Land.report_due(self, day: Date, months: Int) -> Date? {
+  reports = @portions.filter_map((cover, portion) => if cover.protects_on(day) {
+    portion.reported
+  } else {
+    none
+  })
+
+  (try reports.min()).plus_months(months)
 }

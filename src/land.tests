@@ -7,10 +7,10 @@ const ending = Cover.ending(a1, date("2030-01-01"))
 
 fn mixed_land() -> Land {
   var land = Land.new()
-  land.add(renewing, Portion { acres: 60, sites: 1 })
-  land.add(ending, Portion { acres: 50.5, sites: 1 })
-  land.add(:open, Portion { acres: 5, sites: 0 })
-  land.add(renewing, Portion { acres: 40, sites: 1 })
+  land.add(renewing, Portion { acres: 60, sites: 1, reported: a1.start })
+  land.add(ending, Portion { acres: 50.5, sites: 1, reported: a1.start })
+  land.add(:open, Portion { acres: 5, sites: 0, reported: a1.start })
+  land.add(renewing, Portion { acres: 40, sites: 1, reported: a1.start })
   land
 }
 

@@ -15,6 +15,9 @@ pub data Tract { acres: Area, portion: Text? = none }
 // follow the acreage.
 pub type Noticed = whole | tract(Tract, sites: Size?)
 
+// What a farming report says about a parcel's protected land.
+pub type LandUse = farmed | idle
+
 pub spec fn acres_under(parcels: Map<Text, Parcel>, cover: Cover) -> Int {
   parcels.values().sum(parcel => parcel.land.acres_under(cover))
 }
@@ -23,9 +26,9 @@ pub spec fn sites_under(parcels: Map<Text, Parcel>, cover: Cover) -> Int {
   parcels.values().sum(parcel => parcel.land.sites_under(cover))
 }
 
-pub fn Parcel.new(owner: Str, acres: Area) -> Parcel {
+pub fn Parcel.new(owner: Str, acres: Area, day: Date) -> Parcel {
   var land = Land.new()
-  land.add(:open, Portion { acres, sites: 0 })
+  land.add(:open, Portion { acres, sites: 0, reported: day })
   Parcel { owner, land }
 }
 
@@ -55,7 +58,8 @@ pub fn Parcel.enroll(edit self, agreement: Agreement, tract: Tract?, acres_per_s
   }
 
   if acres == 0 { fail Refusal.already_protected }
-  land.add(:renewing(agreement), Portion { acres, sites: acres.units / acres_per_site.units })
+  sites = acres.units / acres_per_site.units
+  land.add(:renewing(agreement), Portion { acres, sites, reported: agreement.start })
   @land = land
 }
 
@@ -152,6 +156,12 @@ pub fn Parcel.permit_house(edit self, cover: Cover, flag: Breach) {
   }
 
   if cover.protects_on(flag.date) and not @land.use_site(cover) { @breaches.add(flag) }
+}
+
+// Records a farming report. `flag` is the breach to add if protected land is lying idle.
+pub fn Parcel.report(edit self, use: LandUse, flag: Breach) {
+  @land.mark_reported(flag.date)
+  if use is :idle and @land.protected_acres(flag.date) > 0 { @breaches.add(flag) }
 }
 
 // Closes this parcel's open breaches of one kind.

@@ -10,7 +10,7 @@ fn Parcel.notice_on(edit self, day: Str, noticed: Noticed) {
 
 // A farm that was enrolled in two stages, with its yard left out.
 fn farm() -> Parcel {
-  var parcel = Parcel.new("Ada", 205)
+  var parcel = Parcel.new("Ada", 205, date("2009-01-01"))
   parcel.enroll_on("2010-01-01", "A1", Tract { acres: 120 })
   parcel.enroll_on("2012-07-01", "A2", Tract { acres: 79.999, portion: "open" })
   parcel

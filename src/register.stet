@@ -5,7 +5,7 @@ import ./agreement { Agreement, Cover }
 import ./breach { Breach, Kind }
 import ./division { Share }
 import ./land { Land }
-import ./parcel { Noticed, Parcel, Tract, acres_under, sites_under }
+import ./parcel { LandUse, Noticed, Parcel, Tract, acres_under, sites_under }
 import ./refusal { Refusal }
 import ./terms { Terms }
 
@@ -17,6 +17,7 @@ pub type Event =
   | divide(parcel: Text, List<Share>)
   | merge(parcels: List<Text>, into: Text)
   | permit(parcel: Text, portion: Text?)
+  | report(parcel: Text, LandUse)
   | resolve(parcel: Text, Kind)
 
 pub data Entry { date: Date, event: Event }
@@ -64,7 +65,7 @@ pub fn Register.record(edit self, entry: Entry) fails Refusal {
   number = @entries + 1
   if @latest is some(latest) and day < latest { fail Refusal.out_of_order(latest) }
   match entry.event {
-    :add(name, acres, owner) => @add(name, acres, owner)
+    :add(name, acres, owner) => @add(name, acres, owner, day)
     :enroll(name, agreement, tract) =>
       @enroll(name, Agreement { name: agreement, start: day }, tract)
     :sell(name, buyer) => @parcel(name).owner = buyer
@@ -79,6 +80,8 @@ pub fn Register.record(edit self, entry: Entry) fails Refusal {
       cover = permitted.land.find(portion)
       permitted.permit_house(cover, Breach { entry: number, date: day, parcel: name, kind: :house })
     }
+    :report(name, use) =>
+      @parcel(name).report(use, Breach { entry: number, date: day, parcel: name, kind: :farming })
     :resolve(name, kind) => @parcel(name).resolve(kind)
   }
 
@@ -90,10 +93,10 @@ fn Register.parcel(self, name: Str) -> edit Parcel fails Refusal {
   @parcels.get(name) else fail Refusal.unknown_parcel(name)
 }
 
-fn Register.add(edit self, name: Str, acres: Area, owner: Str) fails Refusal {
+fn Register.add(edit self, name: Str, acres: Area, owner: Str, day: Date) fails Refusal {
   if @parcels.has(name) { fail Refusal.parcel_exists(name) }
   if acres > max_acres - @acres_added { fail Refusal.too_much_land }
-  @parcels[name] = Parcel.new(owner, acres)
+  @parcels[name] = Parcel.new(owner, acres, day)
   @acres_added += acres
 }
 
@@ -114,10 +117,12 @@ fn Register.divide(edit self, name: Str, shares: [Share], entry: Int, day: Date)
   claim if fails { identical(self, old self) }
   claim same_totals(was, @parcels)
 
-  // Each piece keeps its parent's breaches, and is flagged if it's protected and too small.
+  // Each piece keeps its parent's reports and breaches, and is flagged if it's protected and too
+  // small.
   claim if succeeds {
     was.has(name) and every share in shares {
       @parcels.get(share.parcel) is some(piece)
+        and piece.land.has_reports_of(was[name].land)
         and piece.breaches.has_all(was[name].breaches)
         and if piece.land.is_undersized(day, @terms.minimum_size) {
           piece.breaches.has(Breach { entry, date: day, parcel: share.parcel, kind: :division })
@@ -181,6 +186,14 @@ fn Register.merge(edit self, names: [Text], into: Str) fails Refusal {
     }
   }
 
+  claim if succeeds {
+    every name in names {
+      every cover, portion in (old @parcels)[name].land.portions {
+        @parcels[into].land.has_no_report_after(cover, portion.reported)
+      }
+    }
+  }
+
   [first, _, ..] = names else fail Refusal.too_few_parcels
   owner = @parcel(first).owner
   var seen = Set<Text>()
@@ -195,6 +208,16 @@ fn Register.merge(edit self, names: [Text], into: Str) fails Refusal {
 
   var merged = Parcel { owner, land: Land.new() }
   for at, name in names {
+    invariant every name_left, parcel in @parcels {
+      identical((old @parcels).get(name_left), parcel)
+    }
+
+    invariant every done in 0..at {
+      every cover, portion in (old @parcels)[names[done]].land.portions {
+        merged.land.has_no_report_after(cover, portion.reported)
+      }
+    }
+
     invariant if @parcels.has(into) { names[at..].has(into) }
     invariant every cover: Cover {
       acres_under(@parcels, cover) + merged.land.acres_under(cover)

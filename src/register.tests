@@ -8,6 +8,10 @@ fn Register.flags(self, name: Str) -> List<Text> {
   @parcels[name].breaches.map(breach => "{breach.kind} on {breach.parcel}")
 }
 
+fn Register.report_due(self, name: Str, day: Str) -> Date? {
+  @parcels[name].land.report_due(date(day), board_terms.report_months)
+}
+
 fn gets(parcel: Str, acres: Area, portion: Text? = none) -> Share {
   Share { parcel, tract: Tract { acres, portion } }
 }
@@ -168,4 +172,30 @@ test "resolving closes one kind of breach on one parcel" {
   register.on("2017-01-01", :resolve("b", :house))
   expect register.flags("a") == ["house on south"] and register.flags("b") == ["division on b"]
   expect register.on("2017-01-01", :resolve("b", :house)) fails :nothing_to_resolve(:house)
+}
+
+test "a report is due a year after the enrollment or the last report" {
+  var register = two_farms()
+  expect register.report_due("south", "2013-01-01") == date("2013-07-01")
+  register.on("2014-03-01", :report("south", :farmed))
+  expect register.report_due("south", "2014-03-01") == date("2015-03-01")
+  register.on("2014-03-01", :notice("south", :whole))
+  expect register.report_due("south", "2023-06-30") == date("2015-03-01")
+  expect register.report_due("south", "2023-07-01") is none
+}
+
+test "a merger can't hide an overdue report" {
+  var register = two_farms()
+  register.on("2015-01-01", :divide("north", [gets("a", 80), gets("b", 80)]))
+  register.on("2015-06-01", :report(each("a", "b"), :farmed))
+  register.on("2015-07-01", :merge(["a", "b"], "c"))
+  expect register.report_due("c", "2015-07-01") == date("2011-01-01")
+}
+
+test "idle land is a breach only if it's protected, and a later report doesn't close it" {
+  var register = two_farms()
+  register.on("2013-01-01", :add("wood", 100, "Ada"))
+  for name in ["north", "wood"] { register.on("2014-01-01", :report(name, :idle)) }
+  register.on("2015-01-01", :report("north", :farmed))
+  expect register.flags("north") == ["farming on north"] and register.flags("wood") == []
 }
