@@ -25,3 +25,13 @@ pub fn portions_of(land: Land) -> Text {
     .sorted()
     .join(", ")
 }
+
+// The same terms as `board_terms`, as the first five lines of a history.
+pub const terms_text = """
+  term: 10 years
+  exit notice: 90 days
+  minimum size: 40 acres
+  land per house site: 40 acres
+  farming report every: 12 months
+
+  """

@@ -1,0 +1,213 @@
+// Reads the board's terms and history from the text format that README.md describes.
+import time { Date }
+import ./acres { Acres, Area, max_acres }
+import ./agreement { Days, Renewal, Years }
+import ./breach { Kind }
+import ./division { Share }
+import ./parcel { LandUse, Tract }
+import ./register { Entry, Event }
+import ./terms { Months, Terms }
+
+// The lines are in date order, and those on the same day are in the order they were written.
+pub type History { pub readonly terms: Terms, pub readonly lines: List<Line> }
+pub data Line { number: Int, entry: Entry }
+
+pub data Mistake { line: Int?, message: Text }
+
+Mistake is Shown {
+  fn text(self) -> Text {
+    if @line is some(number) { "line {number}: {@message}" } else { @message }
+  }
+}
+
+// What's wrong with a line, before its number is attached.
+type Unreadable { message: Text }
+
+table Term       | title: Str             | unit: Str {
+  years          | "term"                 | "year"
+  notice_days    | "exit notice"          | "day"
+  minimum_size   | "minimum size"         | "acre"
+  acres_per_site | "land per house site"  | "acre"
+  report_months  | "farming report every" | "month"
+}
+
+table Verb | form: Str {
+  add      | "add PARCEL: N acres owned by OWNER"
+  enroll   | "enroll PARCEL as AGREEMENT[: N acres [of PORTION]]"
+  sell     | "sell PARCEL to OWNER"
+  notice   | "notice PARCEL[: N acres [of PORTION] [with N sites]]"
+  divide   | "divide PARCEL: PARCEL gets N acres [of PORTION] [with N sites], ..."
+  merge    | "merge PARCEL PARCEL ... into PARCEL"
+  permit   | "permit PARCEL [on PORTION]"
+  report   | "report PARCEL farmed|idle"
+  resolve  | "resolve PARCEL division|house|farming"
+}
+
+data Stated { line: Int, amount: Text }
+
+pub fn parse(text: Str) -> History fails Mistake {
+  var stated = Map<Term, Stated>(), lines = List<Line>()
+  for index, written in text.trim_prefix("\u{feff}").lines() {
+    line = written.trim()
+    if line.is_empty() or line.starts_with("#") { continue }
+    number = index + 1
+    {
+      if line[0].is_digit() {
+        lines.push(Line { number, entry: parse_entry(line) })
+      } else {
+        (term, amount) = parse_term(line)
+        if stated.has(term) {
+          fail Unreadable { message: "the {term.title} line is given twice" }
+        }
+
+        stated[term] = Stated { line: number, amount }
+      }
+    } catch e {
+      fail Mistake { line: number, message: e.message }
+    }
+  }
+
+  lines.sort_by(line => line.entry.date)
+  History { terms: terms_from(stated), lines }
+}
+
+fn parse_term(line: Str) -> (Term, Text) fails Unreadable {
+  (title, value) = line.cut(':')
+  term = Term.all.first_where(term => term.title == title.trim()) else fail Unreadable {
+    message: "expected a date, or one of {Term.all.map(term => term.title).join(", ")}",
+  }
+
+  if (value else "").words().list() is [amount, unit] and unit.trim_suffix("s") == term.unit {
+    return (term, amount)
+  }
+
+  fail Unreadable { message: "expected {term.title}: N {term.unit}s" }
+}
+
+fn terms_from(stated: Map<Term, Stated>) -> Terms fails Mistake {
+  Terms {
+    renewal: Renewal {
+      years: term_value(stated, :years, amount => Years.of(try amount.to_int())),
+      notice_days: term_value(stated, :notice_days, amount => Days.of(try amount.to_int())),
+    },
+    minimum_size: term_value(stated, :minimum_size, area_of),
+    acres_per_site: term_value(stated, :acres_per_site, area_of),
+    report_months: term_value(stated, :report_months, amount => Months.of(try amount.to_int())),
+  }
+}
+
+fn term_value<T: Plain>(stated: Map<Term, Stated>, term: Term, read: fn(Str) -> T?) -> T
+    fails Mistake {
+  given = stated.get(term)
+    else fail Mistake { line: none, message: "the terms need a line {term.title}: N {term.unit}s" }
+  read(given.amount) else fail Mistake {
+    line: given.line,
+    message: "{given.amount} {term.unit}s isn't allowed here",
+  }
+}
+
+fn area_of(amount: Str) -> Area? { Area.of(try Acres.read(amount)) }
+
+fn parse_entry(line: Str) -> Entry fails Unreadable {
+  words = line.words().list()
+  date = Date.parse(words[0])
+    else fail Unreadable { message: "{words[0]} isn't a date such as 2027-01-31" }
+  verb = Verb.from_name(words.get(1) else "")
+    else fail Unreadable { message: "expected one of {Verb.all.map(verb => verb.name).join(", ")}" }
+  event = parse_event(verb, words[2..].join(" "))
+    else fail Unreadable { message: "expected {verb.form}" }
+  Entry { date, event }
+}
+
+// Returns none if the words after the verb don't have its form.
+fn parse_event(verb: Verb, text: Str) -> Event? fails Unreadable {
+  (before_colon, details) = text.cut(':')
+  subject = before_colon.words().list()
+  words = text.words().list()
+  match verb {
+    :add => {
+      [name] = subject else return none
+      detail = (try details).words().list()
+      [amount, "acre" | "acres", "owned", "by", _, ..] = detail else return none
+      :add(new_name(name), parse_area(amount), detail[4..].join(" "))
+    }
+    :enroll => {
+      [name, "as", agreement] = subject else return none
+      tract: Tract? = if details is some(part) {
+        try parse_tract(part.words().list())
+      } else {
+        none
+      }
+
+      :enroll(name, new_name(agreement), tract)
+    }
+    :sell => {
+      [name, "to", _, ..] = words else return none
+      :sell(name, words[2..].join(" "))
+    }
+    :notice => {
+      [name] = subject else return none
+      part = details else return :notice(name, :whole)
+      (tract, sites) = try parse_tract_with_sites(part.words().list())
+      :notice(name, :tract(tract, sites))
+    }
+    :divide => {
+      [name] = subject else return none
+      var shares = List<Share>()
+      for part in (try details).split(',') { shares.push(try parse_share(part.words().list())) }
+      :divide(name, shares)
+    }
+    :merge => {
+      [.., "into", into] = words else return none
+      :merge(words[..words.size - 2].map(name => Text(name)), new_name(into))
+    }
+    :permit => match words {
+      [name] => :permit(name, none)
+      [name, "on", portion] => :permit(name, portion)
+      else => none
+    }
+    :report => {
+      [name, use] = words else return none
+      :report(name, try LandUse.from_name(use))
+    }
+    :resolve => {
+      [name, kind] = words else return none
+      :resolve(name, try Kind.from_name(kind))
+    }
+  }
+}
+
+fn parse_share(words: [Str]) -> Share? fails Unreadable {
+  [name, "gets", ..] = words else return none
+  (tract, sites) = try parse_tract_with_sites(words[2..])
+  Share { parcel: new_name(name), tract, sites }
+}
+
+fn parse_tract_with_sites(words: [Str]) -> (Tract, Size?)? fails Unreadable {
+  [.., "with", count, "site" | "sites"] = words else return (try parse_tract(words), none)
+  sites = Size.of(try count.to_int()) else return none
+  (try parse_tract(words[..words.size - 3]), sites)
+}
+
+fn parse_tract(words: [Str]) -> Tract? fails Unreadable {
+  match words {
+    [amount, "acre" | "acres"] => Tract { acres: parse_area(amount) }
+    [amount, "acre" | "acres", "of", portion] => Tract { acres: parse_area(amount), portion }
+    else => none
+  }
+}
+
+fn parse_area(amount: Str) -> Area fails Unreadable {
+  area_of(amount) else fail Unreadable {
+    message: "{amount} isn't an acreage from 0.001 to {max_acres.to_int(:down)}, with at most three decimals",
+  }
+}
+
+// A later line couldn't refer to a name that had the format's own punctuation in it.
+fn new_name(name: Str) -> Text fails Unreadable {
+  if name.has(',') or name.has(':') {
+    fail Unreadable { message: "a name can't have a comma or a colon in it" }
+  }
+
+  name
+}

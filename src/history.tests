@@ -1,0 +1,67 @@
+import ./helpers { board_terms, terms_text }
+
+fn event_of(words: Str) -> Event { parse("{terms_text}2020-01-01 {words}").lines[0].entry.event }
+
+fn mistake_in(text: Str) -> Text {
+  _ = parse(text) catch e { return "{e}" }
+  "no mistake"
+}
+
+test "the terms are read, whatever the line endings" {
+  expect parse(terms_text).terms == board_terms
+  expect parse("\u{feff}# Notes\r\n\r\n" + terms_text.replace("\n", " \r\n")).terms == board_terms
+}
+
+test "each kind of entry is read" {
+  expect event_of("add 7-1:  80.125 acres owned by Pat O'Neil, Jr.")
+    == :add("7-1", 80.125, "Pat O'Neil, Jr.")
+  expect event_of("enroll a as A1") == :enroll("a", "A1", none)
+  expect event_of("enroll a as A1: 1 acre of open")
+    == :enroll("a", "A1", Tract { acres: 1, portion: "open" })
+  expect event_of("sell a to Trust #2: Lind") == :sell("a", "Trust #2: Lind")
+  expect event_of("notice a") == :notice("a", :whole)
+  expect event_of("notice a: 5 acres with 1 site") == :notice("a", :tract(Tract { acres: 5 }, 1))
+  expect event_of("divide a: b gets 5 acres, c gets 6 acres of A1/2030 with 0 sites")
+    == :divide("a", [
+      Share { parcel: "b", tract: Tract { acres: 5 } },
+      Share { parcel: "c", tract: Tract { acres: 6, portion: "A1/2030" }, sites: 0 },
+    ])
+  expect event_of("merge a b c into d") == :merge(["a", "b", "c"], "d")
+  expect event_of("permit a") == :permit("a", none)
+    and event_of("permit a on A1") == :permit("a", "A1")
+  expect event_of("report a idle") == :report("a", :idle)
+  expect event_of("resolve a house") == :resolve("a", :house)
+}
+
+test "entries are put in date order, and keep their order within a day" {
+  history = parse("{terms_text}2021-01-01 notice a\n2020-01-01 notice b\n2020-01-01 notice a")
+  expect history.lines.map(line => line.number) == [7, 8, 6]
+}
+
+test "each term is given once, in its own unit" {
+  expect mistake_in("") == "the terms need a line term: N years"
+  expect mistake_in(terms_text + "term: 5 years") == "line 6: the term line is given twice"
+  expect mistake_in("exit notice: 3 months") == "line 1: expected exit notice: N days"
+  expect mistake_in(terms_text.replace("10 years", "0 years"))
+    == "line 1: 0 years isn't allowed here"
+  expect mistake_in("colour: green").starts_with("line 1: expected a date, or one of term, ")
+}
+
+test "a mistake in an entry gives its line and the form to use" {
+  expect mistake_in("2021-02-29 notice a") == "line 1: 2021-02-29 isn't a date such as 2027-01-31"
+  expect mistake_in("2021-02-28").starts_with("line 1: expected one of add, enroll, ")
+  expect mistake_in("\n2021-02-28 sell a to") == "line 2: expected sell PARCEL to OWNER"
+  expect mistake_in("2021-02-28 merge a b into c,d")
+    == "line 1: a name can't have a comma or a colon in it"
+}
+
+test "a notice that can't be read is never taken to mean the whole parcel" {
+  line = each("notice a 5 acres", "notice a:", "notice a: 5", "notice a: 5 acres with -1 sites")
+  expect mistake_in("2021-02-28 {line}").starts_with("line 1: expected notice PARCEL")
+}
+
+test "an acreage is never rounded, zero or negative" {
+  amount = each("0", "-5", "1.0001", "1,200", "40000000001", "99999999999999999999")
+  expect mistake_in("2021-02-28 add a: {amount} acres owned by Ada")
+    .starts_with("line 1: {amount} isn't an acreage")
+}
