@@ -1,0 +1,96 @@
+// Where each parcel stands on a given day.
+import time { Date }
+import ./acres { Acres }
+import ./agreement { Cover }
+import ./breach { Breach }
+import ./history { History, Mistake }
+import ./land { Portion }
+import ./parcel { Parcel }
+import ./refusal { Refusal }
+import ./register { Register }
+import ./terms { Terms }
+
+pub data Standing { day: Date, terms: Terms, parcels: List<ParcelStanding> }
+
+pub data ParcelStanding {
+  name: Text,
+  owner: Text,
+  acres: Acres,
+  protected_acres: Acres,
+  sites_left: Int,
+  portions: List<PortionStanding>,
+  report: ReportStatus,
+  breaches: List<Breach>,  // The open ones, oldest first.
+}
+
+pub data PortionStanding { label: Text, acres: Acres, sites_left: Int, protection: Protection }
+
+pub type Protection =
+  | not_enrolled
+  | renewing(earliest_end: Date?)  // When a notice given that day would end it.
+  | ends(Date)
+  | ended(Date)
+
+pub type ReportStatus = not_needed | due(Date) | overdue(Date)
+
+pub fn ParcelStanding.needs_attention(self) -> Bool {
+  not @breaches.is_empty() or @report is :overdue(_)
+}
+
+// Lists the parcels by name. A register can't look back to before its last entry.
+pub fn of_register(register: Register, day: Date) -> Standing fails Refusal {
+  if register.latest is some(latest) and day < latest { fail Refusal.out_of_order(latest) }
+  var parcels = register.parcels.map((name, parcel) => of_parcel(name, parcel, register.terms, day))
+  parcels.sort_by(parcel => parcel.name[..])
+  Standing { day, terms: register.terms, parcels }
+}
+
+// Counts the entries up to and including `day`. Later ones are still checked for mistakes.
+pub fn of_history(history: History, day: Date) -> Standing fails Mistake {
+  var register = Register.new(history.terms)
+  counted = history.lines.partition_point(line => line.entry.date <= day)
+  for line in history.lines[..counted] { record_line(edit register, line) }
+  standing = of_register(register, day) catch _ { panic("no entry so far is after that day") }
+  for line in history.lines[counted..] { record_line(edit register, line) }
+  standing
+}
+
+fn record_line(edit register: Register, line: history.Line) fails Mistake {
+  register.record(line.entry) catch e { fail Mistake { line: line.number, message: "{e}" } }
+}
+
+fn of_parcel(name: Str, parcel: Parcel, terms: Terms, day: Date) -> ParcelStanding {
+  var portions =
+    parcel.land.portions.map((cover, portion) => of_portion(cover, portion, terms, day))
+  portions.sort_by(portion => (portion.protection is :not_enrolled, portion.label[..]))
+  var breaches = parcel.breaches.keys()
+  breaches.sort_by(breach => (breach.entry, breach.parcel[..]))
+  report: ReportStatus = match parcel.land.report_due(day, terms.report_months) {
+    none => :not_needed
+    some(due) if day <= due => :due(due)
+    some(due) => :overdue(due)
+  }
+
+  ParcelStanding {
+    name,
+    owner: parcel.owner,
+    acres: parcel.land.acres(),
+    protected_acres: parcel.land.protected_acres(day),
+    sites_left: parcel.land.sites_left(day),
+    portions,
+    report,
+    breaches,
+  }
+}
+
+fn of_portion(cover: Cover, portion: Portion, terms: Terms, day: Date) -> PortionStanding {
+  is_protected = cover.protects_on(day)
+  protection: Protection = match cover {
+    :open => :not_enrolled
+    :renewing(agreement) => :renewing(agreement.end_after_notice(day, terms.renewal))
+    :ending(_, end) => if is_protected { :ends(end) } else { :ended(end) }
+  }
+
+  sites_left = if is_protected { portion.sites } else { 0 }
+  PortionStanding { label: cover.label(), acres: portion.acres, sites_left, protection }
+}
