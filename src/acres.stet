@@ -7,10 +7,11 @@ pub const max_acres: Acres = 40_000_000_000
 // The size of some real piece of land.
 pub type Area = Acres where 0 < it <= max_acres
 
-// Writes "1 acre" or "1200.5 acres", with no separators, so that it can be copied into a history.
+// Writes 1200.5 with no separators, so that it can be copied into a history.
+pub fn number(acres: Acres) -> Text { acres.text().without_trailing_zeros() }
+
 pub fn in_words(acres: Acres) -> Text {
-  number = acres.text().without_trailing_zeros()
-  if acres == 1 { "1 acre" } else { "{number} acres" }
+  if acres == 1 { "1 acre" } else { "{number(acres)} acres" }
 }
 
 expect in_words(1) == "1 acre"
