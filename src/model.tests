@@ -1,0 +1,239 @@
+// Compares whole histories with a model that follows each ten-acre field on its own, and renews its
+// agreement a year at a time. The model shares no logic with the library.
+import random
+import time { Date }
+import ./helpers { date, terms_text }
+import ./history
+import ./standing { ParcelStanding }
+
+data Field {
+  parcel: Text,
+  agreement: Text? = none,
+  start: Date,
+  years: Int = 0,  // How long the agreement runs from its start, as renewed so far.
+  notice: Date? = none,
+  reported: Date,
+  has_site: Bool = false,
+}
+
+fn years_after(day: Date, years: Int) -> Date { day.plus_months(12 * years) else panic("in range") }
+
+// Makes the renewals that fall due by `day`. A notice stops those that are at least 90 days later.
+fn Field.renew_until(edit self, day: Date) {
+  loop {
+    anniversary = years_after(@start, @years - 9)
+    if anniversary > day { return }
+    if @notice is some(given) and time.days_between(given, anniversary) >= 90 { return }
+    @years += 1
+  }
+}
+
+fn Field.is_protected(self, day: Date) -> Bool {
+  @agreement is not none and day < years_after(@start, @years)
+}
+
+fn Field.label(self) -> Text {
+  agreement = @agreement else return "open"
+  given = @notice else return agreement
+  var later = copy self
+  later.renew_until(years_after(given, 2))
+  "{agreement}/{@start.year + later.years}"
+}
+
+data Model {
+  rng: random.Rng,
+  day: Date,
+  fields: List<Field> = [],
+  owners: Map<Text, Text> = Map(),
+  breaches: Map<Text, Set<Text>> = Map(),
+  lines: List<Text> = [],
+}
+
+fn Model.write(edit self, entry: Str) { @lines.push("{@day} {entry}") }
+
+fn Model.in_parcel(self, parcel: Str) -> List<Int> {
+  List.filled_by(@fields.size, at => at).filter(at => @fields[at].parcel == parcel)
+}
+
+fn Model.tract(self, fields: [Int]) -> Text {
+  sites = fields.count(at => @fields[at].has_site)
+  "{10 * fields.size} acres of {@fields[fields[0]].label()} with {sites} sites"
+}
+
+fn Model.protected_fields(self, parcel: Str) -> Int {
+  @in_parcel(parcel).count(at => @fields[at].is_protected(@day))
+}
+
+fn Model.flag(edit self, parcel: Str, kind: Str) {
+  @breaches[parcel].add("{kind} {parcel} {@day} {@lines.size}")
+}
+
+fn Model.add(edit self) {
+  parcel = "p{@lines.size}"
+  size = 1 + @rng.below(16)
+  @fields.grow_by(size, Field { parcel, start: @day, reported: @day })
+  @owners[parcel] = "Ada"
+  @breaches[parcel] = Set()
+  @write("add {parcel}: {10 * size} acres owned by Ada")
+}
+
+fn Model.enroll(edit self, parcel: Str) {
+  free = @in_parcel(parcel).filter(at => not @fields[at].is_protected(@day))
+  if free.is_empty() { return }
+  agreement = "A{@lines.size}"
+  for index, at in free {
+    @fields[at] = Field {
+      parcel,
+      agreement,
+      start: @day,
+      years: 10,
+      reported: @day,
+      has_site: index % 4 == 3,
+    }
+  }
+
+  @write("enroll {parcel} as {agreement}")
+}
+
+fn Model.give_notice(edit self, parcel: Str) {
+  var named = @in_parcel(parcel)
+    .filter(at => @fields[at].agreement is not none and @fields[at].notice is none)
+  if named.is_empty() { return }
+  if @rng.below(2) == 0 {
+    @write("notice {parcel}")
+  } else {
+    agreement = @fields[named[@rng.below(named.size)]].agreement
+    named.retain(at => @fields[at].agreement == agreement)
+    named.truncate(1 + @rng.below(named.size))
+    @write("notice {parcel}: {@tract(named)}")
+  }
+
+  for at in named { @fields[at].notice = @day }
+}
+
+fn Model.divide(edit self, parcel: Str) {
+  fields = @in_parcel(parcel)
+  names: List<Text> = [parcel, "p{@lines.size}a", "p{@lines.size}b"]
+  var pieces = Map<Text, List<Int>>()
+  for at in fields { pieces.get_or_insert(names[@rng.below(3)], []).push(at) }
+  if pieces.size < 2 { return }
+
+  var shares = List<Text>()
+  for piece, given in pieces {
+    for _, tract in given.group_by(at => @fields[at].label()) {
+      shares.push("{piece} gets {@tract(tract)}")
+    }
+  }
+
+  @write("divide {parcel}: {shares.join(", ")}")
+  owner = @owners.swap_remove(parcel) else panic("it exists")
+  inherited = @breaches[parcel]
+  for piece, given in pieces {
+    for at in given { @fields[at].parcel = piece }
+  }
+
+  for piece, _ in pieces {
+    @owners[piece] = owner
+    @breaches[piece] = inherited
+    if 0 < @protected_fields(piece) < 4 { @flag(piece, "division") }
+  }
+}
+
+fn Model.merge(edit self, parcel: Str, other: Str) {
+  if parcel == other or @owners[parcel] != @owners[other] { return }
+  for edit field in @fields {
+    if field.parcel == other { field.parcel = parcel }
+  }
+
+  _ = @owners.swap_remove(other)
+  @breaches[parcel] = @breaches[parcel].union(@breaches[other])
+  @write("merge {other} {parcel} into {parcel}")
+}
+
+fn Model.permit(edit self, parcel: Str) {
+  fields = @in_parcel(parcel)
+  plot = @fields[fields[@rng.below(fields.size)]]
+  @write("permit {parcel} on {plot.label()}")
+  if not plot.is_protected(@day) { return }
+  match fields.first_where(at => @fields[at].has_site and @fields[at].label() == plot.label()) {
+    some(at) => @fields[at].has_site = false
+    none => @flag(parcel, "house")
+  }
+}
+
+fn Model.report(edit self, parcel: Str) {
+  use = if @rng.below(4) == 0 { "idle" } else { "farmed" }
+  @write("report {parcel} {use}")
+  for at in @in_parcel(parcel) { @fields[at].reported = @day }
+  if use == "idle" and @protected_fields(parcel) > 0 { @flag(parcel, "farming") }
+}
+
+fn Model.resolve(edit self, parcel: Str) {
+  breach = @breaches[parcel].keys().first() else return
+  kind = breach.cut(' ').0
+  @breaches[parcel].retain(open => not open.starts_with(kind))
+  @write("resolve {parcel} {kind}")
+}
+
+fn Model.step(edit self) {
+  @day = @day.plus_days(@rng.below(3) * @rng.below(200)) else panic("in range")
+  for edit field in @fields {
+    if field.agreement is not none { field.renew_until(@day) }
+  }
+
+  parcels = @owners.keys()
+  if parcels.size < 2 { return @add() }
+  parcel = parcels[@rng.below(parcels.size)]
+  match @rng.below(12) {
+    0 => @add()
+    1 | 2 => @enroll(parcel)
+    3 => @give_notice(parcel)
+    4 => @divide(parcel)
+    5 | 6 | 7 => @merge(parcel, parcels[@rng.below(parcels.size)])
+    8 => @permit(parcel)
+    9 => @report(parcel)
+    10 => @resolve(parcel)
+    else => {
+      @owners[parcel] = if @rng.below(3) == 0 { "Bo" } else { "Ada" }
+      @write("sell {parcel} to {@owners[parcel]}")
+    }
+  }
+
+  // Fields that share a portion go by its oldest report.
+  for _, portion in List
+      .filled_by(@fields.size, at => at)
+      .group_by(at => (@fields[at].parcel, @fields[at].label())) {
+    oldest = portion.map(at => @fields[at].reported).min() else panic("a group isn't empty")
+    for at in portion { @fields[at].reported = oldest }
+  }
+}
+
+fn Model.expect_parcel(self, found: ParcelStanding) {
+  fields = @in_parcel(found.name).map(at => @fields[at])
+  protected = fields.filter(field => field.is_protected(@day))
+  expect found.owner == @owners[found.name]
+  expect found.acres.units == 10_000 * fields.size
+  expect found.protected_acres.units == 10_000 * protected.size
+  expect found.sites_left == protected.count(field => field.has_site)
+  expect found.portions.map(portion => (portion.label, portion.acres.units)).sorted()
+    == fields
+      .group_by(field => field.label())
+      .map((label, group) => (label, 10_000 * group.size))
+      .sorted()
+  expect found.breaches
+      .map(breach => "{breach.kind} {breach.parcel} {breach.date} {breach.entry}")
+      .sorted()
+    == @breaches[found.name].keys().sorted()
+  expect (found.report is :overdue(_))
+    == protected.any(field => years_after(field.reported, 1) < @day)
+}
+
+test "random histories agree with the model" {
+  var model = Model { rng: random.new(each(0..40)), day: date("2000-02-29") }
+  for _ in 0..10 {
+    for _ in 0..15 { model.step() }
+    found = standing.of_history(history.parse(terms_text + model.lines.join("\n")), model.day)
+    expect found.parcels.map(parcel => parcel.name) == model.owners.keys().sorted()
+    for parcel in found.parcels { model.expect_parcel(parcel) }
+  }
+}
