@@ -1,0 +1,45 @@
+#!/bin/sh
+# Runs the built program on far more parcels than a county has, and on one very wide parcel.
+set -eu
+
+terms() { sed -n '1,6p' "$(dirname "$0")/../examples/valley.txt"; }
+
+expect_totals() {
+  "$PROGRAM" "$1" --on 2027-01-07 > out
+  printf '%s\nNeeding attention: %s\n' "$2" "$3" > expected
+  tail -n 2 out | diff expected -
+}
+
+# Each farm has eight entries, and ends as one parcel that inherits a flagged division.
+terms > county
+awk 'BEGIN {
+  for (i = 0; i < 50000; i++) {
+    print "2000-01-01 add p" i ": 160 acres owned by Ada"
+    print "2000-01-01 enroll p" i " as A" i
+    print "2005-01-01 divide p" i ": a" i " gets 130 acres, b" i " gets 30 acres"
+    print "2006-01-01 notice b" i
+    print "2007-01-01 permit a" i
+    print "2008-01-01 merge a" i " b" i " into c" i
+    print "2009-01-01 sell c" i " to Bo"
+    print "2026-06-01 report c" i " farmed"
+  }
+}' >> county
+expect_totals county '50,000 parcels: 8000000 acres, 6500000 protected, 100,000 house sites left' 50000
+
+# Merges 2,000 agreements into one parcel, gives notice on each in turn, and divides it again.
+terms > wide
+awk 'BEGIN {
+  n = 2000
+  for (i = 0; i < n; i++) {
+    print "2026-06-01 add p" i ": 40 acres owned by Ada"
+    print "2026-06-01 enroll p" i " as A" i
+  }
+  printf "2026-06-02 merge"
+  for (i = 0; i < n; i++) printf " p%d", i
+  print " into all"
+  for (i = 0; i < n; i++) print "2026-06-03 notice all: 40 acres of A" i
+  printf "2026-06-04 divide all:"
+  for (i = 0; i < n; i++) printf "%s q%d gets 40 acres of A%d/2036", (i ? "," : ""), i, i
+  print ""
+}' >> wide
+expect_totals wide '2,000 parcels: 80000 acres, 80000 protected, 2,000 house sites left' 0
