@@ -85,6 +85,21 @@ pub fn Parcel.give_notice(edit self, noticed: Noticed, day: Date, renewal: Renew
     }
   }
 
+  // A renewing portion that isn't named keeps its acres and its house sites.
+  claim if noticed is :tract(tract, _) and tract.portion is some(label) {
+    every agreement: Agreement {
+      spec cover = Cover.renewing(agreement)
+      agreement.name == label
+        or (@land.acres_under(cover) == was.acres_under(cover)
+          and @land.sites_under(cover) == was.sites_under(cover))
+    }
+  }
+
+  // A notice on a whole parcel leaves none of it renewing.
+  claim if succeeds and noticed is :whole {
+    every agreement: Agreement { @land.acres_under(:renewing(agreement)) == 0 }
+  }
+
   // A notice on a tract leaves every other acre renewing.
   claim if noticed is :tract(tract, _) {
     every cover: Cover {
@@ -99,6 +114,12 @@ pub fn Parcel.give_notice(edit self, noticed: Noticed, day: Date, renewal: Renew
     :whole => {
       if not land.portions.any((cover, _) => cover is :renewing(_)) { fail Refusal.not_renewing }
       for cover, portion in @land.portions {
+        invariant every each: Agreement {
+          spec renewing = Cover.renewing(each)
+          land.acres_under(renewing)
+            == if _rest.has(renewing) { was.acres_under(renewing) } else { 0 }
+        }
+
         :renewing(agreement) = cover else continue
         stop_renewing(edit land, agreement, portion.acres, portion.sites, day, renewal)
       }
