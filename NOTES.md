@@ -15,3 +15,16 @@ SPEC.md is a short brief. These are the readings that the board should confirm.
 5. A division is flagged whenever it leaves a protected piece below the minimum size.
 6. No sale, division or merger hides a breach or an overdue farming report.
 7. An entry that's refused changes nothing.
+
+## Other rules
+- An end date is the first day without protection. An agreement from February 29 renews and ends on February 28 in a common year.
+- An exit notice can't be withdrawn. The land can be enrolled again once its protection has ended.
+- An enrollment grants one house site for each whole multiple of the land per site. Houses built before it don't count against them.
+- House sites that a deed doesn't place are shared by largest remainder. A tie goes to the piece written first, or to the land under notice.
+- A division that's too small, or a house with no site, is recorded and flagged, not refused, since it has already happened.
+- A breach stays open until it's resolved, even after a merger, a later report or the end of protection. Each piece of a division inherits it, and is resolved on its own.
+- A farming report covers the whole parcel, and the first is due a report period after enrollment. Merged land goes by its oldest report. An overdue report clears when one is filed, or when that land's protection ends.
+- Names and owners are compared exactly as spelled. A parcel's name is one word with no comma or colon, and is free again once the parcel is divided or merged. An agreement's name is used only once, has no slash, and isn't `open`.
+- Acreage has at most three decimals and is never rounded. The parcels can total at most 40 billion acres, and no agreement can end after 9999.
+- Entries after the day reported on don't count, but a mistake in one is still refused. Only the first mistake is reported.
+- Breaches don't change the command's exit code.

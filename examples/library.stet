@@ -1,0 +1,24 @@
+// Uses the library directly, with no history file.
+import time { Date }
+import /src/agreement { Renewal }
+import /src/register { Entry, Register }
+import /src/standing
+import /src/terms { Terms }
+
+fn new_year(year: Int) -> Date { Date.of(year, 1, 1) else panic("the year is in range") }
+
+fn main() {
+  var county = Register.new(Terms {
+    renewal: Renewal { years: 10, notice_days: 90 },
+    minimum_size: 40,
+    acres_per_site: 40,
+    report_months: 12,
+  })
+
+  county.record(Entry { date: new_year(2010), event: :add("101", 200, "Ada Reyes") })
+  county.record(Entry { date: new_year(2010), event: :enroll("101", "A1", none) })
+  county.record(Entry { date: new_year(2021), event: :notice("101", :whole) })
+  for parcel in standing.of_register(county, new_year(2027)).parcels {
+    Console.print("{parcel.name}: {parcel.protected_acres} acres, {parcel.sites_left} sites")
+  }
+}
