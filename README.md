@@ -71,7 +71,7 @@ Every other line is a date such as `2024-03-01`, and then one of these entries. 
 
 - A division or a merger leaves the county with exactly the same acres and house sites under each agreement and end date.
 - A sale changes one owner's name and nothing else.
-- An exit notice touches no other parcel. In its own parcel, land that has an end date keeps it, a renewing portion that isn't named keeps its acres and sites, and no more than the named acres stop renewing.
+- An exit notice touches no other parcel. In its own parcel, land that has an end date keeps it, a renewing portion that isn't named keeps its acres and sites, and the named portion loses no more than the named acres.
 - The end date that a notice gives is an anniversary of the agreement. It's never inside the first term, and at least a term less one year after the notice.
 - Every piece of a division with some protected land, but less than the minimum, is flagged.
 - Every successor of a division or a merger has its parents' open breaches, and none of its land counts as reported later than it was.
