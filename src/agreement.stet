@@ -14,7 +14,16 @@ pub data Agreement { name: Text, start: Date }
 // What binds a piece of land. The date in `ending` is its first day without protection.
 pub type Cover = open | renewing(Agreement) | ending(Agreement, Date)
 
+// What the claims mean by protected land: its agreement still renews, or has at least that day left
+// to run. Claims use this and not `protects_on`, so that a slip there can't change them too.
+pub spec fn Cover.is_in_force(self, day: Date) -> Bool {
+  self is :renewing(_)
+    or (self is :ending(_, end) and (end.year, end.month, end.day) > (day.year, day.month, day.day))
+}
+
 pub fn Cover.protects_on(self, day: Date) -> Bool {
+  claim result == @is_in_force(day)
+
   match self {
     :open => false
     :renewing(_) => true

@@ -4,6 +4,7 @@ import time { Date }
 import ./acres { Acres, Area }
 import ./agreement { Cover }
 import ./refusal { Refusal }
+import ./terms { Months }
 
 // House sites belong to a portion and not to the parcel, so that they lapse with the agreement
 // that granted them, and a merger can't move them onto another agreement's land.
@@ -44,9 +45,23 @@ pub spec fn Land.has_reports_of(self, parent: Land) -> Bool {
   }
 }
 
+pub spec fn Land.units(self) -> Int { @portions.entry_list().sum(entry => entry.value.acres.units) }
+
 pub spec fn Land.protected_units(self, day: Date) -> Int {
   @portions.entry_list()
-    .sum(entry => if entry.key.protects_on(day) { entry.value.acres.units } else { 0 })
+    .sum(entry => if entry.key.is_in_force(day) { entry.value.acres.units } else { 0 })
+}
+
+pub spec fn Land.protected_sites(self, day: Date) -> Int {
+  @portions.entry_list()
+    .sum(entry => if entry.key.is_in_force(day) { entry.value.sites } else { 0 })
+}
+
+// Some land that's protected on `day` needs a farming report by `due`.
+pub spec fn Land.needs_report_by(self, due: Date, day: Date, months: Months) -> Bool {
+  any cover, portion in @portions {
+    cover.is_in_force(day) and portion.reported.plus_months(months) == due
+  }
 }
 
 pub spec fn Land.is_undersized(self, day: Date, minimum: Area) -> Bool {
@@ -54,6 +69,8 @@ pub spec fn Land.is_undersized(self, day: Date, minimum: Area) -> Bool {
 }
 
 pub fn Land.acres(self) -> Acres {
+  claim result.units == @units()
+
   var total: Acres = 0
   for _, portion in @portions { total += portion.acres }
   total
@@ -71,6 +88,8 @@ pub fn Land.protected_acres(self, day: Date) -> Acres {
 }
 
 pub fn Land.sites_left(self, day: Date) -> Int {
+  claim result == @protected_sites(day)
+
   var total = 0
   for cover, portion in @portions {
     if cover.protects_on(day) { total += portion.sites }
@@ -209,7 +228,12 @@ pub fn Land.mark_reported(edit self, day: Date) {
 
 // Returns the last day to file the next farming report. That's none if no land is protected on
 // `day`, or if it's past the end of the calendar.
-pub fn Land.report_due(self, day: Date, months: Int) -> Date? {
+pub fn Land.report_due(self, day: Date, months: Months) -> Date? {
+  claim if result is some(first) { @needs_report_by(first, day, months) }
+  claim every due: Date {
+    if @needs_report_by(due, day, months) { result is some(first) and first <= due }
+  }
+
   reports = @portions.filter_map((cover, portion) => if cover.protects_on(day) {
     portion.reported
   } else {

@@ -39,7 +39,7 @@ pub fn Parcel.enroll(edit self, agreement: Agreement, tract: Tract?, acres_per_s
 
   // Enrolling again is no way to change the end date or the house sites of protected land.
   claim every cover: Cover {
-    if cover.protects_on(agreement.start) and cover != :renewing(agreement) {
+    if cover.is_in_force(agreement.start) and cover != :renewing(agreement) {
       @land.portions.get(cover) == (old @land).portions.get(cover)
     }
   }
@@ -169,8 +169,8 @@ pub fn Parcel.permit_house(edit self, cover: Cover, flag: Breach) {
   spec sites = (old @land).sites_under(cover)
 
   // A house on protected land always either uses up a site or is flagged.
-  claim if cover.protects_on(flag.date) and sites > 0 { @land.sites_under(cover) == sites - 1 }
-  claim if cover.protects_on(flag.date) and sites == 0 {
+  claim if cover.is_in_force(flag.date) and sites > 0 { @land.sites_under(cover) == sites - 1 }
+  claim if cover.is_in_force(flag.date) and sites == 0 {
     @breaches.has(flag)
   } else {
     @breaches == old @breaches
