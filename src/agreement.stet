@@ -41,6 +41,11 @@ pub fn Cover.label(self) -> Text {
   }
 }
 
+// The agreement renews on this date, unless a notice stops it.
+spec fn Agreement.has_anniversary(self, date: Date) -> Bool {
+  date.year > @start.year and @start.plus_months(12 * (date.year - @start.year)) == date
+}
+
 // Returns the day that protection ends if an exit notice is given on `notice`, or none if that's
 // past the end of the calendar.
 pub fn Agreement.end_after_notice(self, notice: Date, renewal: Renewal) -> Date? {
@@ -54,6 +59,23 @@ pub fn Agreement.end_after_notice(self, notice: Date, renewal: Renewal) -> Date?
   claim if result is some(end) {
     (end.year - (renewal.years - 1), end.month, @start.day)
       >= (notice.year, notice.month, notice.day)
+  }
+
+  // A renewal is stopped if, and only if, the notice comes at least the notice period before it.
+  claim if result is some(end) {
+    @has_anniversary(end) and every date: Date {
+      if @has_anniversary(date) {
+        (end.year < date.year + renewal.years)
+          == (time.days_between(notice, date) >= renewal.notice_days)
+      }
+    }
+  }
+
+  // There's an end date whenever the calendar has room for it.
+  claim every date: Date {
+    if @has_anniversary(date) and time.days_between(notice, date) >= renewal.notice_days {
+      result is not none or date.year + renewal.years - 1 > 9999
+    }
   }
 
   earliest_stop = try notice.plus_days(renewal.notice_days)
