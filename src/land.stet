@@ -14,8 +14,16 @@ pub data Portion {
   reported: Date,  // Its last farming report, or its enrollment if there's been none since.
 }
 
+// `sites` is less than one site away from these acres' exact share.
+pub spec fn Portion.is_fair_share(self, sites: Int, acres: Area) -> Bool {
+  (sites - 1) * @acres.units < @sites * acres.units < (sites + 1) * @acres.units
+}
+
 // Returns the house sites that go with some of a portion's acres, to the nearest whole site.
 pub fn Portion.sites_with(self, acres: Area) -> Size {
+  claim result <= @sites
+  claim if acres <= @acres { @is_fair_share(result, acres) }
+
   if acres >= @acres { return @sites }
   shares = decimal.split_by_weights(@sites, [acres.units, (@acres - acres).units])
     else panic("both weights are positive")
@@ -32,6 +40,14 @@ pub spec fn Land.acres_under(self, cover: Cover) -> Int {
 
 pub spec fn Land.sites_under(self, cover: Cover) -> Int {
   if @portions.get(cover) is some(portion) { portion.sites } else { 0 }
+}
+
+pub spec fn Land.reported(self, cover: Cover) -> Date? { @portions.get(cover)?.reported }
+
+// An entry names a portion by its label, which it may leave out if there's only one.
+pub spec fn Land.is_named(self, cover: Cover, label: Text?) -> Bool {
+  @portions.has(cover)
+    and if label is some(asked) { cover.label() == asked } else { @portions.size == 1 }
 }
 
 pub spec fn Land.has_no_report_after(self, cover: Cover, day: Date) -> Bool {
@@ -100,9 +116,9 @@ pub fn Land.sites_left(self, day: Date) -> Int {
 
 // Finds the portion with this label. The label may be left out if there's only one portion.
 pub fn Land.find(self, label: Text?) -> Cover fails Refusal {
-  claim if succeeds { @portions.has(result) }
-  claim if succeeds {
-    if label is some(asked) { result.label() == asked } else { @portions.size == 1 }
+  claim if succeeds { @is_named(result, label) }
+  claim if fails {
+    every cover: Cover { not @is_named(cover, label) }
   }
 
   covers = @portions.keys()

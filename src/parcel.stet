@@ -5,6 +5,7 @@ import ./agreement { Agreement, Cover, Renewal }
 import ./breach { Breach, Kind }
 import ./land { Land, Portion }
 import ./refusal { Refusal }
+import ./rules
 
 pub data Parcel { owner: Text, land: Land, breaches: Set<Breach> = Set() }
 
@@ -68,6 +69,7 @@ pub fn Parcel.give_notice(edit self, noticed: Noticed, day: Date, renewal: Renew
   spec was = old @land
 
   claim if fails { identical(self, old self) }
+  claim if succeeds { rules.is_noticed(old self, self, noticed, day, renewal) }
 
   // Land that already has an end date keeps it, and none becomes open land.
   claim every cover: Cover {
@@ -118,6 +120,11 @@ pub fn Parcel.give_notice(edit self, noticed: Noticed, day: Date, renewal: Renew
           spec renewing = Cover.renewing(each)
           land.acres_under(renewing)
             == if _rest.has(renewing) { was.acres_under(renewing) } else { 0 }
+        }
+
+        invariant land.portions.get(:open) == was.portions.get(:open)
+        invariant every each: Agreement {
+          rules.ends_stopped_land(was, land, each, each.end_after_notice(day, renewal))
         }
 
         :renewing(agreement) = cover else continue

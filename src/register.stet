@@ -7,6 +7,7 @@ import ./division { Share }
 import ./land { Land }
 import ./parcel { LandUse, Noticed, Parcel, Tract, acres_under, sites_under }
 import ./refusal { Refusal }
+import ./rules
 import ./terms { Terms }
 
 pub type Event =
@@ -52,6 +53,12 @@ pub fn Register.record(edit self, entry: Entry) fails Refusal {
   // A sale changes the owner's name and nothing else.
   claim if succeeds and entry.event is :sell(name, buyer) {
     was.has(name) and identical(@parcels.get(name), Parcel { ..was[name], owner: buyer })
+  }
+
+  claim if succeeds and entry.event is :notice(name, noticed) {
+    was.has(name)
+      and @parcels.has(name)
+      and rules.is_noticed(was[name], @parcels[name], noticed, entry.date, @terms.renewal)
   }
 
   // Neither a sale nor an exit notice touches another parcel.

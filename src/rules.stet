@@ -1,0 +1,69 @@
+// What each kind of entry has to do, as a comparison of before and after. `Register.record` claims
+// all of these. None of this is built, and the code mustn't share it.
+import time { Date }
+import ./agreement { Agreement, Cover, Renewal }
+import ./land { Land }
+import ./parcel { Noticed, Parcel }
+
+// An exit notice stops just the named land from renewing, and gives it its agreement's end date.
+pub spec fn is_noticed(
+  was: Parcel,
+  now: Parcel,
+  noticed: Noticed,
+  day: Date,
+  renewal: Renewal,
+) -> Bool {
+  now.owner == was.owner
+    and identical(now.breaches, was.breaches)
+    and now.land.portions.get(:open) == was.land.portions.get(:open)
+    and stops_named_land(was.land, now.land, noticed)
+    and every agreement: Agreement {
+      ends_stopped_land(was.land, now.land, agreement, agreement.end_after_notice(day, renewal))
+    }
+}
+
+pub spec fn stops_named_land(was: Land, now: Land, noticed: Noticed) -> Bool {
+  match noticed {
+    :whole => every agreement: Agreement { not now.portions.has(:renewing(agreement)) }
+    :tract(tract, stated_sites) => any cover, portion in was.portions {
+      spec sites = portion.sites - now.sites_under(cover)
+      cover is :renewing(_)
+        and was.is_named(cover, tract.portion)
+        and now.acres_under(cover) == portion.acres.units - tract.acres.units
+        and (if stated_sites is some(stated) {
+          sites == stated
+        } else {
+          portion.is_fair_share(sites, tract.acres)
+        })
+        and every other: Agreement {
+          spec renewing = Cover.renewing(other)
+          renewing == cover or now.portions.get(renewing) == was.portions.get(renewing)
+        }
+    }
+  }
+}
+
+// The acres and house sites that stopped renewing under this agreement have joined those that end
+// on `end`, and the two go by the older of their reports. The rest of its land is as it was.
+pub spec fn ends_stopped_land(was: Land, now: Land, agreement: Agreement, end: Date?) -> Bool {
+  renewing = Cover.renewing(agreement)
+  acres = was.acres_under(renewing) - now.acres_under(renewing)
+  sites = was.sites_under(renewing) - now.sites_under(renewing)
+  ((acres > 0 and sites >= 0 and end is not none) or (acres == 0 and sites == 0))
+    and (not now.portions.has(renewing) or now.reported(renewing) == was.reported(renewing))
+    and every date: Date {
+      spec ending = Cover.ending(agreement, date)
+      if acres > 0 and end == date {
+        now.acres_under(ending) == was.acres_under(ending) + acres
+          and now.sites_under(ending) == was.sites_under(ending) + sites
+          and now.reported(ending) == older(was.reported(ending), was.reported(renewing))
+      } else {
+        now.portions.get(ending) == was.portions.get(ending)
+      }
+    }
+}
+
+spec fn older(one: Date?, other: Date?) -> Date? {
+  a = one else return other
+  if other is some(b) and b < a { b } else { a }
+}
