@@ -175,6 +175,8 @@ fn stop_renewing(
 pub fn Parcel.permit_house(edit self, cover: Cover, flag: Breach) {
   spec sites = (old @land).sites_under(cover)
 
+  claim rules.is_permitted(old self, self, cover, flag)
+
   // A house on protected land always either uses up a site or is flagged.
   claim if cover.is_in_force(flag.date) and sites > 0 { @land.sites_under(cover) == sites - 1 }
   claim if cover.is_in_force(flag.date) and sites == 0 {

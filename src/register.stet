@@ -61,6 +61,18 @@ pub fn Register.record(edit self, entry: Entry) fails Refusal {
       and rules.is_noticed(was[name], @parcels[name], noticed, entry.date, @terms.renewal)
   }
 
+  claim if succeeds and entry.event is :permit(name, label) {
+    was.has(name) and @parcels.has(name) and any cover: Cover {
+      was[name].land.is_named(cover, label)
+        and rules.is_permitted(was[name], @parcels[name], cover, Breach {
+          entry: @entries,
+          date: entry.date,
+          parcel: name,
+          kind: :house,
+        })
+    }
+  }
+
   // Neither a sale nor an exit notice touches another parcel.
   claim if entry.event is :sell(name, _) | :notice(name, _) {
     every other: Text {

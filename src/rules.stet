@@ -2,6 +2,7 @@
 // all of these. None of this is built, and the code mustn't share it.
 import time { Date }
 import ./agreement { Agreement, Cover, Renewal }
+import ./breach { Breach }
 import ./land { Land }
 import ./parcel { Noticed, Parcel }
 
@@ -61,6 +62,28 @@ pub spec fn ends_stopped_land(was: Land, now: Land, agreement: Agreement, end: D
         now.portions.get(ending) == was.portions.get(ending)
       }
     }
+}
+
+// A house on protected land uses one of its own portion's sites, or is flagged if there's none.
+// Nothing else changes.
+pub spec fn is_permitted(was: Parcel, now: Parcel, cover: Cover, flag: Breach) -> Bool {
+  needs_site = cover.is_in_force(flag.date)
+  has_site = was.land.sites_under(cover) > 0
+  now.owner == was.owner
+    and is_flagged_if(needs_site and not has_site, was, now, flag)
+    and every each: Cover {
+      spec used = if each == cover and needs_site and has_site { 1 } else { 0 }
+      now.land.acres_under(each) == was.land.acres_under(each)
+        and now.land.sites_under(each) == was.land.sites_under(each) - used
+        and now.land.reported(each) == was.land.reported(each)
+    }
+}
+
+// `now` has the breaches that `was` has, and `flag` too if the condition holds, and no others.
+pub spec fn is_flagged_if(condition: Bool, was: Parcel, now: Parcel, flag: Breach) -> Bool {
+  every breach: Breach {
+    now.breaches.has(breach) == (was.breaches.has(breach) or (condition and breach == flag))
+  }
 }
 
 spec fn older(one: Date?, other: Date?) -> Date? {
