@@ -7,6 +7,7 @@ import ./breach { Breach }
 import ./land { Land }
 import ./parcel { Parcel, Tract, acres_under, sites_under }
 import ./refusal { Refusal }
+import ./rules
 
 // A tract, and the successor that gets it. A successor may get several.
 pub data Share { parcel: Text, tract: Tract, sites: Size? = none }
@@ -40,6 +41,15 @@ pub fn successors(
         } else {
           piece.breaches == parent.breaches
         }
+    }
+  }
+
+  claim if succeeds {
+    every name, piece in result {
+      spec flag = Breach { entry, date: day, parcel: name, kind: :division }
+      shares.any(share => share.parcel == name)
+        and rules.is_piece_of(parent, piece, minimum, flag)
+        and piece.land.units() == rules.units_given(shares, name)
     }
   }
 
@@ -80,7 +90,13 @@ fn divide(land: Land, shares: [Share]) -> Map<Text, Land> fails Refusal {
   }
 
   claim if succeeds {
-    every _, piece in result { piece.has_reports_of(land) }
+    every name, piece in result {
+      piece.has_reports_of(land) and shares.any(share => share.parcel == name)
+    }
+  }
+
+  claim if succeeds {
+    every name, piece in result { piece.units() == rules.units_given(shares, name) }
   }
 
   var covers = List<Cover>()
@@ -89,6 +105,12 @@ fn divide(land: Land, shares: [Share]) -> Map<Text, Land> fails Refusal {
 
   var rest = copy land, pieces = Map<Text, Land>()
   for at, share in shares {
+    invariant every name, _ in pieces { shares.any(given => given.parcel == name) }
+    invariant every name: Text {
+      rules.units_given(shares[..at], name)
+        == if pieces.get(name) is some(piece) { piece.units() } else { 0 }
+    }
+
     invariant rest.has_reports_of(land)
     invariant every _, piece in pieces { piece.has_reports_of(land) }
     invariant every cover: Cover {

@@ -134,6 +134,7 @@ pub fn Land.find(self, label: Text?) -> Cover fails Refusal {
 fn Land.labels(self) -> List<Text> { @portions.keys().map(cover => cover.label()) }
 
 pub fn Land.add(edit self, cover: Cover, portion: Portion) {
+  claim @units() == (old self).units() + portion.acres.units
   claim @acres_under(cover) == (old self).acres_under(cover) + portion.acres.units
   claim @sites_under(cover) == (old self).sites_under(cover) + portion.sites
 

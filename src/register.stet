@@ -73,6 +73,10 @@ pub fn Register.record(edit self, entry: Entry) fails Refusal {
     }
   }
 
+  claim if succeeds and entry.event is :divide(name, shares) {
+    rules.is_divided(was, @parcels, name, shares, @terms.minimum_size, @entries, entry.date)
+  }
+
   // Neither a sale nor an exit notice touches another parcel.
   claim if entry.event is :sell(name, _) | :notice(name, _) {
     every other: Text {
@@ -135,6 +139,9 @@ fn Register.divide(edit self, name: Str, shares: [Share], entry: Int, day: Date)
 
   claim if fails { identical(self, old self) }
   claim same_totals(was, @parcels)
+  claim if succeeds {
+    rules.is_divided(was, @parcels, name, shares, @terms.minimum_size, entry, day)
+  }
 
   // Each piece keeps its parent's reports and breaches, and is flagged if it's protected and too
   // small.
@@ -172,6 +179,18 @@ fn Register.replace(edit self, name: Str, pieces: Map<Text, Parcel>) fails Refus
           == sites_under(was, cover)
             - was[name].land.sites_under(cover)
             + sites_under(pieces, cover)
+    }
+  }
+
+  claim if succeeds {
+    every other: Text {
+      if pieces.has(other) {
+        other == name or not was.has(other)
+      } else if other == name {
+        not @parcels.has(other)
+      } else {
+        identical(@parcels.get(other), was.get(other))
+      }
     }
   }
 

@@ -1,8 +1,10 @@
 // What each kind of entry has to do, as a comparison of before and after. `Register.record` claims
 // all of these. None of this is built, and the code mustn't share it.
 import time { Date }
+import ./acres { Area }
 import ./agreement { Agreement, Cover, Renewal }
 import ./breach { Breach }
+import ./division { Share }
 import ./land { Land }
 import ./parcel { Noticed, Parcel }
 
@@ -77,6 +79,42 @@ pub spec fn is_permitted(was: Parcel, now: Parcel, cover: Cover, flag: Breach) -
         and now.land.sites_under(each) == was.land.sites_under(each) - used
         and now.land.reported(each) == was.land.reported(each)
     }
+}
+
+// A division replaces one parcel with the pieces that it names, and touches no other.
+pub spec fn is_divided(
+  was: Map<Text, Parcel>,
+  now: Map<Text, Parcel>,
+  parent: Str,
+  shares: [Share],
+  minimum: Area,
+  entry: Int,
+  day: Date,
+) -> Bool {
+  was.has(parent) and every name: Text {
+    if shares.any(share => share.parcel == name) {
+      spec flag = Breach { entry, date: day, parcel: name, kind: :division }
+      (name == parent or not was.has(name))
+        and now.get(name) is some(piece)
+        and is_piece_of(was[parent], piece, minimum, flag)
+        and piece.land.units() == units_given(shares, name)
+    } else if name == parent {
+      not now.has(name)
+    } else {
+      identical(now.get(name), was.get(name))
+    }
+  }
+}
+
+pub spec fn units_given(shares: [Share], name: Str) -> Int {
+  shares.sum(share => if share.parcel == name { share.tract.acres.units } else { 0 })
+}
+
+// A piece has its parent's owner, reports and breaches, and is flagged just if it's undersized.
+pub spec fn is_piece_of(parent: Parcel, piece: Parcel, minimum: Area, flag: Breach) -> Bool {
+  piece.owner == parent.owner
+    and piece.land.has_reports_of(parent.land)
+    and is_flagged_if(piece.land.is_undersized(flag.date, minimum), parent, piece, flag)
 }
 
 // `now` has the breaches that `was` has, and `flag` too if the condition holds, and no others.
