@@ -175,6 +175,10 @@ pub fn Land.add_all(edit self, other: Land) {
     }
   }
 
+  claim every cover, portion in @portions {
+    (old self).reported(cover) == portion.reported or other.reported(cover) == portion.reported
+  }
+
   for cover, portion in other.portions {
     invariant every each: Cover {
       if other.portions.has(each) and not _rest.has(each) {

@@ -77,6 +77,10 @@ pub fn Register.record(edit self, entry: Entry) fails Refusal {
     rules.is_divided(was, @parcels, name, shares, @terms.minimum_size, @entries, entry.date)
   }
 
+  claim if succeeds and entry.event is :merge(names, into) {
+    rules.is_merged(was, @parcels, names, into)
+  }
+
   // Neither a sale nor an exit notice touches another parcel.
   claim if entry.event is :sell(name, _) | :notice(name, _) {
     every other: Text {
@@ -218,19 +222,7 @@ fn Register.replace(edit self, name: Str, pieces: Map<Text, Parcel>) fails Refus
 fn Register.merge(edit self, names: [Text], into: Str) fails Refusal {
   claim if fails { identical(self, old self) }
   claim same_totals(old @parcels, @parcels)
-  claim if succeeds {
-    @parcels.has(into) and every name in names {
-      (old @parcels).get(name) is some(parent) and @parcels[into].breaches.has_all(parent.breaches)
-    }
-  }
-
-  claim if succeeds {
-    every name in names {
-      every cover, portion in (old @parcels)[name].land.portions {
-        @parcels[into].land.has_no_report_after(cover, portion.reported)
-      }
-    }
-  }
+  claim if succeeds { rules.is_merged(old @parcels, @parcels, names, into) }
 
   [first, _, ..] = names else fail Refusal.too_few_parcels
   owner = @parcel(first).owner
@@ -256,6 +248,13 @@ fn Register.merge(edit self, names: [Text], into: Str) fails Refusal {
       }
     }
 
+    invariant every cover, portion in merged.land.portions {
+      any done in names {
+        (old @parcels).get(done) is some(parent) and parent.land.reported(cover) == portion.reported
+      }
+    }
+
+    invariant every done in 0..at { not @parcels.has(names[done]) }
     invariant if @parcels.has(into) { names[at..].has(into) }
     invariant every cover: Cover {
       acres_under(@parcels, cover) + merged.land.acres_under(cover)

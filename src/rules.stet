@@ -117,6 +117,44 @@ pub spec fn is_piece_of(parent: Parcel, piece: Parcel, minimum: Area, flag: Brea
     and is_flagged_if(piece.land.is_undersized(flag.date, minimum), parent, piece, flag)
 }
 
+// A merger replaces the parcels that it names with one, and touches no other.
+pub spec fn is_merged(
+  was: Map<Text, Parcel>,
+  now: Map<Text, Parcel>,
+  parents: [Text],
+  into: Str,
+) -> Bool {
+  (parents.has(into) or not was.has(into))
+    and now.get(into) is some(merged)
+    and (every name in parents { was.get(name) is some(parent) and inherits(merged, parent) })
+    and (every breach in merged.breaches {
+      any name in parents {
+        was.get(name) is some(parent) and parent.breaches.has(breach)
+      }
+    })
+    and (every cover, portion in merged.land.portions {
+      any name in parents {
+        was.get(name) is some(parent) and parent.land.reported(cover) == portion.reported
+      }
+    })
+    and every name: Text {
+      name == into
+        or if parents.has(name) {
+          not now.has(name)
+        } else {
+          identical(now.get(name), was.get(name))
+        }
+    }
+}
+
+pub spec fn inherits(merged: Parcel, parent: Parcel) -> Bool {
+  merged.owner == parent.owner
+    and merged.breaches.has_all(parent.breaches)
+    and every cover, portion in parent.land.portions {
+      merged.land.has_no_report_after(cover, portion.reported)
+    }
+}
+
 // `now` has the breaches that `was` has, and `flag` too if the condition holds, and no others.
 pub spec fn is_flagged_if(condition: Bool, was: Parcel, now: Parcel, flag: Breach) -> Bool {
   every breach: Breach {
