@@ -202,6 +202,7 @@ pub fn Land.split_off(edit self, cover: Cover, acres: Area, sites: Size) -> Port
 
   claim succeeds == ((acres_kept > 0 and sites_kept >= 0) or (acres_kept == 0 and sites_kept == 0))
   claim if fails { identical(self, old self) }
+  claim if succeeds { @units() == (old self).units() - acres.units }
   claim if succeeds { result == Portion { ..(old @portions)[cover], acres, sites } }
   claim if @portions.get(cover) is some(kept) { kept.reported == (old @portions)[cover].reported }
   claim if succeeds {

@@ -28,6 +28,8 @@ pub spec fn sites_under(parcels: Map<Text, Parcel>, cover: Cover) -> Int {
 }
 
 pub fn Parcel.new(owner: Str, acres: Area, day: Date) -> Parcel {
+  claim rules.is_added(result, acres, owner)
+
   var land = Land.new()
   land.add(:open, Portion { acres, sites: 0, reported: day })
   Parcel { owner, land }
@@ -37,6 +39,9 @@ pub fn Parcel.new(owner: Str, acres: Area, day: Date) -> Parcel {
 pub fn Parcel.enroll(edit self, agreement: Agreement, tract: Tract?, acres_per_site: Area)
     fails Refusal {
   claim if fails { identical(self, old self) }
+  claim if succeeds {
+    rules.is_enrolled(old self, self, agreement, tract, acres_per_site)
+  }
 
   // Enrolling again is no way to change the end date or the house sites of protected land.
   claim every cover: Cover {
@@ -53,6 +58,15 @@ pub fn Parcel.enroll(edit self, agreement: Agreement, tract: Tract?, acres_per_s
     acres = land.split_off(cover, named.acres, lapsed_sites).acres
   } else {
     for cover, portion in @land.portions {
+      invariant acres >= 0 and land.units() + acres.units == @land.units()
+      invariant every each: Cover {
+        if each.is_in_force(agreement.start) or _rest.has(each) {
+          land.portions.get(each) == @land.portions.get(each)
+        } else {
+          not land.portions.has(each)
+        }
+      }
+
       if cover.protects_on(agreement.start) { continue }
       acres += land.split_off(cover, portion.acres, portion.sites).acres
     }
@@ -190,6 +204,8 @@ pub fn Parcel.permit_house(edit self, cover: Cover, flag: Breach) {
 
 // Records a farming report. `flag` is the breach to add if protected land is lying idle.
 pub fn Parcel.report(edit self, use: LandUse, flag: Breach) {
+  claim rules.is_reported(old self, self, use, flag)
+
   @land.mark_reported(flag.date)
   if use is :idle and @land.protected_acres(flag.date) > 0 { @breaches.add(flag) }
 }

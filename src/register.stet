@@ -42,9 +42,55 @@ spec fn same_totals(was: Map<Text, Parcel>, now: Map<Text, Parcel>) -> Bool {
   }
 }
 
+// The entry has done what rules.stet says that it must, and has changed no other parcel.
+spec fn is_recorded(
+  was: Map<Text, Parcel>,
+  now: Map<Text, Parcel>,
+  entry: Entry,
+  number: Int,
+  terms: Terms,
+) -> Bool {
+  day = entry.date
+  match entry.event {
+    :add(name, acres, owner) => not was.has(name)
+      and rules.spares_others(was, now, name)
+      and now.get(name) is some(added)
+      and rules.is_added(added, acres, owner)
+    :enroll(name, agreement, tract) => rules.edits_only(was, now, name)
+      and rules.is_enrolled(
+        was[name],
+        now[name],
+        Agreement { name: agreement, start: day },
+        tract,
+        terms.acres_per_site,
+      )
+    :sell(name, buyer) => rules.edits_only(was, now, name)
+      and identical(now[name], Parcel { ..was[name], owner: buyer })
+    :notice(name, noticed) => rules.edits_only(was, now, name)
+      and rules.is_noticed(was[name], now[name], noticed, day, terms.renewal)
+    :divide(name, shares) =>
+      rules.is_divided(was, now, name, shares, terms.minimum_size, number, day)
+    :merge(names, into) => rules.is_merged(was, now, names, into)
+    :permit(name, label) => {
+      flag = Breach { entry: number, date: day, parcel: name, kind: :house }
+      rules.edits_only(was, now, name) and any cover: Cover {
+        was[name].land.is_named(cover, label)
+          and rules.is_permitted(was[name], now[name], cover, flag)
+      }
+    }
+    :report(name, use) => {
+      flag = Breach { entry: number, date: day, parcel: name, kind: :farming }
+      rules.edits_only(was, now, name) and rules.is_reported(was[name], now[name], use, flag)
+    }
+    :resolve(name, kind) =>
+      rules.edits_only(was, now, name) and rules.is_resolved(was[name], now[name], kind)
+  }
+}
+
 // Records an entry, which can't be earlier than the one before it.
 pub fn Register.record(edit self, entry: Entry) fails Refusal {
   spec was = old @parcels
+  spec is_in_order = not (old @latest is some(last) and last > entry.date)
 
   claim if fails { identical(self, old self) }
 
@@ -55,37 +101,12 @@ pub fn Register.record(edit self, entry: Entry) fails Refusal {
     was.has(name) and identical(@parcels.get(name), Parcel { ..was[name], owner: buyer })
   }
 
-  claim if succeeds and entry.event is :notice(name, noticed) {
-    was.has(name)
-      and @parcels.has(name)
-      and rules.is_noticed(was[name], @parcels[name], noticed, entry.date, @terms.renewal)
-  }
+  claim if succeeds { is_recorded(was, @parcels, entry, @entries, @terms) }
 
-  claim if succeeds and entry.event is :permit(name, label) {
-    was.has(name) and @parcels.has(name) and any cover: Cover {
-      was[name].land.is_named(cover, label)
-        and rules.is_permitted(was[name], @parcels[name], cover, Breach {
-          entry: @entries,
-          date: entry.date,
-          parcel: name,
-          kind: :house,
-        })
-    }
-  }
-
-  claim if succeeds and entry.event is :divide(name, shares) {
-    rules.is_divided(was, @parcels, name, shares, @terms.minimum_size, @entries, entry.date)
-  }
-
-  claim if succeeds and entry.event is :merge(names, into) {
-    rules.is_merged(was, @parcels, names, into)
-  }
-
-  // Neither a sale nor an exit notice touches another parcel.
-  claim if entry.event is :sell(name, _) | :notice(name, _) {
-    every other: Text {
-      other == name or identical(@parcels.get(other), was.get(other))
-    }
+  // Entries are numbered, and taken in date order, under one set of terms.
+  claim @terms == old @terms
+  claim if succeeds {
+    is_in_order and @latest == entry.date and @entries == old @entries + 1
   }
 
   day = entry.date

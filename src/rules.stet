@@ -3,10 +3,57 @@
 import time { Date }
 import ./acres { Area }
 import ./agreement { Agreement, Cover, Renewal }
-import ./breach { Breach }
+import ./breach { Breach, Kind }
 import ./division { Share }
 import ./land { Land }
-import ./parcel { Noticed, Parcel }
+import ./parcel { LandUse, Noticed, Parcel, Tract }
+
+pub spec fn spares_others(was: Map<Text, Parcel>, now: Map<Text, Parcel>, name: Str) -> Bool {
+  every other: Text { other == name or identical(now.get(other), was.get(other)) }
+}
+
+pub spec fn edits_only(was: Map<Text, Parcel>, now: Map<Text, Parcel>, name: Str) -> Bool {
+  was.has(name) and now.has(name) and spares_others(was, now, name)
+}
+
+// A parcel comes into the register as open land, with no house sites and no breaches.
+pub spec fn is_added(parcel: Parcel, acres: Area, owner: Str) -> Bool {
+  parcel.owner == owner and parcel.breaches.is_empty() and every cover: Cover {
+    parcel.land.sites_under(cover) == 0
+      and parcel.land.acres_under(cover) == if cover is :open { acres.units } else { 0 }
+  }
+}
+
+// An enrollment moves only unprotected land, and grants a house site for each whole
+// `acres_per_site` of it.
+pub spec fn is_enrolled(
+  was: Parcel,
+  now: Parcel,
+  agreement: Agreement,
+  tract: Tract?,
+  acres_per_site: Area,
+) -> Bool {
+  renewing = Cover.renewing(agreement)
+  acres = now.land.acres_under(renewing) - was.land.acres_under(renewing)
+  sites = now.land.sites_under(renewing) - was.land.sites_under(renewing)
+  now.owner == was.owner
+    and identical(now.breaches, was.breaches)
+    and now.land.units() == was.land.units()
+    and (if tract is some(named) { acres == named.acres.units } else { acres > 0 })
+    and sites == acres / acres_per_site.units
+    and now.land.reported(renewing) == older(was.land.reported(renewing), agreement.start)
+    and every cover: Cover {
+      cover == renewing
+        or if cover.is_in_force(agreement.start) {
+          now.land.portions.get(cover) == was.land.portions.get(cover)
+        } else if tract is some(named) {
+          now.land.portions.get(cover) == was.land.portions.get(cover)
+            or was.land.is_named(cover, named.portion)
+        } else {
+          not now.land.portions.has(cover)
+        }
+    }
+}
 
 // An exit notice stops just the named land from renewing, and gives it its agreement's end date.
 pub spec fn is_noticed(
@@ -79,6 +126,24 @@ pub spec fn is_permitted(was: Parcel, now: Parcel, cover: Cover, flag: Breach) -
         and now.land.sites_under(each) == was.land.sites_under(each) - used
         and now.land.reported(each) == was.land.reported(each)
     }
+}
+
+// A farming report covers the whole parcel, and is flagged just if protected land is idle.
+pub spec fn is_reported(was: Parcel, now: Parcel, use: LandUse, flag: Breach) -> Bool {
+  now.owner == was.owner
+    and is_flagged_if(use is :idle and now.land.protected_units(flag.date) > 0, was, now, flag)
+    and (every _, portion in now.land.portions { portion.reported == flag.date })
+    and every cover: Cover {
+      now.land.acres_under(cover) == was.land.acres_under(cover)
+        and now.land.sites_under(cover) == was.land.sites_under(cover)
+    }
+}
+
+// Resolving closes the breaches of one kind, and changes nothing else.
+pub spec fn is_resolved(was: Parcel, now: Parcel, kind: Kind) -> Bool {
+  now.owner == was.owner and identical(now.land, was.land) and every breach: Breach {
+    now.breaches.has(breach) == (was.breaches.has(breach) and breach.kind != kind)
+  }
 }
 
 // A division replaces one parcel with the pieces that it names, and touches no other.
