@@ -53,6 +53,8 @@ pub fn successors(
     }
   }
 
+  claim if succeeds { shares.size > 0 }
+
   lands = divide(parent.land, shares)
   var pieces = Map<Text, Parcel>()
   for name, land in lands {
@@ -98,6 +100,8 @@ fn divide(land: Land, shares: [Share]) -> Map<Text, Land> fails Refusal {
   claim if succeeds {
     every name, piece in result { piece.units() == rules.units_given(shares, name) }
   }
+
+  claim if succeeds { shares.size > 0 }
 
   var covers = List<Cover>()
   for share in shares { covers.push(land.find(share.tract.portion)) }

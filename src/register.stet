@@ -42,6 +42,12 @@ spec fn same_totals(was: Map<Text, Parcel>, now: Map<Text, Parcel>) -> Bool {
   }
 }
 
+spec fn is_open(parcels: Map<Text, Parcel>, breach: Breach) -> Bool {
+  any name: Text {
+    parcels.get(name) is some(parcel) and parcel.breaches.has(breach)
+  }
+}
+
 // The entry has done what rules.stet says that it must, and has changed no other parcel.
 spec fn is_recorded(
   was: Map<Text, Parcel>,
@@ -107,6 +113,31 @@ pub fn Register.record(edit self, entry: Entry) fails Refusal {
   claim @terms == old @terms
   claim if succeeds {
     is_in_order and @latest == entry.date and @entries == old @entries + 1
+  }
+
+  // Whatever the entry, land that has an end date keeps it until that day.
+  claim every cover: Cover {
+    if cover is :ending(_, end) and entry.date < end {
+      acres_under(@parcels, cover) >= acres_under(was, cover)
+    }
+  }
+
+  // Only the board can make a breach go away.
+  claim if entry.event is not :resolve(_, _) {
+    every breach: Breach {
+      if is_open(was, breach) { is_open(@parcels, breach) }
+    }
+  }
+
+  // A sale, a report or a house is never turned away, if it's on land that's in the register.
+  claim if entry.event is :sell(name, _) | :report(name, _) {
+    succeeds == (is_in_order and was.has(name))
+  }
+
+  claim if entry.event is :permit(name, label) and is_in_order and was.get(name) is some(parcel) {
+    every cover: Cover {
+      if parcel.land.is_named(cover, label) { succeeds }
+    }
   }
 
   day = entry.date
@@ -179,6 +210,12 @@ fn Register.divide(edit self, name: Str, shares: [Share], entry: Int, day: Date)
           piece.breaches.has(Breach { entry, date: day, parcel: share.parcel, kind: :division })
         }
     }
+  }
+
+  claim if succeeds {
+    shares.size > 0
+      and @parcels.get(shares[0].parcel) is some(heir)
+      and heir.breaches.has_all(was[name].breaches)
   }
 
   pieces = division.successors(@parcel(name), shares, @terms.minimum_size, entry, day)
