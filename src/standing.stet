@@ -4,11 +4,11 @@ import ./acres { Acres }
 import ./agreement { Cover }
 import ./breach { Breach }
 import ./history { History, Mistake }
-import ./land { Portion }
+import ./land { Land, Portion }
 import ./parcel { Parcel }
 import ./refusal { Refusal }
 import ./register { Register }
-import ./terms { Terms }
+import ./terms { Months, Terms }
 
 pub data Standing { day: Date, terms: Terms, parcels: List<ParcelStanding> }
 
@@ -34,11 +34,73 @@ pub type Protection =
 pub type ReportStatus = not_needed | due(Date) | overdue(Date)
 
 pub fn ParcelStanding.needs_attention(self) -> Bool {
+  claim result == (@breaches.size > 0 or @report is not :due(_) | :not_needed)
+
   not @breaches.is_empty() or @report is :overdue(_)
+}
+
+// Every parcel in the register is listed just once, as it stands there.
+pub spec fn Standing.shows(self, register: Register) -> Bool {
+  @terms == register.terms
+    and @parcels.size == register.parcels.size
+    and (every name, _ in register.parcels {
+      any listed in @parcels { listed.name == name }
+    })
+    and every listed in @parcels {
+      register.parcels.get(listed.name) is some(parcel) and listed.shows(parcel, @terms, @day)
+    }
+}
+
+pub spec fn ParcelStanding.shows(self, parcel: Parcel, terms: Terms, day: Date) -> Bool {
+  @owner == parcel.owner
+    and @acres.units == parcel.land.units()
+    and @protected_acres.units == parcel.land.protected_units(day)
+    and @sites_left == parcel.land.protected_sites(day)
+    and @breaches.size == parcel.breaches.size
+    and (every breach: Breach { @breaches.has(breach) == parcel.breaches.has(breach) })
+    and @report.shows(parcel.land, terms.report_months, day)
+    and @portions.size == parcel.land.portions.size
+    and every cover, portion in parcel.land.portions {
+      any listed in @portions { listed.shows(cover, portion, terms, day) }
+    }
+}
+
+pub spec fn PortionStanding.shows(
+  self,
+  cover: Cover,
+  portion: Portion,
+  terms: Terms,
+  day: Date,
+) -> Bool {
+  @label == cover.label()
+    and @acres == portion.acres
+    and @sites_left == (if cover.is_in_force(day) { portion.sites } else { 0 })
+    and match @protection {
+      :not_enrolled => cover is :open
+      :renewing(end) =>
+        cover is :renewing(agreement) and end == agreement.end_after_notice(day, terms.renewal)
+      :ends(shown) => cover is :ending(_, end) and shown == end and end > day
+      :ended(shown) => cover is :ending(_, end) and shown == end and end <= day
+    }
+}
+
+// The date is the first by which any protected land needs a report.
+pub spec fn ReportStatus.shows(self, land: Land, months: Months, day: Date) -> Bool {
+  match self {
+    :not_needed => every due: Date { not land.needs_report_by(due, day, months) }
+    :due(first) | :overdue(first) => (self is :overdue(_)) == (first < day)
+      and land.needs_report_by(first, day, months)
+      and every due: Date {
+        if land.needs_report_by(due, day, months) { first <= due }
+      }
+  }
 }
 
 // Lists the parcels by name. A register can't look back to before its last entry.
 pub fn of_register(register: Register, day: Date) -> Standing fails Refusal {
+  claim fails == (register.latest is some(last) and last > day)
+  claim if succeeds { result.day == day and result.shows(register) }
+
   if register.latest is some(latest) and day < latest { fail Refusal.out_of_order(latest) }
   var parcels = register.parcels.map((name, parcel) => of_parcel(name, parcel, register.terms, day))
   parcels.sort_by(parcel => parcel.name[..])
@@ -60,6 +122,8 @@ fn record_line(edit register: Register, line: history.Line) fails Mistake {
 }
 
 fn of_parcel(name: Str, parcel: Parcel, terms: Terms, day: Date) -> ParcelStanding {
+  claim result.name == name and result.shows(parcel, terms, day)
+
   var portions =
     parcel.land.portions.map((cover, portion) => of_portion(cover, portion, terms, day))
   portions.sort_by(portion => (portion.protection is :not_enrolled, portion.label[..]))
@@ -84,6 +148,8 @@ fn of_parcel(name: Str, parcel: Parcel, terms: Terms, day: Date) -> ParcelStandi
 }
 
 fn of_portion(cover: Cover, portion: Portion, terms: Terms, day: Date) -> PortionStanding {
+  claim result.shows(cover, portion, terms, day)
+
   is_protected = cover.protects_on(day)
   protection: Protection = match cover {
     :open => :not_enrolled
