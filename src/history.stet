@@ -10,6 +10,10 @@ import ./terms { Months, Terms }
 
 // The lines are in date order, and those on the same day are in the order they were written.
 pub type History { pub readonly terms: Terms, pub readonly lines: List<Line> }
+  claim every later in 0..@lines.size {
+    every earlier in 0..later { @lines[earlier].entry.date <= @lines[later].entry.date }
+  }
+
 pub data Line { number: Int, entry: Entry }
 
 pub data Mistake { line: Int?, message: Text }
