@@ -18,6 +18,11 @@ test "a notice that's a day late lets the agreement renew once more" {
   expect end_of("2010-01-01", "2021-01-01") == date("2031-01-01")
 }
 
+test "with no notice period, a notice on an anniversary stops that day's renewal" {
+  expect end_of("2007-10-01", "2034-10-01", Renewal { years: 1, notice_days: 0 })
+    == date("2034-10-01")
+}
+
 test "an agreement from a leap day ends on the last day of February" {
   expect end_of("2012-02-29", "2012-06-01") == date("2022-02-28")
   expect end_of("2012-02-29", "2014-06-01") == date("2024-02-29")

@@ -1,12 +1,59 @@
-// Compares whole histories with a model that follows each ten-acre field on its own, and renews its
+// Compares whole histories with a model that follows each field on its own, and renews its
 // agreement a year at a time. The model shares no logic with the library.
 import random
 import time { Date }
-import ./helpers { date, terms_text }
+import ./helpers { date }
 import ./history
 import ./standing { ParcelStanding }
 
+// The terms, and the size of every field. Areas are in thousandths of an acre.
+data Board {
+  field: Int = 10_000,
+  years: Int = 10,
+  notice_days: Int = 90,
+  minimum: Int = 40_000,
+  per_site: Int = 40_000,  // At least a field, so that none has two house sites.
+  months: Int = 12,
+}
+
+fn one_of(edit rng: random.Rng, choices: [Int]) -> Int { choices[rng.below(choices.size)] }
+
+// The sizes are a whole number of fields, or miss one by a thousandth of an acre.
+fn Board.draw(edit rng: random.Rng) -> Board {
+  field = one_of(edit rng, [2, 1000, 12_345, 640_000])
+  Board {
+    field,
+    years: one_of(edit rng, [1, 2, 5, 20]),
+    notice_days: one_of(edit rng, [0, 1, 90, 365, 800]),
+    minimum: field * (1 + rng.below(5)) + one_of(edit rng, [-1, 0, 1]),
+    per_site: max(field, field * (1 + rng.below(5)) + one_of(edit rng, [-1, 0, 1])),
+    months: one_of(edit rng, [1, 12, 30, 120]),
+  }
+}
+
+fn number(area: Int) -> Text {
+  var text = "{area / 1000}.{(area % 1000).zero_pad(3)}"
+  while text.ends_with("0") { _ = text.pop() }
+  text.trim_suffix(".")
+}
+
+fn acreage(area: Int) -> Text {
+  if area == 1000 { "1 acre" } else { "{number(area)} acres" }
+}
+
+fn Board.terms(self) -> Text {
+  """
+    term: {@years} years
+    exit notice: {@notice_days} days
+    minimum size: {acreage(@minimum)}
+    land per house site: {acreage(@per_site)}
+    farming report every: {@months} months
+
+    """
+}
+
 data Field {
+  board: Board,
   parcel: Text,
   agreement: Text? = none,
   start: Date,
@@ -18,31 +65,44 @@ data Field {
 
 fn years_after(day: Date, years: Int) -> Date { day.plus_months(12 * years) else panic("in range") }
 
-// Makes the renewals that fall due by `day`. A notice stops those that are at least 90 days later.
+// Makes the renewals that fall due by `day`. A notice stops those that it's in time for.
 fn Field.renew_until(edit self, day: Date) {
   loop {
-    anniversary = years_after(@start, @years - 9)
+    anniversary = years_after(@start, @years - @board.years + 1)
     if anniversary > day { return }
-    if @notice is some(given) and time.days_between(given, anniversary) >= 90 { return }
+    if @notice is some(given) and time.days_between(given, anniversary) >= @board.notice_days {
+      return
+    }
+
     @years += 1
   }
+}
+
+// The renewals are counted again, since with no notice period, a notice stops that day's too.
+fn Field.give_notice(edit self, day: Date) {
+  @notice = day
+  @years = @board.years
+  @renew_until(day)
 }
 
 fn Field.is_protected(self, day: Date) -> Bool {
   @agreement is not none and day < years_after(@start, @years)
 }
 
+fn Field.report_due(self) -> Date { @reported.plus_months(@board.months) else panic("in range") }
+
 fn Field.label(self) -> Text {
   agreement = @agreement else return "open"
   given = @notice else return agreement
   var later = copy self
-  later.renew_until(years_after(given, 2))
+  later.renew_until(years_after(given, 4))
   "{agreement}/{@start.year + later.years}"
 }
 
 data Model {
   rng: random.Rng,
-  day: Date,
+  board: Board,
+  day: Date = date("2000-02-29"),
   fields: List<Field> = [],
   owners: Map<Text, Text> = Map(),
   breaches: Map<Text, Set<Text>> = Map(),
@@ -55,9 +115,11 @@ fn Model.in_parcel(self, parcel: Str) -> List<Int> {
   List.filled_by(@fields.size, at => at).filter(at => @fields[at].parcel == parcel)
 }
 
+fn Model.acres(self, fields: Int) -> Text { acreage(@board.field * fields) }
+
 fn Model.tract(self, fields: [Int]) -> Text {
   sites = fields.count(at => @fields[at].has_site)
-  "{10 * fields.size} acres of {@fields[fields[0]].label()} with {sites} sites"
+  "{@acres(fields.size)} of {@fields[fields[0]].label()} with {sites} sites"
 }
 
 fn Model.protected_fields(self, parcel: Str) -> Int {
@@ -71,10 +133,10 @@ fn Model.flag(edit self, parcel: Str, kind: Str) {
 fn Model.add(edit self) {
   parcel = "p{@lines.size}"
   size = 1 + @rng.below(16)
-  @fields.grow_by(size, Field { parcel, start: @day, reported: @day })
+  @fields.grow_by(size, Field { board: @board, parcel, start: @day, reported: @day })
   @owners[parcel] = "Ada"
   @breaches[parcel] = Set()
-  @write("add {parcel}: {10 * size} acres owned by Ada")
+  @write("add {parcel}: {@acres(size)} owned by Ada")
 }
 
 fn Model.enroll(edit self, parcel: Str) {
@@ -83,12 +145,13 @@ fn Model.enroll(edit self, parcel: Str) {
   agreement = "A{@lines.size}"
   for index, at in free {
     @fields[at] = Field {
+      board: @board,
       parcel,
       agreement,
       start: @day,
-      years: 10,
+      years: @board.years,
       reported: @day,
-      has_site: index % 4 == 3,
+      has_site: @board.field * (index + 1) % @board.per_site < @board.field,
     }
   }
 
@@ -108,7 +171,7 @@ fn Model.give_notice(edit self, parcel: Str) {
     @write("notice {parcel}: {@tract(named)}")
   }
 
-  for at in named { @fields[at].notice = @day }
+  for at in named { @fields[at].give_notice(@day) }
 }
 
 fn Model.divide(edit self, parcel: Str) {
@@ -135,7 +198,7 @@ fn Model.divide(edit self, parcel: Str) {
   for piece, _ in pieces {
     @owners[piece] = owner
     @breaches[piece] = inherited
-    if 0 < @protected_fields(piece) < 4 { @flag(piece, "division") }
+    if 0 < @board.field * @protected_fields(piece) < @board.minimum { @flag(piece, "division") }
   }
 }
 
@@ -212,28 +275,38 @@ fn Model.expect_parcel(self, found: ParcelStanding) {
   fields = @in_parcel(found.name).map(at => @fields[at])
   protected = fields.filter(field => field.is_protected(@day))
   expect found.owner == @owners[found.name]
-  expect found.acres.units == 10_000 * fields.size
-  expect found.protected_acres.units == 10_000 * protected.size
+  expect found.acres.units == @board.field * fields.size
+  expect found.protected_acres.units == @board.field * protected.size
   expect found.sites_left == protected.count(field => field.has_site)
   expect found.portions.map(portion => (portion.label, portion.acres.units)).sorted()
     == fields
       .group_by(field => field.label())
-      .map((label, group) => (label, 10_000 * group.size))
+      .map((label, group) => (label, @board.field * group.size))
       .sorted()
   expect found.breaches
       .map(breach => "{breach.kind} {breach.parcel} {breach.date} {breach.entry}")
       .sorted()
     == @breaches[found.name].keys().sorted()
-  expect (found.report is :overdue(_))
-    == protected.any(field => years_after(field.reported, 1) < @day)
+  expect (found.report is :overdue(_)) == protected.any(field => field.report_due() < @day)
+}
+
+fn Model.run(edit self) {
+  for _ in 0..10 {
+    for _ in 0..15 { @step() }
+    found = standing.of_history(history.parse(@board.terms() + @lines.join("\n")), @day)
+    expect found.parcels.map(parcel => parcel.name) == @owners.keys().sorted()
+    for parcel in found.parcels { @expect_parcel(parcel) }
+  }
 }
 
 test "random histories agree with the model" {
-  var model = Model { rng: random.new(each(0..40)), day: date("2000-02-29") }
-  for _ in 0..10 {
-    for _ in 0..15 { model.step() }
-    found = standing.of_history(history.parse(terms_text + model.lines.join("\n")), model.day)
-    expect found.parcels.map(parcel => parcel.name) == model.owners.keys().sorted()
-    for parcel in found.parcels { model.expect_parcel(parcel) }
-  }
+  var model = Model { rng: random.new(each(0..40)), board: Board {} }
+  model.run()
+}
+
+test "random histories agree with the model under random terms" (seed: u32) {
+  var rng = random.new(seed)
+  board = Board.draw(edit rng)
+  var model = Model { rng, board }
+  model.run()
 }
