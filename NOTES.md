@@ -21,6 +21,7 @@ SPEC.md is a short brief. These are the readings that the board should confirm.
 - An exit notice can't be withdrawn. The land can be enrolled again once its protection has ended.
 - An enrollment grants one house site for each whole multiple of the land per site. Houses built before it don't count against them.
 - House sites that a deed doesn't place are shared by largest remainder. A tie goes to the piece written first, or to the land under notice.
+- A division has to place every house site of protected land, but needn't place those that have lapsed.
 - A division that's too small, or a house with no site, is recorded and flagged, not refused, since it has already happened.
 - A breach stays open until it's resolved, even after a merger, a later report or the end of protection. Each piece of a division inherits it, and is resolved on its own.
 - A farming report covers the whole parcel, and the first is due a report period after enrollment. Merged land goes by its oldest report. An overdue report clears when one is filed, or when that land's protection ends.

@@ -55,7 +55,7 @@ pub fn successors(
 
   claim if succeeds { shares.size > 0 }
 
-  lands = divide(parent.land, shares)
+  lands = divide(parent.land, shares, day)
   var pieces = Map<Text, Parcel>()
   for name, land in lands {
     invariant every done, _ in pieces { not _rest.has(done) }
@@ -79,7 +79,7 @@ pub fn successors(
 }
 
 // Returns each successor's land. The shares have to account for every acre.
-fn divide(land: Land, shares: [Share]) -> Map<Text, Land> fails Refusal {
+fn divide(land: Land, shares: [Share], day: Date) -> Map<Text, Land> fails Refusal {
   claim if succeeds {
     every cover: Cover {
       result.values().sum(piece => piece.acres_under(cover)) == land.acres_under(cover)
@@ -105,7 +105,7 @@ fn divide(land: Land, shares: [Share]) -> Map<Text, Land> fails Refusal {
 
   var covers = List<Cover>()
   for share in shares { covers.push(land.find(share.tract.portion)) }
-  sites = allot_sites(land, shares, covers)
+  sites = allot_sites(land, shares, covers, day)
 
   var rest = copy land, pieces = Map<Text, Land>()
   for at, share in shares {
@@ -136,7 +136,8 @@ fn divide(land: Land, shares: [Share]) -> Map<Text, Land> fails Refusal {
 // Returns the house sites for each share, where `covers` says which portion each comes from. A
 // share gets the number that it states, and the rest of a portion's sites follow the acreage of the
 // shares that state none.
-fn allot_sites(land: Land, shares: [Share], covers: [Cover]) -> List<Size> fails Refusal {
+fn allot_sites(land: Land, shares: [Share], covers: [Cover], day: Date) -> List<Size>
+    fails Refusal {
   var sites: List<Size> = shares.map(share => share.sites else 0)
   for cover, positions in List.filled_by(shares.size, at => at).group_by(at => covers[at]) {
     held = land.portions[cover]
@@ -153,11 +154,12 @@ fn allot_sites(land: Land, shares: [Share], covers: [Cover]) -> List<Size> fails
       unstated -= sites[at]
     }
 
-    takers = positions.filter(at => shares[at].sites is none)
+    // The standing doesn't show sites that have lapsed, so a deed needn't account for them.
+    takers = positions.filter(at => shares[at].sites is none or not cover.protects_on(day))
     if takers.is_empty() { continue }
     allotted = decimal.split_by_weights(unstated, takers.map(at => shares[at].tract.acres.units))
       else panic("every tract has some acres")
-    for index, at in takers { sites[at] = allotted[index] }
+    for index, at in takers { sites[at] += allotted[index] }
   }
 
   sites

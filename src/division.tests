@@ -16,7 +16,7 @@ fn gets(parcel: Str, acres: Area, portion: Text? = none, sites: Size? = none) ->
 }
 
 fn pieces_of(land: Land, shares: [Share]) -> List<Text> {
-  divide(land, shares).map((name, piece) => "{name}: {portions_of(piece)}")
+  divide(land, shares, date("2020-01-01")).map((name, piece) => "{name}: {portions_of(piece)}")
 }
 
 test "house sites follow the acreage, and a tie goes to the first piece" {
@@ -36,27 +36,27 @@ test "each piece gets the portions that it's given" {
   land.add(:ending(a1, date("2030-01-01")), Portion { acres: 60, sites: 2, reported: a1.start })
   expect pieces_of(land, [gets("a", 50, "A1"), gets("b", 50, "A1"), gets("b", 60, "A1/2030")])
     == ["a: A1 50 1", "b: A1 50 1, A1/2030 60 2"]
-  expect divide(land, [gets("a", 100), gets("b", 60)]) fails :portion_needed(_)
+  expect pieces_of(land, [gets("a", 100), gets("b", 60)]) fails :portion_needed(_)
 }
 
 test "the shares have to add up exactly" {
   land = enrolled(160, 4)
-  expect divide(land, [gets("a", 100), gets("b", 60.001)]) fails :too_many_acres("A1", _)
-  expect divide(land, [gets("a", 100), gets("b", 59.999)]) fails :acres_left_over("A1", _)
-  expect divide(land, [gets("a", 160), gets("b", 160)]) fails :too_many_acres("A1", _)
-  expect divide(land, [gets("a", 80, sites: 3), gets("b", 80, sites: 2)]) fails :too_many_sites(
+  expect pieces_of(land, [gets("a", 100), gets("b", 60.001)]) fails :too_many_acres("A1", _)
+  expect pieces_of(land, [gets("a", 100), gets("b", 59.999)]) fails :acres_left_over("A1", _)
+  expect pieces_of(land, [gets("a", 160), gets("b", 160)]) fails :too_many_acres("A1", _)
+  expect pieces_of(land, [gets("a", 80, sites: 3), gets("b", 80, sites: 2)]) fails :too_many_sites(
     "A1",
     4,
   )
-  expect divide(land, [gets("a", 80, sites: 1), gets("b", 80, sites: 2)]) fails :sites_left_over(
+  expect pieces_of(land, [gets("a", 80, sites: 1), gets("b", 80, sites: 2)]) fails :sites_left_over(
     "A1",
     1,
   )
-  expect divide(land, [gets("a", 80), gets("a", 80)]) fails :too_few_parcels
+  expect pieces_of(land, [gets("a", 80), gets("a", 80)]) fails :too_few_parcels
 }
 
 test "shares far larger than the parcel are refused" {
-  expect divide(
+  expect pieces_of(
     enrolled(160, 4),
     List.filled(300_000, gets("a", 40_000_000_000)),
   ) fails :too_many_acres("A1", _)

@@ -115,6 +115,17 @@ test "the minimum size applies until the day that protection ends" {
   expect register.flags("a") == ["division on a"] and register.flags("b") == []
 }
 
+test "a deed needn't account for house sites that have lapsed" {
+  var register = two_farms()
+  register.on("2020-06-01", :notice("north", :whole))
+  halves = Event.divide("north", [
+    Share { ..gets("a", 80), sites: 0 },
+    Share { ..gets("b", 80), sites: 0 },
+  ])
+  expect register.on("2029-12-31", halves) fails :sites_left_over("A1/2030", 4)
+  expect register.on("2030-01-01", halves) succeeds
+}
+
 test "a breach follows the land through divisions and mergers, and counts once" {
   var register = two_farms()
   register.on("2015-01-01", :divide("north", [gets("a", 130), gets("b", 30)]))
