@@ -117,9 +117,44 @@ fn Model.in_parcel(self, parcel: Str) -> List<Int> {
 
 fn Model.acres(self, fields: Int) -> Text { acreage(@board.field * fields) }
 
-fn Model.tract(self, fields: [Int]) -> Text {
-  sites = fields.count(at => @fields[at].has_site)
-  "{@acres(fields.size)} of {@fields[fields[0]].label()} with {sites} sites"
+fn Model.portions(self, fields: [Int]) -> Map<Text, List<Int>> {
+  fields.group_by(at => @fields[at].label())
+}
+
+// Picks some of these fields that are all in one portion, and also returns the rest of that
+// portion.
+fn Model.pick_tract(edit self, fields: [Int]) -> (List<Int>, List<Int>) {
+  portions = @portions(fields).values()
+  var tract = copy portions[@rng.below(portions.size)]
+  rest = tract.split_off(1 + @rng.below(tract.size))
+  (tract, rest)
+}
+
+// Names a field's portion, as in " of A1", but sometimes leaves that out if it's the only one.
+fn Model.name_portion(edit self, word: Str, at: Int) -> Text {
+  is_only = @portions(@in_parcel(@fields[at].parcel)).size == 1
+  if is_only and @rng.below(2) == 0 { "" } else { " {word} {@fields[at].label()}" }
+}
+
+fn Model.tract(edit self, fields: [Int]) -> Text {
+  portion = @name_portion("of", fields[0])
+  "{@acres(fields.size)}{portion}"
+}
+
+fn Model.sites(self, fields: [Int]) -> Int { fields.count(at => @fields[at].has_site) }
+
+// Pools the tracts' house sites, and hands each to the first tract that's furthest short of its
+// share.
+fn Model.share_sites(edit self, tracts: [List<Int>]) {
+  fields = tracts.flat_map(tract => copy tract)
+  pool = @sites(fields)
+  for at in fields { @fields[at].has_site = false }
+  for _ in 0..pool {
+    neediest = tracts.min_by(tract => @sites(tract) * fields.size - pool * tract.size)
+      else panic("there's a tract")
+    given = @sites(neediest)
+    @fields[neediest[given]].has_site = true
+  }
 }
 
 fn Model.protected_fields(self, parcel: Str) -> Int {
@@ -140,9 +175,17 @@ fn Model.add(edit self) {
 }
 
 fn Model.enroll(edit self, parcel: Str) {
-  free = @in_parcel(parcel).filter(at => not @fields[at].is_protected(@day))
+  var free = @in_parcel(parcel).filter(at => not @fields[at].is_protected(@day))
   if free.is_empty() { return }
   agreement = "A{@lines.size}"
+  if @rng.below(2) == 0 {
+    @write("enroll {parcel} as {agreement}")
+  } else {
+    free = @pick_tract(free).0
+    tract = @tract(free)
+    @write("enroll {parcel} as {agreement}: {tract}")
+  }
+
   for index, at in free {
     @fields[at] = Field {
       board: @board,
@@ -154,8 +197,6 @@ fn Model.enroll(edit self, parcel: Str) {
       has_site: @board.field * (index + 1) % @board.per_site < @board.field,
     }
   }
-
-  @write("enroll {parcel} as {agreement}")
 }
 
 fn Model.give_notice(edit self, parcel: Str) {
@@ -165,10 +206,15 @@ fn Model.give_notice(edit self, parcel: Str) {
   if @rng.below(2) == 0 {
     @write("notice {parcel}")
   } else {
-    agreement = @fields[named[@rng.below(named.size)]].agreement
-    named.retain(at => @fields[at].agreement == agreement)
-    named.truncate(1 + @rng.below(named.size))
-    @write("notice {parcel}: {@tract(named)}")
+    (picked, rest) = @pick_tract(named)
+    named = picked
+    tract = @tract(named)
+    if @rng.below(2) == 0 {
+      @write("notice {parcel}: {tract} with {@sites(named)} sites")
+    } else {
+      @write("notice {parcel}: {tract}")
+      @share_sites([named, rest])
+    }
   }
 
   for at in named { @fields[at].give_notice(@day) }
@@ -182,12 +228,20 @@ fn Model.divide(edit self, parcel: Str) {
   if pieces.size < 2 { return }
 
   var shares = List<Text>()
+  var unstated = Map<Text, List<List<Int>>>()
   for piece, given in pieces {
-    for _, tract in given.group_by(at => @fields[at].label()) {
-      shares.push("{piece} gets {@tract(tract)}")
+    for label, part in @portions(given) {
+      tract = @tract(part)
+      if @rng.below(3) == 0 {
+        shares.push("{piece} gets {tract} with {@sites(part)} sites")
+      } else {
+        shares.push("{piece} gets {tract}")
+        unstated.get_or_insert(label, []).push(part)
+      }
     }
   }
 
+  for _, tracts in unstated { @share_sites(tracts) }
   @write("divide {parcel}: {shares.join(", ")}")
   owner = @owners.swap_remove(parcel) else panic("it exists")
   inherited = @breaches[parcel]
@@ -215,8 +269,10 @@ fn Model.merge(edit self, parcel: Str, other: Str) {
 
 fn Model.permit(edit self, parcel: Str) {
   fields = @in_parcel(parcel)
-  plot = @fields[fields[@rng.below(fields.size)]]
-  @write("permit {parcel} on {plot.label()}")
+  chosen = fields[@rng.below(fields.size)]
+  portion = @name_portion("on", chosen)
+  @write("permit {parcel}{portion}")
+  plot = @fields[chosen]
   if not plot.is_protected(@day) { return }
   match fields.first_where(at => @fields[at].has_site and @fields[at].label() == plot.label()) {
     some(at) => @fields[at].has_site = false
@@ -242,6 +298,7 @@ fn Model.step(edit self) {
   @day = @day.plus_days(@rng.below(3) * @rng.below(200)) else panic("in range")
   for edit field in @fields {
     if field.agreement is not none { field.renew_until(@day) }
+    if not field.is_protected(@day) { field.has_site = false }
   }
 
   parcels = @owners.keys()

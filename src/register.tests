@@ -126,6 +126,13 @@ test "a deed needn't account for house sites that have lapsed" {
   expect register.on("2030-01-01", halves) succeeds
 }
 
+test "a deed may still place house sites that have lapsed" {
+  var register = two_farms()
+  register.on("2020-06-01", :notice("north", :whole))
+  register.on("2030-01-01", :divide("north", [Share { ..gets("a", 80), sites: 4 }, gets("b", 80)]))
+  expect register.parcels["a"].land.sites_left(date("2030-01-01")) == 0
+}
+
 test "a breach follows the land through divisions and mergers, and counts once" {
   var register = two_farms()
   register.on("2015-01-01", :divide("north", [gets("a", 130), gets("b", 30)]))
