@@ -3,7 +3,8 @@
 import random
 import time { Date }
 import ./helpers { date }
-import ./history
+import ./history { Mistake }
+import ./register { Register }
 import ./standing { ParcelStanding }
 
 // The terms, and the size of every field. Areas are in thousandths of an acre.
@@ -85,6 +86,8 @@ fn Field.give_notice(edit self, day: Date) {
   @renew_until(day)
 }
 
+fn Field.renews(self) -> Bool { @agreement is not none and @notice is none }
+
 fn Field.is_protected(self, day: Date) -> Bool {
   @agreement is not none and day < years_after(@start, @years)
 }
@@ -99,6 +102,9 @@ fn Field.label(self) -> Text {
   "{agreement}/{@start.year + later.years}"
 }
 
+// An entry, and how the reason begins if it should be refused.
+data Attempt { entry: Text, refusal: Text? = none }
+
 data Model {
   rng: random.Rng,
   board: Board,
@@ -106,10 +112,14 @@ data Model {
   fields: List<Field> = [],
   owners: Map<Text, Text> = Map(),
   breaches: Map<Text, Set<Text>> = Map(),
-  lines: List<Text> = [],
+  lines: List<Text> = [],  // Just the valid entries.
+  attempts: List<Attempt> = [],
 }
 
-fn Model.write(edit self, entry: Str) { @lines.push("{@day} {entry}") }
+fn Model.write(edit self, entry: Str) {
+  @lines.push("{@day} {entry}")
+  @attempts.push(Attempt { entry: "{@day} {entry}" })
+}
 
 fn Model.in_parcel(self, parcel: Str) -> List<Int> {
   List.filled_by(@fields.size, at => at).filter(at => @fields[at].parcel == parcel)
@@ -200,8 +210,7 @@ fn Model.enroll(edit self, parcel: Str) {
 }
 
 fn Model.give_notice(edit self, parcel: Str) {
-  var named = @in_parcel(parcel)
-    .filter(at => @fields[at].agreement is not none and @fields[at].notice is none)
+  var named = @in_parcel(parcel).filter(at => @fields[at].renews())
   if named.is_empty() { return }
   if @rng.below(2) == 0 {
     @write("notice {parcel}")
@@ -294,6 +303,137 @@ fn Model.resolve(edit self, parcel: Str) {
   @write("resolve {parcel} {kind}")
 }
 
+// Each of these lists entries that should be refused, with their reasons.
+fn Model.bad_names(self, parcel: Str) -> List<(Text, Text)> {
+  // A parcel that was divided or merged is still a key of `breaches`.
+  gone = @breaches.keys().last_where(name => not @owners.has(name)) else "nowhere"
+  var bad: List<(Text, Text)> = [
+    ("sell {gone} to Bo", "there's no parcel {gone} "),
+    ("report {gone} idle", "there's no parcel {gone} "),
+    ("merge {parcel} {gone} into x", "there's no parcel {gone} "),
+    ("add {parcel}: 1 acre owned by Bo", "there's already a parcel {parcel}"),
+    ("add x: 40000000000 acres owned by Bo", "the parcels add up to more land"),
+    ("enroll {parcel} as open", "an agreement can't be called open"),
+    ("permit {parcel} on X", "the parcel has no portion X,"),
+    ("merge {parcel} into x", "that takes at least two parcels"),
+    ("merge {parcel} {parcel} into x", "parcel {parcel} is named twice"),
+  ]
+  if @portions(@in_parcel(parcel)).size > 1 {
+    bad.push(("permit {parcel}", "say which portion is meant"))
+    bad.push(("notice {parcel}: 0.001 acres", "say which portion is meant"))
+  }
+
+  if @fields.filter_map(field => field.agreement).first() is some(used) {
+    bad.push(("enroll {parcel} as {used}", "there's already an agreement {used}"))
+  }
+
+  for kind in ["division", "house", "farming"] {
+    if @breaches[parcel].any(open => open.starts_with(kind)) { continue }
+    bad.push(("resolve {parcel} {kind}", "the parcel has no open {kind} breach"))
+  }
+
+  bad
+}
+
+fn Model.bad_tracts(self, parcel: Str) -> List<(Text, Text)> {
+  var bad = List<(Text, Text)>()
+  fields = @in_parcel(parcel)
+  not_renewing = "none of that land is under an agreement that still renews"
+  protected = "that land is already protected"
+  if not fields.any(at => @fields[at].renews()) { bad.push(("notice {parcel}", not_renewing)) }
+  if @protected_fields(parcel) == fields.size { bad.push(("enroll {parcel} as X", protected)) }
+  for label, portion in @portions(fields) {
+    all = "{@acres(portion.size)} of {label}"
+    more = "{acreage(@board.field * portion.size + 1)} of {label}"
+    too_many = "portion {label} has only {@acres(portion.size)} to give"
+    sites = @sites(portion)
+    if @fields[portion[0]].is_protected(@day) {
+      bad.push(("enroll {parcel} as X: {all}", protected))
+    } else {
+      bad.push(("enroll {parcel} as X: {more}", too_many))
+    }
+
+    if not @fields[portion[0]].renews() {
+      bad.push(("notice {parcel}: {all}", not_renewing))
+      continue
+    }
+
+    bad.push(("notice {parcel}: {more}", too_many))
+    bad.push(
+      ("notice {parcel}: {all} with {sites + 1} sites", "portion {label} has only {sites} house")
+    )
+    if sites > 0 {
+      bad.push(
+        ("notice {parcel}: {all} with {sites - 1} sites", "1 house site of portion {label} ")
+      )
+    }
+  }
+
+  bad
+}
+
+fn Model.bad_deeds(self, parcel: Str) -> List<(Text, Text)> {
+  var portions = @portions(@in_parcel(parcel)).entry_list()
+  last = portions.pop() else panic("a parcel has some land")
+  label = last.key
+
+  // This gives x all but a thousandth of an acre.
+  var most = "divide {parcel}: "
+  for portion in portions {
+    most.add("x gets {@acres(portion.value.size)} of {portion.key}, ")
+  }
+
+  most.add("x gets {acreage(@board.field * last.value.size - 1)} of {label}")
+  sliver = "0.001 acres of {label}"
+  var bad: List<(Text, Text)> = [
+    (most, "no parcel gets the last 0.001 acres of portion {label}"),
+    (
+      "{most}, y gets 0.002 acres of {label}",
+      "portion {label} has only {@acres(last.value.size)} ",
+    ),
+    ("{most}, x gets {sliver}", "that takes at least two parcels"),
+  ]
+  sites = @sites(last.value)
+  if sites > 0 {
+    bad.push(
+      (
+        "{most} with {sites} sites, y gets {sliver} with 1 site",
+        "portion {label} has only {sites} house",
+      )
+    )
+    bad.push(
+      (
+        "{most} with {sites - 1} sites, y gets {sliver} with 0 sites",
+        "1 house site of portion {label} ",
+      )
+    )
+  }
+
+  others = @owners.keys().filter(name => name != parcel)
+  bad.push(("{most}, {others[0]} gets {sliver}", "there's already a parcel {others[0]}"))
+  if @owners[others[0]] != @owners[parcel] {
+    bad.push(("merge {parcel} {others[0]} into x", "the owners differ"))
+  } else if others.size > 1 {
+    bad.push(
+      ("merge {parcel} {others[0]} into {others[1]}", "there's already a parcel {others[1]}")
+    )
+  }
+
+  bad
+}
+
+// Writes an entry that should be refused, and so leaves the fields as they are.
+fn Model.blunder(edit self, parcel: Str) {
+  bad = match @rng.below(3) {
+    0 => @bad_names(parcel)
+    1 => @bad_tracts(parcel)
+    else => @bad_deeds(parcel)
+  }
+
+  (entry, refusal) = bad[@rng.below(bad.size)]
+  @attempts.push(Attempt { entry: "{@day} {entry}", refusal })
+}
+
 fn Model.step(edit self) {
   @day = @day.plus_days(@rng.below(3) * @rng.below(200)) else panic("in range")
   for edit field in @fields {
@@ -304,6 +444,7 @@ fn Model.step(edit self) {
   parcels = @owners.keys()
   if parcels.size < 2 { return @add() }
   parcel = parcels[@rng.below(parcels.size)]
+  if @rng.below(3) == 0 { @blunder(parcel) }
   match @rng.below(12) {
     0 => @add()
     1 | 2 => @enroll(parcel)
@@ -347,13 +488,35 @@ fn Model.expect_parcel(self, found: ParcelStanding) {
   expect (found.report is :overdue(_)) == protected.any(field => field.report_due() < @day)
 }
 
+// Records every attempt, and carries on after a refusal, as the library's callers may.
+fn Model.expect_refusals(self) {
+  written = history.parse(@board.terms() + @attempts.map(attempt => attempt.entry).join("\n"))
+  var county = Register.new(written.terms)
+  for at, line in written.lines {
+    var outcome = "accepted"
+    county.record(line.entry) catch e { outcome = "{e}" }
+    expect outcome.starts_with(@attempts[at].refusal else "accepted")
+  }
+
+  expect standing.of_register(county, @day) == @standing_of_valid_entries()
+  if @attempts.find_where(attempt => attempt.refusal is not none) is some(first) {
+    expect standing.of_history(written, @day) fails Mistake { line, .. } and line == first + 6
+  }
+}
+
+fn Model.standing_of_valid_entries(self) -> standing.Standing {
+  standing.of_history(history.parse(@board.terms() + @lines.join("\n")), @day)
+}
+
 fn Model.run(edit self) {
   for _ in 0..10 {
     for _ in 0..15 { @step() }
-    found = standing.of_history(history.parse(@board.terms() + @lines.join("\n")), @day)
+    found = @standing_of_valid_entries()
     expect found.parcels.map(parcel => parcel.name) == @owners.keys().sorted()
     for parcel in found.parcels { @expect_parcel(parcel) }
   }
+
+  @expect_refusals()
 }
 
 test "random histories agree with the model" {
