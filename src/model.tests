@@ -4,6 +4,7 @@ import random
 import time { Date }
 import ./helpers { date }
 import ./history { Mistake }
+import ./printout
 import ./register { Register }
 import ./standing { ParcelStanding }
 
@@ -94,12 +95,24 @@ fn Field.is_protected(self, day: Date) -> Bool {
 
 fn Field.report_due(self) -> Date { @reported.plus_months(@board.months) else panic("in range") }
 
+fn Field.end_if_noticed(self, day: Date) -> Date {
+  var later = copy self
+  later.give_notice(day)
+  later.renew_until(years_after(day, 4))
+  years_after(@start, later.years)
+}
+
 fn Field.label(self) -> Text {
   agreement = @agreement else return "open"
   given = @notice else return agreement
-  var later = copy self
-  later.renew_until(years_after(given, 4))
-  "{agreement}/{@start.year + later.years}"
+  "{agreement}/{@end_if_noticed(given).year}"
+}
+
+fn Field.protection(self, day: Date) -> Text {
+  if @agreement is none { return "not enrolled" }
+  given = @notice else return "renews yearly; notice now would end it on {@end_if_noticed(day)}"
+  tense = if @is_protected(day) { "ends" } else { "ended" }
+  "protection {tense} on {@end_if_noticed(given)}"
 }
 
 // An entry, and how the reason begins if it should be refused.
@@ -488,6 +501,63 @@ fn Model.expect_parcel(self, found: ParcelStanding) {
   expect (found.report is :overdue(_)) == protected.any(field => field.report_due() < @day)
 }
 
+fn counted(count: Int, noun: Str) -> Text {
+  if count == 1 { "1 {noun}" } else { "{count} {noun}s" }
+}
+
+fn Model.summary(self, fields: [Int]) -> Text {
+  protected = @board.field * fields.count(at => @fields[at].is_protected(@day))
+  sites = counted(@sites(fields), "house site")
+  "{@acres(fields.size)}, {number(protected)} protected, {sites} left"
+}
+
+fn Model.breach_line(self, breach: Str) -> Text {
+  [kind, parcel, day, _] = breach.words().list() else panic("flag wrote it")
+  "BREACH ({kind}): " + match kind {
+    "house" => "a house was permitted on {parcel} on {day} with no site left"
+    "farming" => "a report on {day} said that {parcel} wasn't being farmed"
+    else => "a division on {day} left {parcel} with less than {acreage(@board.minimum)} protected"
+  }
+}
+
+fn Model.parcel_lines(self, parcel: Str) -> List<Text> {
+  fields = @in_parcel(parcel)
+  var lines: List<Text> = ["Parcel {parcel} ({@owners[parcel]}): {@summary(fields)}"]
+  portions = @portions(fields)
+  for label in portions.keys().sorted() {
+    portion = portions[label]
+    sites = counted(@sites(portion), "site")
+    lines.push("{label} {@acres(portion.size)} {sites} {@fields[portion[0]].protection(@day)}")
+  }
+
+  protected = fields.filter(at => @fields[at].is_protected(@day))
+  match protected.map(at => @fields[at].report_due()).min() {
+    none => {}
+    some(due) if due < @day => lines.push("OVERDUE: a farming report was due by {due}")
+    some(due) => lines.push("Next farming report due by {due}")
+  }
+
+  var breaches = @breaches[parcel].keys().sorted()
+  breaches.sort_by(breach => breach.cut_last(' ').1?.to_int() else panic("flag wrote it"))
+  lines + breaches.map(breach => @breach_line(breach))
+}
+
+// Compares every word that the board reads, but not the spacing.
+fn Model.expect_printout(self, found: standing.Standing, only_attention: Bool) {
+  var expected: List<Text> = ["Standing on {@day}", ""], troubled = 0
+  for parcel in @owners.keys().sorted() {
+    lines = @parcel_lines(parcel)
+    is_troubled = lines.any(line => line.starts_with("OVERDUE") or line.starts_with("BREACH"))
+    if is_troubled { troubled += 1 }
+    if is_troubled or not only_attention { expected += lines + [""] }
+  }
+
+  county = @summary(List.filled_by(@fields.size, at => at))
+  expected += ["{counted(@owners.size, "parcel")}: {county}", "Needing attention: {troubled}"]
+  printed = printout.text(found, only_attention)
+  expect printed.lines().map(line => line.words().list().join(" ")) == expected
+}
+
 // Records every attempt, and carries on after a refusal, as the library's callers may.
 fn Model.expect_refusals(self) {
   written = history.parse(@board.terms() + @attempts.map(attempt => attempt.entry).join("\n"))
@@ -509,11 +579,12 @@ fn Model.standing_of_valid_entries(self) -> standing.Standing {
 }
 
 fn Model.run(edit self) {
-  for _ in 0..10 {
+  for round in 0..10 {
     for _ in 0..15 { @step() }
     found = @standing_of_valid_entries()
     expect found.parcels.map(parcel => parcel.name) == @owners.keys().sorted()
     for parcel in found.parcels { @expect_parcel(parcel) }
+    @expect_printout(found, only_attention: round % 3 == 1)
   }
 
   @expect_refusals()
