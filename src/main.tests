@@ -45,6 +45,31 @@ test "--attention lists just the parcels with something wrong" with scenarios {
   })
 }
 
+test "land stays protected when the calendar has no room for an end date" with scenarios {
+  input = terms_text + """
+    9999-01-01 add a: 40 acres owned by Ada
+    9999-01-01 enroll a as A1
+
+    """
+  expected = """
+    Standing on 9999-12-31
+
+    Parcel a (Ada): 40 acres, 40 protected, 1 house site left
+      A1  40 acres  1 site  renews yearly
+
+    1 parcel: 40 acres, 40 protected, 1 house site left
+    Needing attention: 0
+
+    """
+  with_tool(() => {
+    expect run_command("--on 9999-12-31", input: input) == CommandResult { stdout: expected }
+    expect run_command("--on 9999-12-31", input: input + "9999-12-31 notice a") == CommandResult {
+      exit_code: 1,
+      stderr: "covenant: line 8: the agreement would end after the year 9999\n",
+    }
+  })
+}
+
 test "the day is today unless it's given" with scenarios {
   with_tool(() => {
     expect run_command("valley").stdout.starts_with("Standing on {time.date(Clock.now())}\n")
