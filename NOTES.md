@@ -19,6 +19,7 @@ SPEC.md is a short brief. These are the readings that the board should confirm.
 ## Other rules
 - An end date is the first day without protection. An agreement from February 29 renews and ends on February 28 in a common year.
 - An exit notice can't be withdrawn. The land can be enrolled again once its protection has ended.
+- With a notice period of 0 days, a notice on an anniversary stops that day's renewal. Under a one-year term, protection then ends that same day.
 - An enrollment grants one house site for each whole multiple of the land per site. Houses built before it don't count against them.
 - House sites that a deed doesn't place are shared by largest remainder. A tie goes to the piece written first, or to the land under notice.
 - A division has to place every house site of protected land, but needn't place those that have lapsed.
@@ -26,6 +27,6 @@ SPEC.md is a short brief. These are the readings that the board should confirm.
 - A breach stays open until it's resolved, even after a merger, a later report or the end of protection. Each piece of a division inherits it, and is resolved on its own.
 - A farming report covers the whole parcel, and the first is due a report period after enrollment. Merged land goes by its oldest report. An overdue report clears when one is filed, or when that land's protection ends.
 - Names and owners are compared exactly as spelled. A parcel's name is one word with no comma or colon, and is free again once the parcel is divided or merged. An agreement's name is used only once, has no slash, and isn't `open`.
-- Acreage has at most three decimals and is never rounded. The parcels can total at most 40 billion acres, and no agreement can end after 9999.
+- Acreage has at most three decimals and is never rounded. The parcels can total at most 40 billion acres, and no agreement can end after 9999. A report that would fall due after 9999 isn't asked for.
 - Entries after the day reported on don't count, but a mistake in one is still refused. Only the first mistake is reported.
 - Breaches don't change the command's exit code.

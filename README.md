@@ -69,15 +69,32 @@ Every other line is a date such as `2024-03-01`, and then one of these entries. 
 
 ## What's proved
 
-- A division or a merger leaves the county with exactly the same acres and house sites under each agreement and end date.
-- A sale changes one owner's name and nothing else.
-- An exit notice touches no other parcel. In its own parcel, land that has an end date keeps it, a renewing portion that isn't named keeps its acres and sites, and the named portion loses no more than the named acres.
-- The end date that a notice gives is an anniversary of the agreement. It's never inside the first term, and at least a term less one year after the notice.
-- Every piece of a division with some protected land, but less than the minimum, is flagged.
-- Every successor of a division or a merger has its parents' open breaches, and none of its land counts as reported later than it was.
-- A house on a protected portion either uses one of its sites or is flagged.
-- A refused entry changes nothing.
+These hold for every call of `Register.record`, which is the only way to change a register. Its claims and src/rules.stet have the exact rules.
+
+- **Any entry** leaves alone the parcels that it doesn't name, and changes nothing if it's refused. Land that has an end date keeps it until that day, and only `resolve` makes a breach go away.
+- **A division or a merger** leaves the county with exactly the same acres and house sites under each agreement and end date. Every successor has its parents' owner and open breaches, and none of its land counts as reported later than it was.
+- **Each piece of a division** has as many acres in all as the deed gives it. It gets a new breach if, and only if, it has some protected land but less than the minimum.
+- **A sale** changes one owner's name and nothing else.
+- **An exit notice** stops exactly the acres that it names from renewing. They take the house sites that it states, or else a number that's less than one away from their exact share. No acre or site is made or lost, and the owner and breaches stay as they were. So do the report dates, except that land which joins a portion with the same end date leaves that portion with the older of the two.
+- **The end date** that a notice gives is the one that comes of stopping just those renewals that are at least the notice period away. It's never inside the first term.
+- **A house** on a protected portion uses one of that portion's sites, or is flagged if it has none. Nothing else changes.
+- **An enrollment** moves only unprotected land, keeps the parcel's acreage, and grants a site for each whole multiple of the land per site.
+- **A farming report** covers the whole parcel, changes no acres or sites, and is flagged just if protected land is idle.
+- A sale, a report or a permit is never refused if it's in date order and names land that's in the register.
+
+These hold for the standing, as data:
+
+- It lists each parcel in the register once, with its owner, acres, portions, end dates and open breaches.
+- Its protected acres and house sites are those of land that still renews, or whose end date is after that day.
+- The next report is due a report period after the oldest report on protected land, and is overdue from the next day. A parcel needs attention just if it has a breach or an overdue report.
+- A history's standing comes from recording, in order, all the entries that were read for that day or before, and no later one.
+
+The proofs start once the text has been read, and stop before the standing is put into words. They don't rule out a panic: overflow and indexes are checked at run time.
 
 ## What's only tested
 
-That valid entries are accepted, exactly which anniversary a notice gives, the day that protection stops, which piece gets which acres and sites, how many sites an enrollment grants, when a report is overdue or idle land is flagged, and that the register hands each notice and permit to the rules above as it was entered. So are reading the history, and working out and printing the standing. The tests include random histories that are compared with a field-by-field model, and a county of 50,000 parcels. Overflow and indexes are checked at run time.
+- Reading the history, printing the standing with its county totals, and the command's options and exit codes.
+- That the other valid entries are accepted, that an agreement's name is used only once, and the reason given for each refusal.
+- Which portions and house sites each piece of a division gets, and which way a notice's share of sites is rounded.
+
+Random histories are compared with a field-by-field model, down to the words that are printed. They vary the terms, enroll parts of parcels, leave house sites unstated and include entries that have to be refused. A script runs the built program on a county of 50,000 parcels.
