@@ -50,6 +50,7 @@ pub fn successors(
       shares.any(share => share.parcel == name)
         and rules.is_piece_of(parent, piece, minimum, flag)
         and piece.land.units() == rules.units_given(shares, name)
+        and rules.has_deeded_acres(parent.land, piece.land, shares, name)
     }
   }
 
@@ -101,10 +102,23 @@ fn divide(land: Land, shares: [Share], day: Date) -> Map<Text, Land> fails Refus
     every name, piece in result { piece.units() == rules.units_given(shares, name) }
   }
 
+  claim if succeeds {
+    every name, piece in result { rules.has_deeded_acres(land, piece, shares, name) }
+  }
+
   claim if succeeds { shares.size > 0 }
 
   var covers = List<Cover>()
-  for share in shares { covers.push(land.find(share.tract.portion)) }
+  for at, share in shares {
+    invariant covers.size == at and every done in 0..at {
+      every cover: Cover {
+        land.is_named(cover, shares[done].tract.portion) == (cover == covers[done])
+      }
+    }
+
+    covers.push(land.find(share.tract.portion))
+  }
+
   sites = allot_sites(land, shares, covers, day)
 
   var rest = copy land, pieces = Map<Text, Land>()
@@ -113,6 +127,13 @@ fn divide(land: Land, shares: [Share], day: Date) -> Map<Text, Land> fails Refus
     invariant every name: Text {
       rules.units_given(shares[..at], name)
         == if pieces.get(name) is some(piece) { piece.units() } else { 0 }
+    }
+
+    invariant every name: Text {
+      every cover: Cover {
+        rules.acres_deeded(land, cover, shares[..at], name)
+          == if pieces.get(name) is some(piece) { piece.acres_under(cover) } else { 0 }
+      }
     }
 
     invariant rest.has_reports_of(land)

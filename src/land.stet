@@ -117,6 +117,10 @@ pub fn Land.sites_left(self, day: Date) -> Int {
 // Finds the portion with this label. The label may be left out if there's only one portion.
 pub fn Land.find(self, label: Text?) -> Cover fails Refusal {
   claim if succeeds { @is_named(result, label) }
+  claim if succeeds {
+    every other: Cover { other == result or not @is_named(other, label) }
+  }
+
   claim if fails {
     every cover: Cover { not @is_named(cover, label) }
   }
@@ -127,8 +131,11 @@ pub fn Land.find(self, label: Text?) -> Cover fails Refusal {
     return only
   }
 
-  covers.first_where(cover => cover.label() == asked)
-    else fail Refusal.unknown_portion(asked, @labels())
+  match covers.filter(cover => cover.label() == asked) {
+    [] => fail Refusal.unknown_portion(asked, @labels())
+    [named] => named
+    else => panic("no two portions have the same label")
+  }
 }
 
 fn Land.labels(self) -> List<Text> { @portions.keys().map(cover => cover.label()) }

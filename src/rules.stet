@@ -163,6 +163,7 @@ pub spec fn is_divided(
         and now.get(name) is some(piece)
         and is_piece_of(was[parent], piece, minimum, flag)
         and piece.land.units() == units_given(shares, name)
+        and has_deeded_acres(was[parent].land, piece.land, shares, name)
     } else if name == parent {
       not now.has(name)
     } else {
@@ -173,6 +174,21 @@ pub spec fn is_divided(
 
 pub spec fn units_given(shares: [Share], name: Str) -> Int {
   shares.sum(share => if share.parcel == name { share.tract.acres.units } else { 0 })
+}
+
+// A piece has just the acres of each portion that the deed gives it.
+pub spec fn has_deeded_acres(parent: Land, piece: Land, shares: [Share], name: Str) -> Bool {
+  every cover: Cover {
+    piece.acres_under(cover) == acres_deeded(parent, cover, shares, name)
+  }
+}
+
+pub spec fn acres_deeded(parent: Land, cover: Cover, shares: [Share], name: Str) -> Int {
+  shares.sum(share => if gives(share, parent, cover, name) { share.tract.acres.units } else { 0 })
+}
+
+spec fn gives(share: Share, parent: Land, cover: Cover, name: Str) -> Bool {
+  share.parcel == name and parent.is_named(cover, share.tract.portion)
 }
 
 // A piece has its parent's owner, reports and breaches, and is flagged just if it's undersized.
