@@ -26,6 +26,13 @@ test "house sites follow the acreage, and a tie goes to the first piece" {
   expect pieces_of(enrolled(60, 1), [gets("a", 30), gets("b", 30)]) == ["a: A1 30 1", "b: A1 30 0"]
 }
 
+test "a piece's house sites follow all its acres, however many tracts they're written as" {
+  expect pieces_of(enrolled(70, 1), [gets("a", 20), gets("b", 25), gets("a", 20), gets("a", 5)])
+    == ["a: A1 45 1", "b: A1 25 0"]
+  expect pieces_of(enrolled(160, 4), List.filled(6, gets("a", 14)) + List.filled(4, gets("b", 19)))
+    == ["a: A1 84 2", "b: A1 76 2"]
+}
+
 test "a deed may say where the house sites go" {
   expect pieces_of(enrolled(160, 4), [gets("a", 100, sites: 1), gets("b", 40), gets("c", 20)])
     == ["a: A1 100 1", "b: A1 40 2", "c: A1 20 1"]
