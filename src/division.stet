@@ -51,6 +51,7 @@ pub fn successors(
         and rules.is_piece_of(parent, piece, minimum, flag)
         and piece.land.units() == rules.units_given(shares, name)
         and rules.has_deeded_acres(parent.land, piece.land, shares, name)
+        and rules.has_deeded_sites(parent.land, piece.land, shares, name, day)
     }
   }
 
@@ -104,6 +105,10 @@ fn divide(land: Land, shares: [Share], day: Date) -> Map<Text, Land> fails Refus
 
   claim if succeeds {
     every name, piece in result { rules.has_deeded_acres(land, piece, shares, name) }
+  }
+
+  claim if succeeds {
+    every name, piece in result { rules.has_deeded_sites(land, piece, shares, name, day) }
   }
 
   claim if succeeds { shares.size > 0 }

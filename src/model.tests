@@ -242,6 +242,19 @@ fn Model.give_notice(edit self, parcel: Str) {
   for at in named { @fields[at].give_notice(@day) }
 }
 
+// Cuts each piece's land into tracts of one portion, and lists them in any order.
+fn Model.draw_tracts(edit self, pieces: Map<Text, List<Int>>) -> List<(Text, List<Int>)> {
+  var tracts = List<(Text, List<Int>)>()
+  for piece, given in pieces {
+    for _, part in @portions(given) {
+      for tract in part.chunks(1 + @rng.below(part.size)) { tracts.push((piece, copy tract)) }
+    }
+  }
+
+  @rng.shuffle(edit tracts)
+  tracts
+}
+
 fn Model.divide(edit self, parcel: Str) {
   fields = @in_parcel(parcel)
   names: List<Text> = [parcel, "p{@lines.size}a", "p{@lines.size}b"]
@@ -250,20 +263,18 @@ fn Model.divide(edit self, parcel: Str) {
   if pieces.size < 2 { return }
 
   var shares = List<Text>()
-  var unstated = Map<Text, List<List<Int>>>()
-  for piece, given in pieces {
-    for label, part in @portions(given) {
-      tract = @tract(part)
-      if @rng.below(3) == 0 {
-        shares.push("{piece} gets {tract} with {@sites(part)} sites")
-      } else {
-        shares.push("{piece} gets {tract}")
-        unstated.get_or_insert(label, []).push(part)
-      }
+  var unstated = Map<Text, Map<Text, List<Int>>>()  // Fields, by portion and then by piece.
+  for (piece, part) in @draw_tracts(pieces) {
+    tract = @tract(part)
+    if @rng.below(3) == 0 {
+      shares.push("{piece} gets {tract} with {@sites(part)} sites")
+    } else {
+      shares.push("{piece} gets {tract}")
+      unstated.get_or_insert(@fields[part[0]].label(), Map()).get_or_insert(piece, []).extend(part)
     }
   }
 
-  for _, tracts in unstated { @share_sites(tracts) }
+  for _, by_piece in unstated { @share_sites(by_piece.values()) }
   @write("divide {parcel}: {shares.join(", ")}")
   owner = @owners.swap_remove(parcel) else panic("it exists")
   inherited = @breaches[parcel]

@@ -164,6 +164,7 @@ pub spec fn is_divided(
         and is_piece_of(was[parent], piece, minimum, flag)
         and piece.land.units() == units_given(shares, name)
         and has_deeded_acres(was[parent].land, piece.land, shares, name)
+        and has_deeded_sites(was[parent].land, piece.land, shares, name, day)
     } else if name == parent {
       not now.has(name)
     } else {
@@ -185,6 +186,64 @@ pub spec fn has_deeded_acres(parent: Land, piece: Land, shares: [Share], name: S
 
 pub spec fn acres_deeded(parent: Land, cover: Cover, shares: [Share], name: Str) -> Int {
   shares.sum(share => if gives(share, parent, cover, name) { share.tract.acres.units } else { 0 })
+}
+
+// On protected land, a piece has the house sites that the deed states for it, and a fair part of
+// those that the deed doesn't place.
+pub spec fn has_deeded_sites(
+  parent: Land,
+  piece: Land,
+  shares: [Share],
+  name: Str,
+  day: Date,
+) -> Bool {
+  every cover, portion in piece.portions {
+    spec allotted = portion.sites - sites_stated(parent, cover, shares, name)
+    if cover.is_in_force(day) { is_fair_allotment(allotted, parent, cover, shares, name) }
+  }
+}
+
+// The unplaced sites follow the acres that state none. `sites` is less than one away from the exact
+// share of all such acres that this piece gets.
+pub spec fn is_fair_allotment(
+  sites: Int,
+  parent: Land,
+  cover: Cover,
+  shares: [Share],
+  name: Str,
+) -> Bool {
+  unplaced = parent.sites_under(cover) - all_sites_stated(parent, cover, shares)
+  acres = acres_unstated(parent, cover, shares, name)
+  all_acres = all_acres_unstated(parent, cover, shares)
+  if acres == 0 {
+    sites == 0
+  } else {
+    (sites - 1) * all_acres < unplaced * acres < (sites + 1) * all_acres
+  }
+}
+
+pub spec fn sites_stated(parent: Land, cover: Cover, shares: [Share], name: Str) -> Int {
+  shares.sum(share => if gives(share, parent, cover, name) { share.sites else 0 } else { 0 })
+}
+
+pub spec fn all_sites_stated(parent: Land, cover: Cover, shares: [Share]) -> Int {
+  shares.sum(share => if parent.is_named(cover, share.tract.portion) {
+    share.sites else 0
+  } else {
+    0
+  })
+}
+
+pub spec fn acres_unstated(parent: Land, cover: Cover, shares: [Share], name: Str) -> Int {
+  shares.sum(share => if gives(share, parent, cover, name) { unstated(share) } else { 0 })
+}
+
+pub spec fn all_acres_unstated(parent: Land, cover: Cover, shares: [Share]) -> Int {
+  shares.sum(share => if parent.is_named(cover, share.tract.portion) { unstated(share) } else { 0 })
+}
+
+spec fn unstated(share: Share) -> Int {
+  if share.sites is none { share.tract.acres.units } else { 0 }
 }
 
 spec fn gives(share: Share, parent: Land, cover: Cover, name: Str) -> Bool {
