@@ -124,7 +124,19 @@ fn divide(land: Land, shares: [Share], day: Date) -> Map<Text, Land> fails Refus
     covers.push(land.find(share.tract.portion))
   }
 
-  sites = allot_sites(land, shares, covers, day)
+  var allotted = Map<Cover, Map<Text, Size>>()
+  for at, cover in covers {
+    invariant every done in 0..at { allotted.has(covers[done]) }
+    invariant every each, sites in allotted {
+      if each.is_in_force(day) {
+        every name: Text {
+          rules.is_fair_allotment(sites.get(name) else 0, land, each, shares, name)
+        }
+      }
+    }
+
+    if not allotted.has(cover) { allotted[cover] = allot_sites(land, cover, shares, day) }
+  }
 
   var rest = copy land, pieces = Map<Text, Land>()
   for at, share in shares {
@@ -141,6 +153,18 @@ fn divide(land: Land, shares: [Share], day: Date) -> Map<Text, Land> fails Refus
       }
     }
 
+    invariant every name: Text {
+      every cover: Cover {
+        spec stated = rules.sites_stated(land, cover, shares[..at], name)
+        if pieces.get(name) is some(piece) and piece.portions.has(cover) {
+          allotted.get(cover) is some(sites)
+            and piece.sites_under(cover) == stated + (sites.get(name) else 0)
+        } else {
+          stated == 0
+        }
+      }
+    }
+
     invariant rest.has_reports_of(land)
     invariant every _, piece in pieces { piece.has_reports_of(land) }
     invariant every cover: Cover {
@@ -150,8 +174,11 @@ fn divide(land: Land, shares: [Share], day: Date) -> Map<Text, Land> fails Refus
           == land.sites_under(cover)
     }
 
-    portion = rest.split_off(covers[at], share.tract.acres, sites[at])
-    pieces.get_or_insert(share.parcel, Land.new()).add(covers[at], portion)
+    // A piece's allotment comes with its first tract of that portion.
+    cover = covers[at]
+    edit piece = pieces.get_or_insert(share.parcel, Land.new())
+    extra = if piece.portions.has(cover) { 0 } else { allotted[cover].get(share.parcel) else 0 }
+    piece.add(cover, rest.split_off(cover, share.tract.acres, (share.sites else 0) + extra))
   }
 
   for cover, portion in rest.portions { fail Refusal.acres_left_over(cover.label(), portion.acres) }
@@ -159,34 +186,61 @@ fn divide(land: Land, shares: [Share], day: Date) -> Map<Text, Land> fails Refus
   pieces
 }
 
-// Returns the house sites for each share, where `covers` says which portion each comes from. A
-// share gets the number that it states, and the rest of a portion's sites follow the acreage of the
-// shares that state none.
-fn allot_sites(land: Land, shares: [Share], covers: [Cover], day: Date) -> List<Size>
+// Shares out the house sites of one portion that the deed doesn't place, by the acres that each
+// successor gets with none stated. Its tracts count together, so that they're rounded only once.
+fn allot_sites(land: Land, cover: Cover, shares: [Share], day: Date) -> Map<Text, Size>
     fails Refusal {
-  var sites: List<Size> = shares.map(share => share.sites else 0)
-  for cover, positions in List.filled_by(shares.size, at => at).group_by(at => covers[at]) {
-    held = land.portions[cover]
+  proved require land.portions.has(cover)
+  proved require land.portions.size == 1 or shares.all(share => share.tract.portion is not none)
 
-    // Too many acres would skew the allotment, and then be reported as a mistake in the sites.
-    var acres_left: Acres = held.acres, unstated = held.sites
-    for at in positions {
-      if shares[at].tract.acres > acres_left {
-        fail Refusal.too_many_acres(cover.label(), held.acres)
-      }
-
-      if sites[at] > unstated { fail Refusal.too_many_sites(cover.label(), held.sites) }
-      acres_left -= shares[at].tract.acres
-      unstated -= sites[at]
+  claim if succeeds and cover.is_in_force(day) {
+    every name: Text {
+      rules.is_fair_allotment(result.get(name) else 0, land, cover, shares, name)
     }
-
-    // The standing doesn't show sites that have lapsed, so a deed needn't account for them.
-    takers = positions.filter(at => shares[at].sites is none or not cover.protects_on(day))
-    if takers.is_empty() { continue }
-    allotted = decimal.split_by_weights(unstated, takers.map(at => shares[at].tract.acres.units))
-      else panic("every tract has some acres")
-    for index, at in takers { sites[at] += allotted[index] }
   }
 
-  sites
+  held = land.portions[cover]
+  label = cover.label()
+  var acres_left: Acres = held.acres, unplaced = held.sites, weights = Map<Text, Int>()
+  for at, share in shares {
+    invariant unplaced == held.sites - rules.all_sites_stated(land, cover, shares[..at])
+    invariant every _, weight in weights { weight > 0 }
+    invariant if cover.is_in_force(day) {
+      weights.values().sum() == rules.all_acres_unstated(land, cover, shares[..at])
+    }
+
+    invariant if cover.is_in_force(day) {
+      every name: Text {
+        (weights.get(name) else 0) == rules.acres_unstated(land, cover, shares[..at], name)
+      }
+    }
+
+    if share.tract.portion is some(named) and named != label { continue }
+
+    // Too many acres would skew the allotment, and then be reported as a mistake in the sites.
+    if share.tract.acres > acres_left { fail Refusal.too_many_acres(label, held.acres) }
+    stated = share.sites else 0
+    if stated > unplaced { fail Refusal.too_many_sites(label, held.sites) }
+    acres_left -= share.tract.acres
+    unplaced -= stated
+
+    // The standing doesn't show sites that have lapsed, so a deed needn't account for them.
+    if share.sites is none or not cover.protects_on(day) {
+      weights.get_or_insert(share.parcel, 0) += share.tract.acres.units
+    }
+  }
+
+  var allotted = Map<Text, Size>()
+  if weights.is_empty() { return allotted }
+  sites =
+    decimal.split_by_weights(unplaced, weights.values()) else panic("every tract has some acres")
+  names = weights.keys()
+  for at, name in names {
+    invariant every done in 0..at { allotted.get(names[done]) == sites[done] }
+    invariant every taker, _ in allotted { weights.has(taker) }
+
+    allotted[name] = sites[at]
+  }
+
+  allotted
 }
