@@ -12,6 +12,11 @@ test "the terms are read, whatever the line endings" {
   expect parse("\u{feff}# Notes\r\n\r\n" + terms_text.replace("\n", " \r\n")).terms == board_terms
 }
 
+test "an entry after a stray carriage return doesn't become part of the buyer's name" {
+  expect mistake_in("{terms_text}2020-01-01 sell a to Bo\r2020-02-01 notice a")
+    == "line 6: this line has a stray line break in it, so end each line with LF or CR LF"
+}
+
 test "each kind of entry is read" {
   expect event_of("add 7-1:  80.125 acres owned by Pat O'Neil, Jr.")
     == :add("7-1", 80.125, "Pat O'Neil, Jr.")
