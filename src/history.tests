@@ -17,6 +17,23 @@ test "an entry after a stray carriage return doesn't become part of the buyer's 
     == "line 6: this line has a stray line break in it, so end each line with LF or CR LF"
 }
 
+test "no kind of line swallows the next entry, whatever line break is between them" {
+  line = each(
+    "# A comment",
+    "2020-01-01 add a: 1 acre owned by Ada",
+    "2020-01-01 sell a to Bo",
+    "2020-01-01 merge a b into c",
+    "2020-01-01 notice a",
+  )
+  line_break = each("\n", "\r\n", "\r", "\u{b}", "\u{c}", "\u{85}", "\u{2028}", "\u{2029}")
+  text = "{terms_text}{line}{line_break}2020-02-01 merge x y into z"
+  if line_break.ends_with("\n") {
+    expect parse(text).lines.last()?.entry.event == Event.merge(["x", "y"], "z")
+  } else {
+    expect mistake_in(text).starts_with("line 6: this line has a stray line break")
+  }
+}
+
 test "each kind of entry is read" {
   expect event_of("add 7-1:  80.125 acres owned by Pat O'Neil, Jr.")
     == :add("7-1", 80.125, "Pat O'Neil, Jr.")
