@@ -28,5 +28,6 @@ SPEC.md is a short brief. These are the readings that the board should confirm.
 - A farming report covers the whole parcel, and the first is due a report period after enrollment. Merged land goes by its oldest report. An overdue report clears when one is filed, or when that land's protection ends.
 - Names and owners are compared exactly as spelled. A parcel's name is one word with no comma or colon, and is free again once the parcel is divided or merged. An agreement's name is used only once, has no slash, and isn't `open`.
 - Acreage has at most three decimals and is never rounded. The parcels can total at most 40 billion acres, and no agreement can end after 9999. A report that would fall due after 9999 isn't asked for.
+- A history's lines end with LF or CR LF. Any other line break inside a line, even a comment, is a mistake.
 - Entries after the day reported on don't count, but a mistake in one is still refused. Only the first mistake is reported.
 - Breaches don't change the command's exit code.

@@ -53,8 +53,17 @@ pub fn parse(text: Str) -> History fails Mistake {
   var stated = Map<Term, Stated>(), lines = List<Line>()
   for index, written in text.trim_prefix("\u{feff}").lines() {
     line = written.trim()
-    if line.is_empty() or line.starts_with("#") { continue }
     number = index + 1
+
+    // What looks like the next entry would be read as part of a comment or a name.
+    if line.chars.any(is_line_break) {
+      fail Mistake {
+        line: number,
+        message: "this line has a stray line break in it, so end each line with LF or CR LF",
+      }
+    }
+
+    if line.is_empty() or line.starts_with("#") { continue }
     {
       if line[0].is_digit() {
         lines.push(Line { number, entry: parse_entry(line) })
@@ -74,6 +83,8 @@ pub fn parse(text: Str) -> History fails Mistake {
   lines.sort_by(line => line.entry.date)
   History { terms: terms_from(stated), lines }
 }
+
+fn is_line_break(char: Char) -> Bool { char is '\n'..='\r' | '\u{85}' | '\u{2028}' | '\u{2029}' }
 
 fn parse_term(line: Str) -> (Term, Text) fails Unreadable {
   (title, value) = line.cut(':')
