@@ -1,0 +1,14 @@
+#!/bin/sh
+# Adds the library to an empty project, as a user would, and runs the example there.
+set -eu
+
+project=$(cd "$(dirname "$0")/.." && pwd)
+stet new user tool empty
+cd user
+stet add "$project" county/covenant
+
+use_as_main() { sed 's#^import covenant#import county/covenant#' "$project/$1" > src/main.stet; }
+
+use_as_main examples/library.stet
+stet run src/main.stet > out
+echo '101: 200.000 acres, 5 sites' | diff - out
