@@ -1,5 +1,5 @@
 #!/bin/sh
-# Adds the library to an empty project, as a user would, and runs the example there.
+# Adds the library to an empty project, and runs the example and the command there.
 set -eu
 
 project=$(cd "$(dirname "$0")/.." && pwd)
@@ -12,3 +12,9 @@ use_as_main() { sed 's#^import covenant#import county/covenant#' "$project/$1" >
 use_as_main examples/library.stet
 stet run src/main.stet > out
 echo '101: 200.000 acres, 5 sites' | diff - out
+
+# Whatever the command can do, the library's users can too.
+use_as_main src/main.stet
+stet needs --fix
+stet run src/main.stet -- "$project/examples/valley.txt" --on 2027-01-07 > out
+diff "$project/examples/valley.out" out
