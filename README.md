@@ -65,7 +65,9 @@ Every other line is a date such as `2024-03-01`, and then one of these entries. 
 
 ## Using the library
 
-[examples/library.stet](examples/library.stet) is a whole program that does. `Register.record` in src/register.stet takes one entry, or fails with a `Refusal`. `standing.of_register` returns each parcel's standing as data. `history.parse`, `standing.of_history` and `printout.text` are what the command calls.
+In your own project, run `stet add DIR county/covenant`, where DIR is this folder, and then write `import county/covenant`. [covenant.stet](covenant.stet) lists what that gives you, and [examples/library.stet](examples/library.stet) is a whole program.
+
+`Register.record` takes one entry, or fails with a `Refusal`. `standing_of_register` returns each parcel's standing as data. `parse_history`, `standing_of_history` and `standing_text` are what the command calls.
 
 ## What's proved
 

@@ -1,9 +1,6 @@
 // Uses the library directly, with no history file.
+import covenant { Entry, Register, Renewal, Terms }
 import time { Date }
-import /src/agreement { Renewal }
-import /src/register { Entry, Register }
-import /src/standing
-import /src/terms { Terms }
 
 fn new_year(year: Int) -> Date { Date.of(year, 1, 1) else panic("the year is in range") }
 
@@ -18,7 +15,7 @@ fn main() {
   county.record(Entry { date: new_year(2010), event: :add("101", 200, "Ada Reyes") })
   county.record(Entry { date: new_year(2010), event: :enroll("101", "A1", none) })
   county.record(Entry { date: new_year(2021), event: :notice("101", :whole) })
-  for parcel in standing.of_register(county, new_year(2027)).parcels {
+  for parcel in covenant.standing_of_register(county, new_year(2027)).parcels {
     Console.print("{parcel.name}: {parcel.protected_acres} acres, {parcel.sites_left} sites")
   }
 }

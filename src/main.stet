@@ -1,12 +1,10 @@
 // covenant [FILE] [--on DATE] [--attention]
 import cli
+import covenant
 import io
 import system
 import time { Date }
 import zone
-import ./history
-import ./printout
-import ./standing
 
 // Reads a board's terms and history, and prints each parcel's protected acreage, house sites and
 // breaches. With no FILE, it reads standard input.
@@ -32,8 +30,11 @@ fn main() -> u8 {
   }
 
   text = input.utf8() else return report_error(2, "the history isn't UTF-8 text")
-  found = standing.of_history(history.parse(text), day) catch e { return report_error(1, "{e}") }
-  io.with_stdout(write => write(printout.text(found, options.attention))) catch e {
+  found = covenant.standing_of_history(covenant.parse_history(text), day) catch e {
+    return report_error(1, "{e}")
+  }
+
+  io.with_stdout(write => write(covenant.standing_text(found, options.attention))) catch e {
     return report_error(3, "the output is incomplete: {e}")
   }
 

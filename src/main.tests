@@ -2,6 +2,9 @@
 import tasks
 import server/scenarios { CommandResult, run_command, start_command }
 import ./helpers { date, terms_text }
+import ./history
+import ./printout
+import ./standing
 
 const valley: [u8] = embed "../examples/valley.txt"
 const valley_standing: [u8] = embed "../examples/valley.out"
