@@ -140,6 +140,33 @@ pub fn Register.record(edit self, entry: Entry) fails Refusal {
     }
   }
 
+  // Nor is a new parcel with a free name, a merger of one owner's land, or closing an open breach.
+  claim if entry.event is :add(name, acres, _) {
+    succeeds
+      == (is_in_order
+        and not was.has(name)
+        and (old @acres_added).units + acres.units <= max_acres.units)
+  }
+
+  claim if entry.event is :merge(names, into)
+      and is_in_order
+      and rules.can_merge(was, names, into) {
+    succeeds
+  }
+
+  claim if entry.event is :resolve(name, kind) and is_in_order and was.get(name) is some(parcel) {
+    succeeds == any breach in parcel.breaches { breach.kind == kind }
+  }
+
+  // An agreement's name is used only once, so that an entry can't be applied to another's land.
+  claim every name: Text {
+    @agreements.has(name)
+      == ((old @agreements).has(name)
+        or (succeeds and entry.event is :enroll(_, new, _) and new == name))
+  }
+
+  claim if entry.event is :enroll(_, name, _) and (old @agreements).has(name) { fails }
+
   day = entry.date
   number = @entries + 1
   if @latest is some(latest) and day < latest { fail Refusal.out_of_order(latest) }
@@ -281,11 +308,17 @@ fn Register.merge(edit self, names: [Text], into: Str) fails Refusal {
   claim if fails { identical(self, old self) }
   claim same_totals(old @parcels, @parcels)
   claim if succeeds { rules.is_merged(old @parcels, @parcels, names, into) }
+  claim if rules.can_merge(old @parcels, names, into) { succeeds }
 
   [first, _, ..] = names else fail Refusal.too_few_parcels
   owner = @parcel(first).owner
   var seen = Set<Text>()
-  for name in names {
+  for at, name in names {
+    invariant every each: Text { seen.has(each) == names[..at].has(each) }
+    invariant every done in names[..at] {
+      @parcels.get(done) is some(parent) and parent.owner == owner
+    }
+
     if seen.has(name) { fail Refusal.named_twice(name) }
     seen.add(name)
     other_owner = @parcel(name).owner
@@ -296,6 +329,7 @@ fn Register.merge(edit self, names: [Text], into: Str) fails Refusal {
 
   var merged = Parcel { owner, land: Land.new() }
   for at, name in names {
+    invariant merged.owner == (old @parcels)[first].owner
     invariant every name_left, parcel in @parcels {
       identical((old @parcels).get(name_left), parcel)
     }
@@ -309,6 +343,20 @@ fn Register.merge(edit self, names: [Text], into: Str) fails Refusal {
     invariant every cover, portion in merged.land.portions {
       any done in names {
         (old @parcels).get(done) is some(parent) and parent.land.reported(cover) == portion.reported
+      }
+    }
+
+    invariant every other: Text {
+      @parcels.has(other) == ((old @parcels).has(other) and not names[..at].has(other))
+    }
+
+    invariant every done in 0..at {
+      merged.breaches.has_all((old @parcels)[names[done]].breaches)
+    }
+
+    invariant every breach in merged.breaches {
+      any done in names {
+        (old @parcels).get(done) is some(parent) and parent.breaches.has(breach)
       }
     }
 

@@ -257,6 +257,17 @@ pub spec fn is_piece_of(parent: Parcel, piece: Parcel, minimum: Area, flag: Brea
     and is_flagged_if(piece.land.is_undersized(flag.date, minimum), parent, piece, flag)
 }
 
+// These are two or more different parcels of one owner, and no other parcel is called `into`.
+pub spec fn can_merge(parcels: Map<Text, Parcel>, parents: [Text], into: Str) -> Bool {
+  parents.size >= 2
+    and (every later in 0..parents.size { not parents[..later].has(parents[later]) })
+    and parcels.get(parents[0]) is some(first)
+    and (every name in parents {
+      parcels.get(name) is some(parent) and parent.owner == first.owner
+    })
+    and (parents.has(into) or not parcels.has(into))
+}
+
 // A merger replaces the parcels that it names with one, and touches no other.
 pub spec fn is_merged(
   was: Map<Text, Parcel>,
