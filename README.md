@@ -29,7 +29,7 @@ For [examples/valley.txt](examples/valley.txt), that prints:
     3 parcels: 265.5 acres, 260 protected, 5 house sites left
     Needing attention: 1
 
-Without `--on` it reports on today, and without a file it reads standard input. `--attention` lists only the parcels with a breach or an overdue report. It exits with 0 if it printed a standing, 1 for a mistake in the history, 2 for a bad option or unreadable input, and 3 if its output was lost.
+Without `--on` it reports on today, and without a file it reads standard input. `--attention` lists only the parcels with a breach or an overdue report. It exits with 0 if it printed a standing, 1 for a mistake in the history, 2 for a bad option or unreadable input, and 3 if its output was lost, or 141 if that went to a closed pipe.
 
 ## Writing a history
 
@@ -75,14 +75,14 @@ These hold for every call of `Register.record`, which is the only way to change 
 
 - **Any entry** leaves alone the parcels that it doesn't name, and changes nothing if it's refused. Land that has an end date keeps it until that day, and only `resolve` makes a breach go away.
 - **A division or a merger** leaves the county with exactly the same acres and house sites under each agreement and end date. Every successor has its parents' owner and open breaches, and none of its land counts as reported later than it was.
-- **Each piece of a division** has as many acres in all as the deed gives it. It gets a new breach if, and only if, it has some protected land but less than the minimum.
+- **Each piece of a division** has exactly the acres of each portion that the deed gives it. On protected land it has the house sites that the deed states, plus a number that's less than one away from its exact share of the rest. It gets a new breach if, and only if, it has some protected land but less than the minimum.
 - **A sale** changes one owner's name and nothing else.
 - **An exit notice** stops exactly the acres that it names from renewing. They take the house sites that it states, or else a number that's less than one away from their exact share. No acre or site is made or lost, and the owner and breaches stay as they were. So do the report dates, except that land which joins a portion with the same end date leaves that portion with the older of the two.
 - **The end date** that a notice gives is the one that comes of stopping just those renewals that are at least the notice period away. It's never inside the first term.
 - **A house** on a protected portion uses one of that portion's sites, or is flagged if it has none. Nothing else changes.
-- **An enrollment** moves only unprotected land, keeps the parcel's acreage, and grants a site for each whole multiple of the land per site.
+- **An enrollment** moves only unprotected land, keeps the parcel's acreage, and grants a site for each whole multiple of the land per site. An agreement's name is used only once.
 - **A farming report** covers the whole parcel, changes no acres or sites, and is flagged just if protected land is idle.
-- A sale, a report or a permit is never refused if it's in date order and names land that's in the register.
+- A sale, a report or a permit is never refused if it's in date order and names land that's in the register. Nor is a new parcel that has a free name and fits the limit on acreage, a merger of one owner's parcels that takes no other parcel's name, or the resolving of an open breach.
 
 These hold for the standing, as data:
 
@@ -91,12 +91,14 @@ These hold for the standing, as data:
 - The next report is due a report period after the oldest report on protected land, and is overdue from the next day. A parcel needs attention just if it has a breach or an overdue report.
 - A history's standing comes from recording, in order, all the entries that were read for that day or before, and no later one.
 
-The proofs start once the text has been read, and stop before the standing is put into words. They don't rule out a panic: overflow and indexes are checked at run time.
+The proofs start once the text has been read, and stop before the standing is put into words. They don't rule out a panic: overflow and indexes are checked at run time. That a name such as `A1/2031` fits only one of a parcel's portions is also checked each time it's used.
 
 ## What's only tested
 
 - Reading the history, printing the standing with its county totals, and the command's options and exit codes.
-- That the other valid entries are accepted, that an agreement's name is used only once, and the reason given for each refusal.
-- Which portions and house sites each piece of a division gets, and which way a notice's share of sites is rounded.
+- That valid enrollments, notices and divisions are accepted, and the reason given for each refusal.
+- Which way a share of house sites is rounded, in a division or a notice.
+- How portions are named, since the claims use the same names as the code.
+- That a mistake after the day reported on is still refused.
 
-Random histories are compared with a field-by-field model, down to the words that are printed. They vary the terms, enroll parts of parcels, leave house sites unstated and include entries that have to be refused. A script runs the built program on a county of 50,000 parcels.
+Random histories are compared with a field-by-field model, down to the words that are printed. They vary the terms, enroll parts of parcels, give a piece several tracts, leave house sites unstated and include entries that have to be refused. A script runs the built program on a county of 50,000 parcels, and another uses the library from a separate project.
