@@ -13,6 +13,11 @@ fn with_tool(scene: fn()) {
   scenarios.run(main, autostart: false, files: [("valley", valley.utf8_lossy())], scene)
 }
 
+// Runs the command on these entries, under agreements that run for two years.
+fn run_history(day: Str, entries: Str) -> CommandResult {
+  run_command("--on {day}", input: terms_text.replace("10 years", "2 years") + entries)
+}
+
 test "the example prints its standing, from a file or from standard input" with scenarios {
   expected = CommandResult { stdout: valley_standing.utf8_lossy() }
   with_tool(() => {
@@ -69,6 +74,30 @@ test "land stays protected when the calendar has no room for an end date" with s
     expect run_command("--on 9999-12-31", input: input + "9999-12-31 notice a") == CommandResult {
       exit_code: 1,
       stderr: "covenant: line 8: the agreement would end after the year 9999\n",
+    }
+  })
+}
+
+test "a sale of part of a parcel doesn't sell all of it" with scenarios {
+  entries = """
+    2000-01-01 add 2: 160 acres owned by Ada
+    2000-01-01 enroll 2 as A
+    2003-01-01 sell 2 to Bo: 40 acres
+    """
+  with_tool(() => {
+    expect run_history("2003-01-01", entries) == CommandResult {
+      exit_code: 1,
+      stderr: "covenant: line 8: an owner's name can't have a colon in it; to sell a part, divide the parcel first\n",
+    }
+  })
+}
+
+test "a parcel can't be added for an owner with a colon in their name" with scenarios {
+  entry = "2000-01-01 add 2: 160 acres owned by Trust #2: Lind"
+  with_tool(() => {
+    expect run_history("2003-01-01", entry) == CommandResult {
+      exit_code: 1,
+      stderr: "covenant: line 6: an owner's name can't have a colon in it\n",
     }
   })
 }
