@@ -1,4 +1,5 @@
-import ./helpers { board_terms, terms_text }
+import ./helpers { board_terms, date, terms_text }
+import ./standing
 
 fn event_of(words: Str) -> Event { parse("{terms_text}2020-01-01 {words}").lines[0].entry.event }
 
@@ -80,6 +81,62 @@ test "a mistake in an entry gives its line and the form to use" {
 test "a notice that can't be read is never taken to mean the whole parcel" {
   line = each("notice a 5 acres", "notice a:", "notice a: 5", "notice a: 5 acres with -1 sites")
   expect mistake_in("2021-02-28 {line}").starts_with("line 1: expected notice PARCEL")
+}
+
+const two_parcels = """
+  2020-01-01 add a: 160 acres owned by Ada
+  2020-01-01 add b: 160 acres owned by Ada
+  2020-01-01 enroll a as A1
+  2020-01-01 report a idle
+  """
+
+// A valid entry of each kind that can follow `two_parcels`.
+table whole_parcel_entry(verb: Verb) -> Str {
+  :add     => "add c: 160 acres owned by Bo Lind"
+  :enroll  => "enroll b as A2"
+  :sell    => "sell a to Bo Lind"
+  :notice  => "notice a"
+  :divide  => "divide a: c gets 80 acres, d gets 80 acres of A1"
+  :merge   => "merge a b into c"
+  :permit  => "permit a on A1"
+  :report  => "report a farmed"
+  :resolve => "resolve a farming"
+}
+
+// Returns the acreage of every portion in the county.
+fn portions_after(entry: Str) -> List<Acres> {
+  written = parse("{terms_text}{two_parcels}\n2020-01-01 {entry}")
+  found = standing.of_history(written, date("2020-01-01"))
+  found.parcels.flat_map(parcel => parcel.portions.map(portion => portion.acres))
+}
+
+test "an entry that names part of a parcel applies to that part, or is refused" {
+  verb = each(Verb.all)
+  whole = whole_parcel_entry(verb)
+  expect not portions_after(whole).has(40)
+
+  words = whole.words().list()
+  at = each(1..=words.size)
+  part = each(": 40 acres", " : 40 acres", ":40 acres")
+  entry = "{words[..at].join(" ")}{part} {words[at..].join(" ")}"
+  if verb is :enroll | :notice and at == words.size {
+    expect portions_after(entry).has(40)
+  } else {
+    expect portions_after(entry) fails Mistake { line: 10, .. }
+  }
+}
+
+test "an owner's name is read as it's written, and can have any mark but a colon" {
+  mark = Char(u8(each(0x21..0x7f)))
+  owner = each("{mark}", "{mark} Lind", "Bo{mark}Lind", "Trust #2{mark} Lind", "Lind, Bo{mark}")
+  added = "add a: 1 acre owned by {owner}"
+  sold = "sell a to {owner}"
+  if mark == ':' {
+    expect event_of(each(added, sold)) fails Mistake { line: 6, message }
+      and message.contains("colon")
+  } else {
+    expect event_of(added) == :add("a", 1, owner) and event_of(sold) == :sell("a", owner)
+  }
 }
 
 test "an acreage is never rounded, zero or negative" {
