@@ -28,7 +28,7 @@ SPEC.md is a short brief. These are the readings that the board should confirm.
 - A division that's too small, or a house with no site, is recorded and flagged, not refused, since it has already happened.
 - A breach stays open until it's resolved, even after a merger, a later report or the end of protection. Each piece of a division inherits it, and is resolved on its own.
 - A farming report covers the whole parcel, and the first is due a report period after enrollment. Merged land goes by its oldest report. An overdue report clears when one is filed, or when that land's protection ends.
-- Names and owners are compared exactly as spelled. In a history, an owner's name is the whole rest of the line, even a `#` or `: 40 acres`, and a parcel's is one word with no comma or colon. A parcel's name is free again once the parcel is divided or merged. An agreement's name is used only once, has no slash, and isn't `open`.
+- Names and owners are compared exactly as spelled. Only a history forbids a colon in an owner's name, and `Register.record` takes any. In a history, a parcel's name is one word with no comma or colon. A parcel's name is free again once the parcel is divided or merged. An agreement's name is used only once, has no slash, and isn't `open`.
 - Acreage has at most three decimals and is never rounded. The parcels can total at most 40 billion acres, and no agreement can end after 9999. A report that would fall due after 9999 isn't asked for.
 - A history's lines end with LF or CR LF. Any other line break inside a line, even a comment, is a mistake.
 - Entries after the day reported on don't count, but a mistake in one is still refused. Only the first mistake is reported.

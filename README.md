@@ -50,7 +50,7 @@ Every other line is a date such as `2024-03-01`, and then one of these entries. 
 | `add 101: 200 acres owned by Ada Reyes` | Brings an unprotected parcel into the register. |
 | `enroll 101 as A1` | Puts all its unprotected land under a new agreement. |
 | `enroll 101 as A1: 60 acres` | Enrolls just that much. |
-| `sell 101 to Bo Lind` | Changes the owner. |
+| `sell 101 to Bo Lind` | Changes the owner of the whole parcel. To sell a part, divide it first. |
 | `notice 101` | Gives exit notice on all of its land that still renews. |
 | `notice 101: 80 acres` | Gives notice on just that much. |
 | `divide 101: 102 gets 150 acres, 103 gets 50 acres` | Replaces it with pieces, which must add up exactly. |
@@ -58,6 +58,8 @@ Every other line is a date such as `2024-03-01`, and then one of these entries. 
 | `permit 101` | Uses up a house site, or is a breach if none is left. |
 | `report 101 farmed` | Files a farming report. `report 101 idle` is a breach. |
 | `resolve 101 division` | Closes its open breaches of one kind: `division`, `house` or `farming`. |
+
+**Owners.** An owner's name is the rest of the line. It can have commas and `#`, but not a colon, so write `Trust #2: Lind` another way, such as `Trust #2, Lind`.
 
 **Portions.** A parcel's land is held in portions: `open` was never enrolled, `A1` still renews under agreement A1, and `A1/2031` is A1's land that ends in 2031. When a parcel has several, say which is meant, as in `80 acres of A1` or `permit 205 on A2`. To give one piece land from two portions, name that piece twice in the division.
 

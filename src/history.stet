@@ -144,7 +144,7 @@ fn parse_event(verb: Verb, text: Str) -> Event? fails Unreadable {
       [name] = subject else return none
       detail = (try details).words().list()
       [amount, "acre" | "acres", "owned", "by", _, ..] = detail else return none
-      :add(new_name(name), parse_area(amount), detail[4..].join(" "))
+      :add(new_name(name), parse_area(amount), parse_owner(verb, detail[4..]))
     }
     :enroll => {
       [name, "as", agreement] = subject else return none
@@ -158,7 +158,7 @@ fn parse_event(verb: Verb, text: Str) -> Event? fails Unreadable {
     }
     :sell => {
       [name, "to", _, ..] = words else return none
-      :sell(name, words[2..].join(" "))
+      :sell(name, parse_owner(verb, words[2..]))
     }
     :notice => {
       [name] = subject else return none
@@ -216,6 +216,18 @@ fn parse_area(amount: Str) -> Area fails Unreadable {
   area_of(amount) else fail Unreadable {
     message: "{amount} isn't an acreage from 0.001 to {max_acres.to_int(:down)}, with at most three decimals",
   }
+}
+
+// Other entries name part of a parcel after a colon. If that were read as more of the owner's name,
+// they'd get the whole parcel.
+fn parse_owner(verb: Verb, words: [Str]) -> Text fails Unreadable {
+  owner = words.join(" ")
+  if owner.has(':') {
+    advice = if verb is :sell { "; to sell a part, divide the parcel first" } else { "" }
+    fail Unreadable { message: "an owner's name can't have a colon in it{advice}" }
+  }
+
+  owner
 }
 
 // A later line couldn't refer to a name that had the format's own punctuation in it.
