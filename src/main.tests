@@ -102,6 +102,67 @@ test "a parcel can't be added for an owner with a colon in their name" with scen
   })
 }
 
+// Its protection ends on 2002-01-01, and its 10 house sites lapse.
+const leaving_farm = """
+  2000-01-01 add 1: 400 acres owned by Ada
+  2000-01-01 enroll 1 as A
+  2000-02-01 notice 1
+
+  """
+
+test "a deed isn't refused over house sites that have lapsed" with scenarios {
+  entries = leaving_farm + """
+    2005-01-01 divide 1: 2 gets 200 acres with 0 sites, 3 gets 200 acres
+    2006-01-01 divide 3: 4 gets 100 acres with 10 sites, 5 gets 100 acres
+    2006-01-01 sell 5 to Trust #2, Lind
+    """
+  expected = """
+    Standing on 2007-01-01
+
+    Parcel 2 (Ada): 200 acres, 0 protected, 0 house sites left
+      A/2002  200 acres  0 sites  protection ended on 2002-01-01
+
+    Parcel 4 (Ada): 100 acres, 0 protected, 0 house sites left
+      A/2002  100 acres  0 sites  protection ended on 2002-01-01
+
+    Parcel 5 (Trust #2, Lind): 100 acres, 0 protected, 0 house sites left
+      A/2002  100 acres  0 sites  protection ended on 2002-01-01
+
+    3 parcels: 400 acres, 0 protected, 0 house sites left
+    Needing attention: 0
+
+    """
+  with_tool(() => {
+    expect run_history("2007-01-01", entries) == CommandResult { stdout: expected }
+  })
+}
+
+test "a deed's count of house sites is ignored from the day that protection ends" with scenarios {
+  count = each("11", "99999999999999999999")
+  deed = "divide 1: 2 gets 200 acres with {count} sites, 3 gets 200 acres"
+  expected = """
+    Standing on 2002-01-01
+
+    Parcel 2 (Ada): 200 acres, 0 protected, 0 house sites left
+      A/2002  200 acres  0 sites  protection ended on 2002-01-01
+
+    Parcel 3 (Ada): 200 acres, 0 protected, 0 house sites left
+      A/2002  200 acres  0 sites  protection ended on 2002-01-01
+
+    2 parcels: 400 acres, 0 protected, 0 house sites left
+    Needing attention: 0
+
+    """
+  with_tool(() => {
+    expect run_history("2002-01-01", "{leaving_farm}2002-01-01 {deed}")
+      == CommandResult { stdout: expected }
+    expect run_history("2002-01-01", "{leaving_farm}2001-12-31 {deed}") == CommandResult {
+      exit_code: 1,
+      stderr: "covenant: line 9: portion A/2002 has only 10 house sites to give\n",
+    }
+  })
+}
+
 test "the day is today unless it's given" with scenarios {
   with_tool(() => {
     expect run_command("valley").stdout.starts_with("Standing on {time.date(Clock.now())}\n")
