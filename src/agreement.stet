@@ -21,6 +21,9 @@ pub spec fn Cover.is_in_force(self, day: Date) -> Bool {
     or (self is :ending(_, end) and (end.year, end.month, end.day) > (day.year, day.month, day.day))
 }
 
+// This land was enrolled, and its protection is over.
+pub spec fn Cover.is_lapsed(self, day: Date) -> Bool { self is not :open and not @is_in_force(day) }
+
 pub fn Cover.protects_on(self, day: Date) -> Bool {
   claim result == @is_in_force(day)
 

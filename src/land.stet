@@ -50,6 +50,11 @@ pub spec fn Land.is_named(self, cover: Cover, label: Text?) -> Bool {
     and if label is some(asked) { cover.label() == asked } else { @portions.size == 1 }
 }
 
+// The portion with this label is protected on `day`, or was never enrolled.
+pub spec fn Land.has_unlapsed(self, label: Str, day: Date) -> Bool {
+  any cover, _ in @portions { cover.label() == label and not cover.is_lapsed(day) }
+}
+
 pub spec fn Land.has_no_report_after(self, cover: Cover, day: Date) -> Bool {
   @portions.get(cover) is some(portion) and portion.reported <= day
 }

@@ -93,6 +93,8 @@ fn Field.is_protected(self, day: Date) -> Bool {
   @agreement is not none and day < years_after(@start, @years)
 }
 
+fn Field.has_lapsed(self, day: Date) -> Bool { @agreement is not none and not @is_protected(day) }
+
 fn Field.report_due(self) -> Date { @reported.plus_months(@board.months) else panic("in range") }
 
 fn Field.end_if_noticed(self, day: Date) -> Date {
@@ -255,6 +257,12 @@ fn Model.draw_tracts(edit self, pieces: Map<Text, List<Int>>) -> List<(Text, Lis
   tracts
 }
 
+// A deed can state any number of house sites for land whose protection has ended.
+fn Model.sites_to_state(edit self, tract: [Int]) -> Int {
+  if not @fields[tract[0]].has_lapsed(@day) { return @sites(tract) }
+  one_of(edit @rng, [0, 1, 2, 5, 1000, Size.largest(), Int.max_value()])
+}
+
 fn Model.divide(edit self, parcel: Str) {
   fields = @in_parcel(parcel)
   names: List<Text> = [parcel, "p{@lines.size}a", "p{@lines.size}b"]
@@ -267,7 +275,8 @@ fn Model.divide(edit self, parcel: Str) {
   for (piece, part) in @draw_tracts(pieces) {
     tract = @tract(part)
     if @rng.below(3) == 0 {
-      shares.push("{piece} gets {tract} with {@sites(part)} sites")
+      sites = @sites_to_state(part)
+      shares.push("{piece} gets {tract} with {sites} sites")
     } else {
       shares.push("{piece} gets {tract}")
       unstated.get_or_insert(@fields[part[0]].label(), Map()).get_or_insert(piece, []).extend(part)
@@ -418,13 +427,16 @@ fn Model.bad_deeds(self, parcel: Str) -> List<(Text, Text)> {
     ("{most}, x gets {sliver}", "that takes at least two parcels"),
   ]
   sites = @sites(last.value)
-  if sites > 0 {
+  if not @fields[last.value[0]].has_lapsed(@day) {
     bad.push(
       (
         "{most} with {sites} sites, y gets {sliver} with 1 site",
         "portion {label} has only {sites} house",
       )
     )
+  }
+
+  if sites > 0 {
     bad.push(
       (
         "{most} with {sites - 1} sites, y gets {sliver} with 0 sites",

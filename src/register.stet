@@ -158,6 +158,13 @@ pub fn Register.record(edit self, entry: Entry) fails Refusal {
     succeeds == any breach in parcel.breaches { breach.kind == kind }
   }
 
+  // No entry is refused over house sites that have lapsed.
+  claim if fails :too_many_sites(label, _) | :sites_left_over(label, _) {
+    entry.event is :divide(name, _) | :notice(name, _)
+      and was.get(name) is some(parcel)
+      and parcel.land.has_unlapsed(label, entry.date)
+  }
+
   // An agreement's name is used only once, so that an entry can't be applied to another's land.
   claim every name: Text {
     @agreements.has(name)
