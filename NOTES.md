@@ -18,13 +18,14 @@ SPEC.md is a short brief. These are the readings that the board should confirm.
 5. A division is flagged whenever it leaves a protected piece below the minimum size.
 6. No sale, division or merger hides a breach or an overdue farming report.
 7. An entry that's refused changes nothing.
+8. No entry is refused because of house sites that have lapsed, and no division brings one back.
 
 ## Other rules
 - An end date is the first day without protection. An agreement from February 29 renews and ends on February 28 in a common year.
 - An exit notice can't be withdrawn. The land can be enrolled again once its protection has ended.
 - An enrollment grants one house site for each whole multiple of the land per site. Houses built before it don't count against them.
 - House sites that a deed doesn't place are shared by largest remainder, and a piece's tracts of one portion count together. A tie goes to the piece whose tract is written first, or to the land under notice.
-- A division has to place every house site of protected land, but needn't place those that have lapsed.
+- A division has to place every house site of protected land, and can give none to land that was never enrolled. A count that it states for land whose protection has ended, on that day or before, is ignored, however large.
 - A division that's too small, or a house with no site, is recorded and flagged, not refused, since it has already happened.
 - A breach stays open until it's resolved, even after a merger, a later report or the end of protection. Each piece of a division inherits it, and is resolved on its own.
 - A farming report covers the whole parcel, and the first is due a report period after enrollment. Merged land goes by its oldest report. An overdue report clears when one is filed, or when that land's protection ends.

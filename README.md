@@ -63,7 +63,7 @@ Every other line is a date such as `2024-03-01`, and then one of these entries. 
 
 **Portions.** A parcel's land is held in portions: `open` was never enrolled, `A1` still renews under agreement A1, and `A1/2031` is A1's land that ends in 2031. When a parcel has several, say which is meant, as in `80 acres of A1` or `permit 205 on A2`. To give one piece land from two portions, name that piece twice in the division.
 
-**House sites** belong to a portion. In a division or a partial notice they follow the acreage, unless you add `with 2 sites` after the acres.
+**House sites** belong to a portion. In a division or a partial notice they follow the acreage, unless you add `with 2 sites` after the acres. They lapse when the portion's protection ends, and from that day a division's count of them is ignored.
 
 ## Using the library
 
@@ -75,8 +75,8 @@ In your own project, run `stet add DIR county/covenant`, where DIR is this folde
 
 These hold for every call of `Register.record`, which is the only way to change a register. Its claims and src/rules.stet have the exact rules.
 
-- **Any entry** leaves alone the parcels that it doesn't name, and changes nothing if it's refused. Land that has an end date keeps it until that day, and only `resolve` makes a breach go away.
-- **A division or a merger** leaves the county with exactly the same acres and house sites under each agreement and end date. Every successor has its parents' owner and open breaches, and none of its land counts as reported later than it was.
+- **Any entry** leaves alone the parcels that it doesn't name, and changes nothing if it's refused. It's never refused for giving too many or too few house sites of land whose protection has ended. Land that has an end date keeps it until that day, and only `resolve` makes a breach go away.
+- **A division or a merger** leaves the county with exactly the same acres and house sites under each agreement and end date, so no site that has lapsed comes back. Every successor has its parents' owner and open breaches, and none of its land counts as reported later than it was.
 - **Each piece of a division** has exactly the acres of each portion that the deed gives it. On protected land it has the house sites that the deed states, plus a number that's less than one away from its exact share of the rest. It gets a new breach if, and only if, it has some protected land but less than the minimum.
 - **A sale** changes one owner's name and nothing else.
 - **An exit notice** stops exactly the acres that it names from renewing. They take the house sites that it states, or else a number that's less than one away from their exact share. No acre or site is made or lost, and the owner and breaches stay as they were. So do the report dates, except that land which joins a portion with the same end date leaves that portion with the older of the two.

@@ -34,6 +34,12 @@ pub fn Cover.protects_on(self, day: Date) -> Bool {
   }
 }
 
+pub fn Cover.has_ended_by(self, day: Date) -> Bool {
+  claim result == @is_lapsed(day)
+
+  self is :ending(_, end) and end <= day
+}
+
 // The name that a history uses for land under this cover. An agreement can only end on an
 // anniversary, so the year is enough to tell its end dates apart.
 pub fn Cover.label(self) -> Text {

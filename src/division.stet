@@ -57,6 +57,10 @@ pub fn successors(
 
   claim if succeeds { shares.size > 0 }
 
+  claim if fails :too_many_sites(label, _) | :sites_left_over(label, _) {
+    parent.land.has_unlapsed(label, day)
+  }
+
   lands = divide(parent.land, shares, day)
   var pieces = Map<Text, Parcel>()
   for name, land in lands {
@@ -113,6 +117,10 @@ fn divide(land: Land, shares: [Share], day: Date) -> Map<Text, Land> fails Refus
 
   claim if succeeds { shares.size > 0 }
 
+  claim if fails :too_many_sites(label, _) | :sites_left_over(label, _) {
+    land.has_unlapsed(label, day)
+  }
+
   var covers = List<Cover>()
   for at, share in shares {
     invariant covers.size == at and every done in 0..at {
@@ -156,12 +164,13 @@ fn divide(land: Land, shares: [Share], day: Date) -> Map<Text, Land> fails Refus
     invariant every name: Text {
       every cover: Cover {
         spec stated = rules.sites_stated(land, cover, shares[..at], name)
-        if pieces.get(name) is some(piece) and piece.portions.has(cover) {
-          allotted.get(cover) is some(sites)
-            and piece.sites_under(cover) == stated + (sites.get(name) else 0)
-        } else {
-          stated == 0
-        }
+        cover.is_lapsed(day)
+          or if pieces.get(name) is some(piece) and piece.portions.has(cover) {
+            allotted.get(cover) is some(sites)
+              and piece.sites_under(cover) == stated + (sites.get(name) else 0)
+          } else {
+            stated == 0
+          }
       }
     }
 
@@ -174,11 +183,18 @@ fn divide(land: Land, shares: [Share], day: Date) -> Map<Text, Land> fails Refus
           == land.sites_under(cover)
     }
 
-    // A piece's allotment comes with its first tract of that portion.
     cover = covers[at]
     edit piece = pieces.get_or_insert(share.parcel, Land.new())
-    extra = if piece.portions.has(cover) { 0 } else { allotted[cover].get(share.parcel) else 0 }
-    piece.add(cover, rest.split_off(cover, share.tract.acres, (share.sites else 0) + extra))
+    sites: Size = if cover.has_ended_by(day) {
+      // The standing doesn't show sites that have lapsed, so a deed's count of them is ignored.
+      rest.portions[cover].sites_with(share.tract.acres)
+    } else {
+      // A piece's allotment comes with its first tract of that portion.
+      extra = if piece.portions.has(cover) { 0 } else { allotted[cover].get(share.parcel) else 0 }
+      (share.sites else 0) + extra
+    }
+
+    piece.add(cover, rest.split_off(cover, share.tract.acres, sites))
   }
 
   for cover, portion in rest.portions { fail Refusal.acres_left_over(cover.label(), portion.acres) }
@@ -188,6 +204,7 @@ fn divide(land: Land, shares: [Share], day: Date) -> Map<Text, Land> fails Refus
 
 // Shares out the house sites of one portion that the deed doesn't place, by the acres that each
 // successor gets with none stated. Its tracts count together, so that they're rounded only once.
+// If the portion's protection has ended, this only checks its acres.
 fn allot_sites(land: Land, cover: Cover, shares: [Share], day: Date) -> Map<Text, Size>
     fails Refusal {
   proved require land.portions.has(cover)
@@ -203,10 +220,10 @@ fn allot_sites(land: Land, cover: Cover, shares: [Share], day: Date) -> Map<Text
   label = cover.label()
   var acres_left: Acres = held.acres, unplaced = held.sites, weights = Map<Text, Int>()
   for at, share in shares {
-    invariant unplaced == held.sites - rules.all_sites_stated(land, cover, shares[..at])
     invariant every _, weight in weights { weight > 0 }
     invariant if cover.is_in_force(day) {
-      weights.values().sum() == rules.all_acres_unstated(land, cover, shares[..at])
+      unplaced == held.sites - rules.all_sites_stated(land, cover, shares[..at])
+        and weights.values().sum() == rules.all_acres_unstated(land, cover, shares[..at])
     }
 
     invariant if cover.is_in_force(day) {
@@ -219,13 +236,13 @@ fn allot_sites(land: Land, cover: Cover, shares: [Share], day: Date) -> Map<Text
 
     // Too many acres would skew the allotment, and then be reported as a mistake in the sites.
     if share.tract.acres > acres_left { fail Refusal.too_many_acres(label, held.acres) }
+    acres_left -= share.tract.acres
+    if cover.has_ended_by(day) { continue }
+
     stated = share.sites else 0
     if stated > unplaced { fail Refusal.too_many_sites(label, held.sites) }
-    acres_left -= share.tract.acres
     unplaced -= stated
-
-    // The standing doesn't show sites that have lapsed, so a deed needn't account for them.
-    if share.sites is none or not cover.protects_on(day) {
+    if share.sites is none {
       weights.get_or_insert(share.parcel, 0) += share.tract.acres.units
     }
   }

@@ -62,6 +62,16 @@ test "the shares have to add up exactly" {
   expect pieces_of(land, [gets("a", 80), gets("a", 80)]) fails :too_few_parcels
 }
 
+test "the shares of land whose protection has ended still have to add up" {
+  var land = Land.new()
+  land.add(:ending(a1, date("2020-01-01")), Portion { acres: 160, sites: 4, reported: a1.start })
+  sites: Size? = each(none, 0, 5)
+  expect pieces_of(land, [gets("a", 120, sites: sites), gets("b", 40, sites: sites)])
+    == ["a: A1/2020 120 3", "b: A1/2020 40 1"]
+  expect pieces_of(land, [gets("a", 160, sites: sites), gets("b", 1)]) fails :too_many_acres(_, _)
+  expect pieces_of(land, [gets("a", 150, sites: sites), gets("b", 1)]) fails :acres_left_over(_, _)
+}
+
 test "shares far larger than the parcel are refused" {
   expect pieces_of(
     enrolled(160, 4),

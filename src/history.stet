@@ -200,8 +200,18 @@ fn parse_share(words: [Str]) -> Share? fails Unreadable {
 
 fn parse_tract_with_sites(words: [Str]) -> (Tract, Size?)? fails Unreadable {
   [.., "with", count, "site" | "sites"] = words else return (try parse_tract(words), none)
-  sites = Size.of(try count.to_int()) else return none
+  sites = try site_count(count)
   (try parse_tract(words[..words.size - 3]), sites)
+}
+
+// A count that's too large for a Size is read as the largest one. No portion has that many sites,
+// so it's ignored or refused just as the exact number would be.
+fn site_count(written: Str) -> Size? {
+  count = written.parse_int() catch e {
+    return if e is :too_large and not written.starts_with("-") { Size.largest() } else { none }
+  }
+
+  Size.of(min(count, Size.largest()))
 }
 
 fn parse_tract(words: [Str]) -> Tract? fails Unreadable {

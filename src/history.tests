@@ -83,6 +83,15 @@ test "a notice that can't be read is never taken to mean the whole parcel" {
   expect mistake_in("2021-02-28 {line}").starts_with("line 1: expected notice PARCEL")
 }
 
+fn deed_with(count: Str) -> Event { event_of("divide a: b gets 1 acre with {count} sites") }
+
+test "a count of house sites can be any whole number, however large, but nothing else" {
+  huge = "9".repeat(each(17, 19, 400))
+  expect deed_with(huge) == deed_with("{Size.largest()}")
+  bad = each("-1", "-{huge}", "{huge}x", "{huge}.5", "many")
+  expect deed_with(bad) fails Mistake { message, .. } and message.starts_with("expected divide")
+}
+
 const two_parcels = """
   2020-01-01 add a: 160 acres owned by Ada
   2020-01-01 add b: 160 acres owned by Ada

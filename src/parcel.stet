@@ -125,6 +125,10 @@ pub fn Parcel.give_notice(edit self, noticed: Noticed, day: Date, renewal: Renew
     }
   }
 
+  claim if fails :too_many_sites(label, _) | :sites_left_over(label, _) {
+    was.has_unlapsed(label, day)
+  }
+
   var land = copy @land
   match noticed {
     :whole => {
