@@ -163,6 +163,55 @@ test "a deed's count of house sites is ignored from the day that protection ends
   })
 }
 
+test "a report is asked for only if it's due before protection ends" with scenarios {
+  entries = leaving_farm + """
+    2000-03-01 divide 1: 2 gets 200 acres, 3 gets 200 acres
+    2000-12-31 report 2 farmed
+    2001-01-01 report 3 farmed
+    """
+  expected = """
+    Standing on 2001-07-01
+
+    Parcel 2 (Ada): 200 acres, 200 protected, 5 house sites left
+      A/2002  200 acres  5 sites  protection ends on 2002-01-01
+      Next farming report due by 2001-12-31
+
+    Parcel 3 (Ada): 200 acres, 200 protected, 5 house sites left
+      A/2002  200 acres  5 sites  protection ends on 2002-01-01
+
+    2 parcels: 400 acres, 400 protected, 10 house sites left
+    Needing attention: 0
+
+    """
+  with_tool(() => {
+    expect run_history("2001-07-01", entries) == CommandResult { stdout: expected }
+  })
+}
+
+test "a portion that needs no report doesn't hide the next one's" with scenarios {
+  entries = leaving_farm + """
+    2001-06-01 report 1 farmed
+    2001-09-01 add 2: 400 acres owned by Ada
+    2001-09-01 enroll 2 as B
+    2001-09-15 merge 1 2 into 3
+    """
+  expected = """
+    Standing on 2001-10-01
+
+    Parcel 3 (Ada): 800 acres, 800 protected, 20 house sites left
+      A/2002  400 acres  10 sites  protection ends on 2002-01-01
+      B       400 acres  10 sites  renews yearly; notice now would end it on 2003-09-01
+      Next farming report due by 2002-09-01
+
+    1 parcel: 800 acres, 800 protected, 20 house sites left
+    Needing attention: 0
+
+    """
+  with_tool(() => {
+    expect run_history("2001-10-01", entries) == CommandResult { stdout: expected }
+  })
+}
+
 test "the day is today unless it's given" with scenarios {
   with_tool(() => {
     expect run_command("valley").stdout.starts_with("Standing on {time.date(Clock.now())}\n")
