@@ -78,10 +78,13 @@ pub spec fn Land.protected_sites(self, day: Date) -> Int {
     .sum(entry => if entry.key.is_in_force(day) { entry.value.sites } else { 0 })
 }
 
-// Some land that's protected on `day` needs a farming report by `due`.
+// Some land that's protected on `day` needs a farming report by `due`, which is before any end date
+// that it has.
 pub spec fn Land.needs_report_by(self, due: Date, day: Date, months: Months) -> Bool {
   any cover, portion in @portions {
-    cover.is_in_force(day) and portion.reported.plus_months(months) == due
+    cover.is_in_force(day)
+      and portion.reported.plus_months(months) == due
+      and not (cover is :ending(_, end) and due >= end)
   }
 }
 

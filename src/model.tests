@@ -104,6 +104,12 @@ fn Field.end_if_noticed(self, day: Date) -> Date {
   years_after(@start, later.years)
 }
 
+fn Field.needs_report(self, day: Date) -> Bool {
+  if not @is_protected(day) { return false }
+  given = @notice else return true
+  @report_due() < @end_if_noticed(given)
+}
+
 fn Field.label(self) -> Text {
   agreement = @agreement else return "open"
   given = @notice else return agreement
@@ -553,8 +559,8 @@ fn Model.parcel_lines(self, parcel: Str) -> List<Text> {
     lines.push("{label} {@acres(portion.size)} {sites} {@fields[portion[0]].protection(@day)}")
   }
 
-  protected = fields.filter(at => @fields[at].is_protected(@day))
-  match protected.map(at => @fields[at].report_due()).min() {
+  reporting = fields.filter(at => @fields[at].needs_report(@day))
+  match reporting.map(at => @fields[at].report_due()).min() {
     none => {}
     some(due) if due < @day => lines.push("OVERDUE: a farming report was due by {due}")
     some(due) => lines.push("Next farming report due by {due}")

@@ -98,8 +98,36 @@ pub spec fn ReportStatus.shows(self, land: Land, months: Months, day: Date) -> B
 
 // Lists the parcels by name. A register can't look back to before its last entry.
 pub fn of_register(register: Register, day: Date) -> Standing fails Refusal {
+  spec months = register.terms.report_months
+
   claim fails == (register.latest is some(last) and last > day)
   claim if succeeds { result.day == day and result.shows(register) }
+
+  // No report is asked for by a day on which the land that owes it is no longer protected.
+  claim if succeeds {
+    every listed in result.parcels {
+      if listed.report is :due(due) | :overdue(due) {
+        register.parcels.get(listed.name) is some(parcel)
+          and any cover, portion in parcel.land.portions {
+            cover.is_in_force(due) and portion.reported.plus_months(months) == due
+          }
+      }
+    }
+  }
+
+  // Protected land that has missed a report is always overdue, however soon its protection ends.
+  claim if succeeds {
+    every listed in result.parcels {
+      register.parcels.get(listed.name) is some(parcel)
+        and every cover, portion in parcel.land.portions {
+          if cover.is_in_force(day)
+              and portion.reported.plus_months(months) is some(due)
+              and due < day {
+            listed.report is :overdue(first) and first <= due
+          }
+        }
+    }
+  }
 
   if register.latest is some(latest) and day < latest { fail Refusal.out_of_order(latest) }
   var parcels = register.parcels.map((name, parcel) => of_parcel(name, parcel, register.terms, day))
