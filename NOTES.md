@@ -19,6 +19,8 @@ SPEC.md is a short brief. These are the readings that the board should confirm.
 6. No sale, division or merger hides a breach or an overdue farming report.
 7. An entry that's refused changes nothing.
 8. No entry is refused because of house sites that have lapsed, and no division brings one back.
+9. No report is asked for by a day on which that land is no longer protected.
+10. Protected land that has missed a report is overdue, however soon its protection ends.
 
 ## Other rules
 - An end date is the first day without protection. An agreement from February 29 renews and ends on February 28 in a common year.
@@ -29,6 +31,7 @@ SPEC.md is a short brief. These are the readings that the board should confirm.
 - A division that's too small, or a house with no site, is recorded and flagged, not refused, since it has already happened.
 - A breach stays open until it's resolved, even after a merger, a later report or the end of protection. Each piece of a division inherits it, and is resolved on its own.
 - A farming report covers the whole parcel, and the first is due a report period after enrollment. Merged land goes by its oldest report. An overdue report clears when one is filed, or when that land's protection ends.
+- A portion needs a report only if it falls due before the portion's end date. A parcel's date is the earliest among its protected portions that need one. If none does, no report line is printed, and the library's standing says `not_needed`.
 - Names and owners are compared exactly as spelled. Only a history forbids a colon in an owner's name, and `Register.record` takes any. In a history, a parcel's name is one word with no comma or colon. A parcel's name is free again once the parcel is divided or merged. An agreement's name is used only once, has no slash, and isn't `open`.
 - Acreage has at most three decimals and is never rounded. The parcels can total at most 40 billion acres, and no agreement can end after 9999. A report that would fall due after 9999 isn't asked for.
 - A history's lines end with LF or CR LF. Any other line break inside a line, even a comment, is a mistake.

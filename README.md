@@ -90,7 +90,8 @@ These hold for the standing, as data:
 
 - It lists each parcel in the register once, with its owner, acres, portions, end dates and open breaches.
 - Its protected acres and house sites are those of land that still renews, or whose end date is after that day.
-- The next report is due a report period after the oldest report on protected land, and is overdue from the next day. A parcel needs attention just if it has a breach or an overdue report.
+- A protected portion needs a report one report period after its last, unless that day is on or after its end date, or after 9999. The parcel's date is the earliest of those, and it's overdue from the next day. So no report is asked for by a day on which its land is no longer protected, and protected land that has missed one is always overdue.
+- A parcel needs attention just if it has a breach or an overdue report.
 - A history's standing comes from recording, in order, all the entries that were read for that day or before, and no later one.
 
 The proofs start once the text has been read, and stop before the standing is put into words. They don't rule out a panic: overflow and indexes are checked at run time. That a name such as `A1/2031` fits only one of a parcel's portions is also checked each time it's used.

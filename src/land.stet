@@ -263,19 +263,18 @@ pub fn Land.mark_reported(edit self, day: Date) {
   for _, edit portion in @portions { portion.reported = day }
 }
 
-// Returns the last day to file the next farming report. That's none if no land is protected on
-// `day`, or if it's past the end of the calendar.
+// Returns the last day to file the next farming report. That's none if no land that's protected on
+// `day` has one due before its protection ends, or before the calendar does.
 pub fn Land.report_due(self, day: Date, months: Months) -> Date? {
   claim if result is some(first) { @needs_report_by(first, day, months) }
   claim every due: Date {
     if @needs_report_by(due, day, months) { result is some(first) and first <= due }
   }
 
-  reports = @portions.filter_map((cover, portion) => if cover.protects_on(day) {
-    portion.reported
-  } else {
-    none
+  due_dates = @portions.filter_map((cover, portion) => {
+    due = try portion.reported.plus_months(months)
+    if cover.protects_on(day) and cover.protects_on(due) { due } else { none }
   })
 
-  (try reports.min()).plus_months(months)
+  due_dates.min()
 }
