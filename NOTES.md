@@ -1,14 +1,7 @@
 # Notes
 
 ## Open questions
-SPEC.md is a short brief. These are the readings that the board should confirm.
-- **Which acres count toward the minimum size?** We count a piece's protected acres, so a large piece with only a sliver of protected land is flagged too. Counting all its acres would flag fewer divisions.
-- **Do the terms ever change?** We take one set of terms for the whole history, so editing them changes past answers.
-- **Does land that's enrolled again get new house sites?** We say yes, since it's a new agreement. Sites left under the old one lapse when it ends. So an owner can keep all 4 sites of 160 acres on one acre, give notice on the other 159, enroll those again and have 7. Counting the kept sites against the new agreement would stop that.
-- **Is enrolling less than the minimum size a breach?** We say no, since SPEC.md flags only divisions.
-- **Is a notice that leaves less than the minimum size a breach?** We say no, for the same reason, so notice on 159 of 160 acres ends with one protected acre and no flag. It could be flagged as a division is.
-- **Should a report be asked for if protection ends before it's due?** We print its date, though it can never become overdue. We could leave it out, or ask for a last report by the end date.
-- **With a notice period of 0 days, does a notice on an anniversary stop that day's renewal?** We say yes, so under a one-year term, protection ends that same day. Letting that renewal stand would add a year.
+None.
 
 ## Rules that must always hold
 1. Dividing or merging parcels never creates or loses acreage, and every acre keeps its agreement and its end date.
@@ -23,11 +16,15 @@ SPEC.md is a short brief. These are the readings that the board should confirm.
 10. Protected land that has missed a report is overdue, however soon its protection ends.
 
 ## Other rules
+- A history has one set of terms, so editing them changes past answers.
 - An end date is the first day without protection. An agreement from February 29 renews and ends on February 28 in a common year.
+- With a notice period of 0 days, a notice on an anniversary stops that day's renewal. So under a one-year term, protection ends that same day.
 - An exit notice can't be withdrawn. The land can be enrolled again once its protection has ended.
 - An enrollment grants one house site for each whole multiple of the land per site. Houses built before it don't count against them.
+- Land that's enrolled again gets new house sites, whatever other land has kept, since it had become free to build on.
 - House sites that a deed doesn't place are shared by largest remainder, and a piece's tracts of one portion count together. A tie goes to the piece whose tract is written first, or to the land under notice.
 - A division has to place every house site of protected land, and can give none to land that was never enrolled. A count that it states for land whose protection has ended, on that day or before, is ignored, however large.
+- The minimum size counts a piece's protected acres. Only a division is flagged for it, never an enrollment or a notice.
 - A division that's too small, or a house with no site, is recorded and flagged, not refused, since it has already happened.
 - A breach stays open until it's resolved, even after a merger, a later report or the end of protection. Each piece of a division inherits it, and is resolved on its own.
 - A farming report covers the whole parcel, and the first is due a report period after enrollment. Merged land goes by its oldest report. An overdue report clears when one is filed, or when that land's protection ends.

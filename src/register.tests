@@ -115,6 +115,21 @@ test "the minimum size applies until the day that protection ends" {
   expect register.flags("a") == ["division on a"] and register.flags("b") == []
 }
 
+test "an enrollment or a notice is never flagged for the minimum size" {
+  var register = two_farms()
+  register.on("2020-06-01", :notice("north", :tract(Tract { acres: 159 }, none)))
+  register.on("2030-01-01", :add("plot", 1, "Ada"))
+  register.on("2030-01-01", :enroll("plot", "A3", none))
+  expect register.flags("north") == [] and register.flags("plot") == []
+}
+
+test "land that's enrolled again gets new house sites, whatever other land has kept" {
+  var register = two_farms()
+  register.on("2020-06-01", :notice("north", :tract(Tract { acres: 159 }, 0)))
+  register.on("2030-01-01", :enroll("north", "A3", none))
+  expect register.portions("north") == "A1 1 4, A3 159 3"
+}
+
 test "a deed needn't account for house sites that have lapsed" {
   var register = two_farms()
   register.on("2020-06-01", :notice("north", :whole))
