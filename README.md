@@ -104,4 +104,4 @@ The proofs start once the text has been read, and stop before the standing is pu
 - How portions are named, since the claims use the same names as the code.
 - That a mistake after the day reported on is still refused.
 
-Random histories are compared with a field-by-field model, down to the words that are printed. They vary the terms, enroll parts of parcels, give a piece several tracts, leave house sites unstated and include entries that have to be refused. A script runs the built program on a county of 50,000 parcels, and another uses the library from a separate project.
+Random histories are compared with a field-by-field model, down to the words that are printed. They vary the terms, enroll parts of parcels, give a piece several tracts, leave house sites unstated, state any count of those that have lapsed, and include entries that have to be refused. A script runs the built program on a county of 50,000 parcels, and another uses the library from a separate project.

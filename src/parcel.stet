@@ -50,6 +50,9 @@ pub fn Parcel.enroll(edit self, agreement: Agreement, tract: Tract?, acres_per_s
     }
   }
 
+  // The sites that lapsed with an earlier agreement never get in the way.
+  claim never fails :too_many_sites(_, _) | :sites_left_over(_, _)
+
   var land = copy @land, acres: Acres = 0
   if tract is some(named) {
     cover = land.find(named.portion)

@@ -252,6 +252,10 @@ fn Register.divide(edit self, name: Str, shares: [Share], entry: Int, day: Date)
       and heir.breaches.has_all(was[name].breaches)
   }
 
+  claim if fails :too_many_sites(label, _) | :sites_left_over(label, _) {
+    was.get(name) is some(parent) and parent.land.has_unlapsed(label, day)
+  }
+
   pieces = division.successors(@parcel(name), shares, @terms.minimum_size, entry, day)
   @replace(name, pieces)
 }

@@ -153,8 +153,6 @@ pub fn of_history(history: History, day: Date) -> Standing fails Mistake {
 
   var register = Register.new(history.terms)
   counted = history.lines.partition_point(line => line.entry.date <= day)
-  prove counted == 0 or history.lines[counted - 1].entry.date <= day
-  prove counted == history.lines.size or history.lines[counted].entry.date > day
   prove every at, line in history.lines { (at < counted) == (line.entry.date <= day) }
   for line in history.lines[..counted] { record_line(edit register, line) }
   prove register.entries == counted
