@@ -19,12 +19,12 @@ import ./src/terms
 
 // The board's terms, and their units.
 pub type Terms = terms.Terms
-pub type Renewal = agreement.Renewal
+pub type Renewal = terms.Renewal
 pub type Acres = acres.Acres
 pub type Area = acres.Area
-pub type Years = agreement.Years
+pub type Years = terms.Years
 pub type Months = terms.Months
-pub type Days = agreement.Days
+pub type Days = terms.Days
 
 // What `Register.record` takes, and why it may refuse.
 pub type Entry = register.Entry

@@ -1,18 +1,20 @@
 // An agreement's calendar: when it renews, and when an exit notice ends it.
 import time { Date }
+import ./terms { Terms }
 
-// The upper limits are the length of the calendar, which stops at the year 9999.
-pub type Years = Int where 1 <= it <= 9999
-pub type Days = Int where 0 <= it <= 3_652_424
-
-// An agreement first runs for `years`, and each anniversary adds one more. An exit notice stops
-// every renewal that's at least `notice_days` away.
-pub data Renewal { years: Years, notice_days: Days }
-
-pub data Agreement { name: Text, start: Date }
+// It keeps the terms that were in force at its enrollment, through every renewal.
+pub data Agreement { name: Text, start: Date, terms: Terms }
 
 // What binds a piece of land. The date in `ending` is its first day without protection.
 pub type Cover = open | renewing(Agreement) | ending(Agreement, Date)
+
+// The agreement that this land was last enrolled under, even if that has ended.
+pub fn Cover.agreement(self) -> read Agreement? {
+  match self {
+    :open => none
+    :renewing(agreement) | :ending(agreement, _) => agreement
+  }
+}
 
 // What the claims mean by protected land: its agreement still renews, or has at least that day left
 // to run. Claims use this and not `protects_on`, so that a slip there can't change them too.
@@ -57,7 +59,9 @@ spec fn Agreement.has_anniversary(self, date: Date) -> Bool {
 
 // Returns the day that protection ends if an exit notice is given on `notice`, or none if that's
 // past the end of the calendar.
-pub fn Agreement.end_after_notice(self, notice: Date, renewal: Renewal) -> Date? {
+pub fn Agreement.end_after_notice(self, notice: Date) -> Date? {
+  spec renewal = @terms.renewal
+
   // The first term is always served in full.
   claim if result is some(end) { end.year >= @start.year + renewal.years }
   claim if result is some(end) {
@@ -87,10 +91,10 @@ pub fn Agreement.end_after_notice(self, notice: Date, renewal: Renewal) -> Date?
     }
   }
 
-  earliest_stop = try notice.plus_days(renewal.notice_days)
+  earliest_stop = try notice.plus_days(@terms.renewal.notice_days)
   var first_stopped = max(earliest_stop.year, @start.year + 1)
   if (try @anniversary_in(first_stopped)) < earliest_stop { first_stopped += 1 }
-  @anniversary_in(first_stopped - 1 + renewal.years)
+  @anniversary_in(first_stopped - 1 + @terms.renewal.years)
 }
 
 // An agreement that starts on February 29 renews on February 28 in a common year.

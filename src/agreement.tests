@@ -1,9 +1,14 @@
-import ./helpers { date }
+import ./helpers { board_terms, date }
+import ./terms { Renewal }
 
 const ten_years = Renewal { years: 10, notice_days: 90 }
 
+fn signed(start: Date, renewal: Renewal = ten_years) -> Agreement {
+  Agreement { name: "A", start, terms: Terms { ..board_terms, renewal } }
+}
+
 fn end_of(start: Str, notice: Str, renewal: Renewal = ten_years) -> Date? {
-  Agreement { name: "A", start: date(start) }.end_after_notice(date(notice), renewal)
+  signed(date(start), renewal).end_after_notice(date(notice))
 }
 
 test "a notice in the first year leaves just the first term" {
@@ -35,7 +40,7 @@ test "there's no end date past the year 9999" {
 }
 
 test "protection stops on the end date" {
-  cover = Cover.ending(Agreement { name: "A", start: date("2010-01-01") }, date("2030-01-01"))
+  cover = Cover.ending(signed(date("2010-01-01")), date("2030-01-01"))
   expect cover.protects_on(date("2029-12-31")) and not cover.protects_on(date("2030-01-01"))
   expect cover.label() == "A/2030"
 }
@@ -50,7 +55,7 @@ test "the end date is what renewing a year at a time gives" {
       renewals += 1
     }
 
-    expect Agreement { name: "A", start }.end_after_notice(notice, renewal)
+    expect signed(start, renewal).end_after_notice(notice)
       == start.plus_months(12 * (renewal.years + renewals))
   }
 }

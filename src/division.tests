@@ -1,9 +1,9 @@
 import ./acres { Area }
 import ./agreement { Agreement }
-import ./helpers { date, portions_of }
+import ./helpers { board_terms, date, portions_of }
 import ./land { Portion }
 
-const a1 = Agreement { name: "A1", start: date("2010-01-01") }
+const a1 = Agreement { name: "A1", start: date("2010-01-01"), terms: board_terms }
 
 fn enrolled(acres: Area, sites: Size) -> Land {
   var land = Land.new()

@@ -1,8 +1,7 @@
 // Shorthand that the tests share.
 import time { Date }
-import ./agreement { Renewal }
 import ./land { Land }
-import ./terms { Terms }
+import ./terms { Renewal, Terms }
 
 pub fn date(text: Str) -> Date { Date.parse(text) else panic("a test names a real date") }
 

@@ -1,12 +1,11 @@
 // Reads the board's terms and history from the text format that README.md describes.
 import time { Date }
 import ./acres { Acres, Area, max_acres }
-import ./agreement { Days, Renewal, Years }
 import ./breach { Kind }
 import ./division { Share }
 import ./parcel { LandUse, Tract }
 import ./register { Entry, Event }
-import ./terms { Months, Terms }
+import ./terms { Days, Months, Renewal, Terms, Years }
 
 // The lines are in date order, and those on the same day are in the order they were written.
 pub type History { pub readonly terms: Terms, pub readonly lines: List<Line> }

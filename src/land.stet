@@ -4,7 +4,6 @@ import time { Date }
 import ./acres { Acres, Area }
 import ./agreement { Cover }
 import ./refusal { Refusal }
-import ./terms { Months }
 
 // House sites belong to a portion and not to the parcel, so that they lapse with the agreement
 // that granted them, and a merger can't move them onto another agreement's land.
@@ -17,6 +16,14 @@ pub data Portion {
 // `sites` is less than one site away from these acres' exact share.
 pub spec fn Portion.is_fair_share(self, sites: Int, acres: Area) -> Bool {
   (sites - 1) * @acres.units < @sites * acres.units < (sites + 1) * @acres.units
+}
+
+// One report period after the last report, by the terms of the land's own agreement.
+pub spec fn Portion.next_report(self, cover: Cover) -> Date? {
+  match cover {
+    :open => none
+    :renewing(own) | :ending(own, _) => @reported.plus_months(own.terms.report_months)
+  }
 }
 
 // Returns the house sites that go with some of a portion's acres, to the nearest whole site.
@@ -80,10 +87,10 @@ pub spec fn Land.protected_sites(self, day: Date) -> Int {
 
 // Some land that's protected on `day` needs a farming report by `due`, which is before any end date
 // that it has.
-pub spec fn Land.needs_report_by(self, due: Date, day: Date, months: Months) -> Bool {
+pub spec fn Land.needs_report_by(self, due: Date, day: Date) -> Bool {
   any cover, portion in @portions {
     cover.is_in_force(day)
-      and portion.reported.plus_months(months) == due
+      and portion.next_report(cover) == due
       and not (cover is :ending(_, end) and due >= end)
   }
 }
@@ -265,14 +272,15 @@ pub fn Land.mark_reported(edit self, day: Date) {
 
 // Returns the last day to file the next farming report. That's none if no land that's protected on
 // `day` has one due before its protection ends, or before the calendar does.
-pub fn Land.report_due(self, day: Date, months: Months) -> Date? {
-  claim if result is some(first) { @needs_report_by(first, day, months) }
+pub fn Land.report_due(self, day: Date) -> Date? {
+  claim if result is some(first) { @needs_report_by(first, day) }
   claim every due: Date {
-    if @needs_report_by(due, day, months) { result is some(first) and first <= due }
+    if @needs_report_by(due, day) { result is some(first) and first <= due }
   }
 
   due_dates = @portions.filter_map((cover, portion) => {
-    due = try portion.reported.plus_months(months)
+    agreement = try cover.agreement()
+    due = try portion.reported.plus_months(agreement.terms.report_months)
     if cover.protects_on(day) and cover.protects_on(due) { due } else { none }
   })
 

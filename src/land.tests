@@ -1,7 +1,7 @@
 import ./agreement { Agreement }
-import ./helpers { date }
+import ./helpers { board_terms, date }
 
-const a1 = Agreement { name: "A1", start: date("2010-01-01") }
+const a1 = Agreement { name: "A1", start: date("2010-01-01"), terms: board_terms }
 const renewing = Cover.renewing(a1)
 const ending = Cover.ending(a1, date("2030-01-01"))
 

@@ -1,7 +1,7 @@
 // One parcel, and the events that change it without moving its boundary.
 import time { Date }
 import ./acres { Acres, Area }
-import ./agreement { Agreement, Cover, Renewal }
+import ./agreement { Agreement, Cover }
 import ./breach { Breach, Kind }
 import ./land { Land, Portion }
 import ./refusal { Refusal }
@@ -36,12 +36,9 @@ pub fn Parcel.new(owner: Str, acres: Area, day: Date) -> Parcel {
 }
 
 // Puts a tract under a new agreement, or with no tract, all the land that isn't protected.
-pub fn Parcel.enroll(edit self, agreement: Agreement, tract: Tract?, acres_per_site: Area)
-    fails Refusal {
+pub fn Parcel.enroll(edit self, agreement: Agreement, tract: Tract?) fails Refusal {
   claim if fails { identical(self, old self) }
-  claim if succeeds {
-    rules.is_enrolled(old self, self, agreement, tract, acres_per_site)
-  }
+  claim if succeeds { rules.is_enrolled(old self, self, agreement, tract) }
 
   // Enrolling again is no way to change the end date or the house sites of protected land.
   claim every cover: Cover {
@@ -76,17 +73,17 @@ pub fn Parcel.enroll(edit self, agreement: Agreement, tract: Tract?, acres_per_s
   }
 
   if acres == 0 { fail Refusal.already_protected }
-  sites = acres.units / acres_per_site.units
+  sites = acres.units / agreement.terms.acres_per_site.units
   land.add(:renewing(agreement), Portion { acres, sites, reported: agreement.start })
   @land = land
 }
 
 // Stops the named land from renewing.
-pub fn Parcel.give_notice(edit self, noticed: Noticed, day: Date, renewal: Renewal) fails Refusal {
+pub fn Parcel.give_notice(edit self, noticed: Noticed, day: Date) fails Refusal {
   spec was = old @land
 
   claim if fails { identical(self, old self) }
-  claim if succeeds { rules.is_noticed(old self, self, noticed, day, renewal) }
+  claim if succeeds { rules.is_noticed(old self, self, noticed, day) }
 
   // Land that already has an end date keeps it, and none becomes open land.
   claim every cover: Cover {
@@ -99,7 +96,7 @@ pub fn Parcel.give_notice(edit self, noticed: Noticed, day: Date, renewal: Renew
   claim every agreement: Agreement {
     every end: Date {
       if @land.acres_under(:ending(agreement, end)) > was.acres_under(:ending(agreement, end)) {
-        agreement.end_after_notice(day, renewal) == end
+        agreement.end_after_notice(day) == end
       }
     }
   }
@@ -145,35 +142,29 @@ pub fn Parcel.give_notice(edit self, noticed: Noticed, day: Date, renewal: Renew
 
         invariant land.portions.get(:open) == was.portions.get(:open)
         invariant every each: Agreement {
-          rules.ends_stopped_land(was, land, each, each.end_after_notice(day, renewal))
+          rules.ends_stopped_land(was, land, each, each.end_after_notice(day))
         }
 
         :renewing(agreement) = cover else continue
-        stop_renewing(edit land, agreement, portion.acres, portion.sites, day, renewal)
+        stop_renewing(edit land, agreement, portion.acres, portion.sites, day)
       }
     }
     :tract(tract, stated_sites) => {
       cover = land.find(tract.portion)
       :renewing(agreement) = cover else fail Refusal.not_renewing
       sites = stated_sites else land.portions[cover].sites_with(tract.acres)
-      stop_renewing(edit land, agreement, tract.acres, sites, day, renewal)
+      stop_renewing(edit land, agreement, tract.acres, sites, day)
     }
   }
 
   @land = land
 }
 
-fn stop_renewing(
-  edit land: Land,
-  agreement: Agreement,
-  acres: Area,
-  sites: Size,
-  day: Date,
-  renewal: Renewal,
-) fails Refusal {
+fn stop_renewing(edit land: Land, agreement: Agreement, acres: Area, sites: Size, day: Date)
+    fails Refusal {
   // Exactly those acres and house sites get the end date, and nothing else changes.
   claim if succeeds {
-    agreement.end_after_notice(day, renewal) is some(end) and every cover: Cover {
+    agreement.end_after_notice(day) is some(end) and every cover: Cover {
       spec gain = if cover == :ending(agreement, end) {
         1
       } else if cover == :renewing(agreement) {
@@ -187,7 +178,7 @@ fn stop_renewing(
     }
   }
 
-  end = agreement.end_after_notice(day, renewal) else fail Refusal.past_calendar
+  end = agreement.end_after_notice(day) else fail Refusal.past_calendar
   portion = land.split_off(:renewing(agreement), acres, sites)
   land.add(:ending(agreement, end), portion)
 }

@@ -1,12 +1,17 @@
 import ./helpers { date, board_terms, portions_of }
+import ./terms { Renewal, Terms }
 
-fn Parcel.enroll_on(edit self, day: Str, name: Str, tract: Tract? = none) {
-  @enroll(Agreement { name, start: date(day) }, tract, board_terms.acres_per_site)
+fn Parcel.enroll_on(
+  edit self,
+  day: Str,
+  name: Str,
+  tract: Tract? = none,
+  terms: Terms = board_terms,
+) {
+  @enroll(Agreement { name, start: date(day), terms }, tract)
 }
 
-fn Parcel.notice_on(edit self, day: Str, noticed: Noticed) {
-  @give_notice(noticed, date(day), board_terms.renewal)
-}
+fn Parcel.notice_on(edit self, day: Str, noticed: Noticed) { @give_notice(noticed, date(day)) }
 
 // A farm that was enrolled in two stages, with its yard left out.
 fn farm() -> Parcel {
@@ -62,4 +67,20 @@ test "a notice has to name land that renews" {
     :tract(Tract { acres: 121, portion: "A1" }, none),
   ) fails :too_many_acres("A1", _)
   expect parcel.notice_on("9999-01-01", :whole) fails :past_calendar
+}
+
+test "each portion's house sites, report and end date go by its own agreement's terms" {
+  var parcel = farm()
+  parcel.enroll_on("2015-07-01", "A3", terms: Terms {
+    ..board_terms,
+    renewal: Renewal { years: 3, notice_days: 30 },
+    acres_per_site: 2.5,
+    report_months: 6,
+  })
+
+  parcel.land.mark_reported(date("2020-01-01"))
+  parcel.notice_on("2020-06-01", :whole)
+  expect portions_of(parcel.land) == "A1/2030 120 3, A2/2030 79.999 1, A3/2022 5.001 2"
+  expect parcel.land.report_due(date("2022-06-30")) == date("2020-07-01")
+  expect parcel.land.report_due(date("2022-07-01")) == date("2021-01-01")
 }

@@ -66,14 +66,13 @@ spec fn is_recorded(
       and rules.is_enrolled(
         was[name],
         now[name],
-        Agreement { name: agreement, start: day },
+        Agreement { name: agreement, start: day, terms },
         tract,
-        terms.acres_per_site,
       )
     :sell(name, buyer) => rules.edits_only(was, now, name)
       and identical(now[name], Parcel { ..was[name], owner: buyer })
-    :notice(name, noticed) => rules.edits_only(was, now, name)
-      and rules.is_noticed(was[name], now[name], noticed, day, terms.renewal)
+    :notice(name, noticed) =>
+      rules.edits_only(was, now, name) and rules.is_noticed(was[name], now[name], noticed, day)
     :divide(name, shares) =>
       rules.is_divided(was, now, name, shares, terms.minimum_size, number, day)
     :merge(names, into) => rules.is_merged(was, now, names, into)
@@ -180,12 +179,9 @@ pub fn Register.record(edit self, entry: Entry) fails Refusal {
   match entry.event {
     :add(name, acres, owner) => @add(name, acres, owner, day)
     :enroll(name, agreement, tract) =>
-      @enroll(name, Agreement { name: agreement, start: day }, tract)
+      @enroll(name, Agreement { name: agreement, start: day, terms: @terms }, tract)
     :sell(name, buyer) => @parcel(name).owner = buyer
-    :notice(name, noticed) => {
-      renewal = @terms.renewal
-      @parcel(name).give_notice(noticed, day, renewal)
-    }
+    :notice(name, noticed) => @parcel(name).give_notice(noticed, day)
     :divide(name, shares) => @divide(name, shares, number, day)
     :merge(names, into) => @merge(names, into)
     :permit(name, portion) => {
@@ -218,8 +214,7 @@ fn Register.enroll(edit self, name: Str, agreement: Agreement, tract: Tract?) fa
   if @agreements.has(agreement.name) { fail Refusal.agreement_exists(agreement.name) }
   if agreement.name == "open" or agreement.name.contains("/") { fail Refusal.bad_agreement_name }
 
-  acres_per_site = @terms.acres_per_site
-  @parcel(name).enroll(agreement, tract, acres_per_site)
+  @parcel(name).enroll(agreement, tract)
   @agreements.add(agreement.name)
 }
 

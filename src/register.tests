@@ -9,7 +9,7 @@ fn Register.flags(self, name: Str) -> List<Text> {
 }
 
 fn Register.report_due(self, name: Str, day: Str) -> Date? {
-  @parcels[name].land.report_due(date(day), board_terms.report_months)
+  @parcels[name].land.report_due(date(day))
 }
 
 fn gets(parcel: Str, acres: Area, portion: Text? = none) -> Share {

@@ -2,7 +2,7 @@
 // all of these. None of this is built, and the code mustn't share it.
 import time { Date }
 import ./acres { Area }
-import ./agreement { Agreement, Cover, Renewal }
+import ./agreement { Agreement, Cover }
 import ./breach { Breach, Kind }
 import ./division { Share }
 import ./land { Land }
@@ -24,15 +24,9 @@ pub spec fn is_added(parcel: Parcel, acres: Area, owner: Str) -> Bool {
   }
 }
 
-// An enrollment moves only unprotected land, and grants a house site for each whole
-// `acres_per_site` of it.
-pub spec fn is_enrolled(
-  was: Parcel,
-  now: Parcel,
-  agreement: Agreement,
-  tract: Tract?,
-  acres_per_site: Area,
-) -> Bool {
+// An enrollment moves only unprotected land, and grants a house site for each whole multiple of its
+// own land per site.
+pub spec fn is_enrolled(was: Parcel, now: Parcel, agreement: Agreement, tract: Tract?) -> Bool {
   renewing = Cover.renewing(agreement)
   acres = now.land.acres_under(renewing) - was.land.acres_under(renewing)
   sites = now.land.sites_under(renewing) - was.land.sites_under(renewing)
@@ -40,7 +34,7 @@ pub spec fn is_enrolled(
     and identical(now.breaches, was.breaches)
     and now.land.units() == was.land.units()
     and (if tract is some(named) { acres == named.acres.units } else { acres > 0 })
-    and sites == acres / acres_per_site.units
+    and sites == acres / agreement.terms.acres_per_site.units
     and now.land.reported(renewing) == older(was.land.reported(renewing), agreement.start)
     and every cover: Cover {
       cover == renewing
@@ -56,19 +50,13 @@ pub spec fn is_enrolled(
 }
 
 // An exit notice stops just the named land from renewing, and gives it its agreement's end date.
-pub spec fn is_noticed(
-  was: Parcel,
-  now: Parcel,
-  noticed: Noticed,
-  day: Date,
-  renewal: Renewal,
-) -> Bool {
+pub spec fn is_noticed(was: Parcel, now: Parcel, noticed: Noticed, day: Date) -> Bool {
   now.owner == was.owner
     and identical(now.breaches, was.breaches)
     and now.land.portions.get(:open) == was.land.portions.get(:open)
     and stops_named_land(was.land, now.land, noticed)
     and every agreement: Agreement {
-      ends_stopped_land(was.land, now.land, agreement, agreement.end_after_notice(day, renewal))
+      ends_stopped_land(was.land, now.land, agreement, agreement.end_after_notice(day))
     }
 }
 

@@ -8,7 +8,7 @@ import ./land { Land, Portion }
 import ./parcel { Parcel }
 import ./refusal { Refusal }
 import ./register { Register }
-import ./terms { Months, Terms }
+import ./terms { Terms }
 
 pub data Standing { day: Date, terms: Terms, parcels: List<ParcelStanding> }
 
@@ -47,59 +47,50 @@ pub spec fn Standing.shows(self, register: Register) -> Bool {
       any listed in @parcels { listed.name == name }
     })
     and every listed in @parcels {
-      register.parcels.get(listed.name) is some(parcel) and listed.shows(parcel, @terms, @day)
+      register.parcels.get(listed.name) is some(parcel) and listed.shows(parcel, @day)
     }
 }
 
-pub spec fn ParcelStanding.shows(self, parcel: Parcel, terms: Terms, day: Date) -> Bool {
+pub spec fn ParcelStanding.shows(self, parcel: Parcel, day: Date) -> Bool {
   @owner == parcel.owner
     and @acres.units == parcel.land.units()
     and @protected_acres.units == parcel.land.protected_units(day)
     and @sites_left == parcel.land.protected_sites(day)
     and @breaches.size == parcel.breaches.size
     and (every breach: Breach { @breaches.has(breach) == parcel.breaches.has(breach) })
-    and @report.shows(parcel.land, terms.report_months, day)
+    and @report.shows(parcel.land, day)
     and @portions.size == parcel.land.portions.size
     and every cover, portion in parcel.land.portions {
-      any listed in @portions { listed.shows(cover, portion, terms, day) }
+      any listed in @portions { listed.shows(cover, portion, day) }
     }
 }
 
-pub spec fn PortionStanding.shows(
-  self,
-  cover: Cover,
-  portion: Portion,
-  terms: Terms,
-  day: Date,
-) -> Bool {
+pub spec fn PortionStanding.shows(self, cover: Cover, portion: Portion, day: Date) -> Bool {
   @label == cover.label()
     and @acres == portion.acres
     and @sites_left == (if cover.is_in_force(day) { portion.sites } else { 0 })
     and match @protection {
       :not_enrolled => cover is :open
-      :renewing(end) =>
-        cover is :renewing(agreement) and end == agreement.end_after_notice(day, terms.renewal)
+      :renewing(end) => cover is :renewing(agreement) and end == agreement.end_after_notice(day)
       :ends(shown) => cover is :ending(_, end) and shown == end and end > day
       :ended(shown) => cover is :ending(_, end) and shown == end and end <= day
     }
 }
 
 // The date is the first by which any protected land needs a report.
-pub spec fn ReportStatus.shows(self, land: Land, months: Months, day: Date) -> Bool {
+pub spec fn ReportStatus.shows(self, land: Land, day: Date) -> Bool {
   match self {
-    :not_needed => every due: Date { not land.needs_report_by(due, day, months) }
+    :not_needed => every due: Date { not land.needs_report_by(due, day) }
     :due(first) | :overdue(first) => (self is :overdue(_)) == (first < day)
-      and land.needs_report_by(first, day, months)
+      and land.needs_report_by(first, day)
       and every due: Date {
-        if land.needs_report_by(due, day, months) { first <= due }
+        if land.needs_report_by(due, day) { first <= due }
       }
   }
 }
 
 // Lists the parcels by name. A register can't look back to before its last entry.
 pub fn of_register(register: Register, day: Date) -> Standing fails Refusal {
-  spec months = register.terms.report_months
-
   claim fails == (register.latest is some(last) and last > day)
   claim if succeeds { result.day == day and result.shows(register) }
 
@@ -109,7 +100,7 @@ pub fn of_register(register: Register, day: Date) -> Standing fails Refusal {
       if listed.report is :due(due) | :overdue(due) {
         register.parcels.get(listed.name) is some(parcel)
           and any cover, portion in parcel.land.portions {
-            cover.is_in_force(due) and portion.reported.plus_months(months) == due
+            cover.is_in_force(due) and portion.next_report(cover) == due
           }
       }
     }
@@ -120,9 +111,7 @@ pub fn of_register(register: Register, day: Date) -> Standing fails Refusal {
     every listed in result.parcels {
       register.parcels.get(listed.name) is some(parcel)
         and every cover, portion in parcel.land.portions {
-          if cover.is_in_force(day)
-              and portion.reported.plus_months(months) is some(due)
-              and due < day {
+          if cover.is_in_force(day) and portion.next_report(cover) is some(due) and due < day {
             listed.report is :overdue(first) and first <= due
           }
         }
@@ -130,7 +119,7 @@ pub fn of_register(register: Register, day: Date) -> Standing fails Refusal {
   }
 
   if register.latest is some(latest) and day < latest { fail Refusal.out_of_order(latest) }
-  var parcels = register.parcels.map((name, parcel) => of_parcel(name, parcel, register.terms, day))
+  var parcels = register.parcels.map((name, parcel) => of_parcel(name, parcel, day))
   parcels.sort_by(parcel => parcel.name[..])
   Standing { day, terms: register.terms, parcels }
 }
@@ -165,15 +154,14 @@ fn record_line(edit register: Register, line: history.Line) fails Mistake {
   register.record(line.entry) catch e { fail Mistake { line: line.number, message: "{e}" } }
 }
 
-fn of_parcel(name: Str, parcel: Parcel, terms: Terms, day: Date) -> ParcelStanding {
-  claim result.name == name and result.shows(parcel, terms, day)
+fn of_parcel(name: Str, parcel: Parcel, day: Date) -> ParcelStanding {
+  claim result.name == name and result.shows(parcel, day)
 
-  var portions =
-    parcel.land.portions.map((cover, portion) => of_portion(cover, portion, terms, day))
+  var portions = parcel.land.portions.map((cover, portion) => of_portion(cover, portion, day))
   portions.sort_by(portion => (portion.protection is :not_enrolled, portion.label[..]))
   var breaches = parcel.breaches.keys()
   breaches.sort_by(breach => (breach.entry, breach.parcel[..]))
-  report: ReportStatus = match parcel.land.report_due(day, terms.report_months) {
+  report: ReportStatus = match parcel.land.report_due(day) {
     none => :not_needed
     some(due) if day <= due => :due(due)
     some(due) => :overdue(due)
@@ -191,13 +179,13 @@ fn of_parcel(name: Str, parcel: Parcel, terms: Terms, day: Date) -> ParcelStandi
   }
 }
 
-fn of_portion(cover: Cover, portion: Portion, terms: Terms, day: Date) -> PortionStanding {
-  claim result.shows(cover, portion, terms, day)
+fn of_portion(cover: Cover, portion: Portion, day: Date) -> PortionStanding {
+  claim result.shows(cover, portion, day)
 
   is_protected = cover.protects_on(day)
   protection: Protection = match cover {
     :open => :not_enrolled
-    :renewing(agreement) => :renewing(agreement.end_after_notice(day, terms.renewal))
+    :renewing(agreement) => :renewing(agreement.end_after_notice(day))
     :ending(_, end) => if is_protected { :ends(end) } else { :ended(end) }
   }
 

@@ -1,9 +1,15 @@
 import ./acres { Area }
-import ./agreement { Renewal }
 
-pub type Months = Int where 1 <= it <= 119_988  // The length of the calendar.
+// The upper limits are the length of the calendar, which stops at the year 9999.
+pub type Years = Int where 1 <= it <= 9999
+pub type Days = Int where 0 <= it <= 3_652_424
+pub type Months = Int where 1 <= it <= 119_988
 
-// The terms that the board sets for every agreement.
+// An agreement first runs for `years`, and each anniversary adds one more. An exit notice stops
+// every renewal that's at least `notice_days` away.
+pub data Renewal { years: Years, notice_days: Days }
+
+// The terms that the board sets for an agreement.
 pub data Terms {
   renewal: Renewal,
   minimum_size: Area,     // The least protected land that a division may leave in a piece.
