@@ -1,4 +1,5 @@
 import time { Date }
+import ./acres { Area }
 
 pub type Kind =
   | division  // A division left a protected piece below the minimum size.
@@ -11,4 +12,5 @@ pub data Breach {
   date: Date,
   parcel: Text,  // Where it happened, which may since have been divided or merged.
   kind: Kind,
-}
+  minimum: Area? = none,  // The minimum size that a division's piece was held to.
+} where (kind is :division) == (minimum is not none)

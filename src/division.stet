@@ -1,7 +1,7 @@
 // Divides a parcel's land among its successors.
 import decimal
 import time { Date }
-import ./acres { Acres, Area }
+import ./acres { Acres }
 import ./agreement { Cover }
 import ./breach { Breach }
 import ./land { Land }
@@ -14,13 +14,8 @@ pub data Share { parcel: Text, tract: Tract, sites: Size? = none }
 
 // Returns the parcels that replace `parent`, in the division that's recorded as entry number
 // `entry`.
-pub fn successors(
-  parent: Parcel,
-  shares: [Share],
-  minimum: Area,
-  entry: Int,
-  day: Date,
-) -> Map<Text, Parcel> fails Refusal {
+pub fn successors(parent: Parcel, shares: [Share], entry: Int, day: Date) -> Map<Text, Parcel>
+    fails Refusal {
   claim if succeeds {
     every cover: Cover {
       acres_under(result, cover) == parent.land.acres_under(cover)
@@ -36,19 +31,25 @@ pub fn successors(
     every name, piece in result {
       piece.land.has_reports_of(parent.land)
         and piece.breaches.has_all(parent.breaches)
-        and if piece.land.is_undersized(day, minimum) {
-          piece.breaches.has(Breach { entry, date: day, parcel: name, kind: :division })
-        } else {
-          piece.breaches == parent.breaches
-        }
+        and if piece.land.minimum_size(day) is some(minimum)
+            and piece.land.is_undersized(day, minimum) {
+              piece.breaches.has(Breach {
+                entry,
+                date: day,
+                parcel: name,
+                kind: :division,
+                minimum,
+              })
+            } else {
+              piece.breaches == parent.breaches
+            }
     }
   }
 
   claim if succeeds {
     every name, piece in result {
-      spec flag = Breach { entry, date: day, parcel: name, kind: :division }
       shares.any(share => share.parcel == name)
-        and rules.is_piece_of(parent, piece, minimum, flag)
+        and rules.is_piece_of(parent, piece, name, entry, day)
         and piece.land.units() == rules.units_given(shares, name)
         and rules.has_deeded_acres(parent.land, piece.land, shares, name)
         and rules.has_deeded_sites(parent.land, piece.land, shares, name, day)
@@ -74,8 +75,8 @@ pub fn successors(
     }
 
     var piece = Parcel { ..parent, land }
-    if 0 < land.protected_acres(day) < minimum {
-      piece.breaches.add(Breach { entry, date: day, parcel: name, kind: :division })
+    if land.minimum_size(day) is some(minimum) and land.protected_acres(day) < minimum {
+      piece.breaches.add(Breach { entry, date: day, parcel: name, kind: :division, minimum })
     }
 
     pieces[name] = piece

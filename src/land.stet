@@ -95,6 +95,15 @@ pub spec fn Land.needs_report_by(self, due: Date, day: Date) -> Bool {
   }
 }
 
+// An agreement with this minimum size protects some of this land on `day`.
+pub spec fn Land.has_minimum(self, minimum: Area, day: Date) -> Bool {
+  any cover, _ in @portions {
+    cover.is_in_force(day)
+      and cover is :renewing(own) | :ending(own, _)
+      and own.terms.minimum_size == minimum
+  }
+}
+
 pub spec fn Land.is_undersized(self, day: Date, minimum: Area) -> Bool {
   0 < @protected_units(day) < minimum.units
 }
@@ -127,6 +136,21 @@ pub fn Land.sites_left(self, day: Date) -> Int {
   }
 
   total
+}
+
+// Returns the largest minimum size among the agreements that protect any of this land on `day`, or
+// none if it has no protection.
+pub fn Land.minimum_size(self, day: Date) -> Area? {
+  claim if result is some(largest) { @has_minimum(largest, day) }
+  claim every minimum: Area {
+    if @has_minimum(minimum, day) { result is some(largest) and minimum <= largest }
+  }
+
+  minimums = @portions.filter_map((cover, _) => {
+    if cover.protects_on(day) { cover.agreement()?.terms.minimum_size } else { none }
+  })
+
+  minimums.max()
 }
 
 // Finds the portion with this label. The label may be left out if there's only one portion.

@@ -1,5 +1,6 @@
 import ./agreement { Agreement }
 import ./helpers { board_terms, date }
+import ./terms { Terms }
 
 const a1 = Agreement { name: "A1", start: date("2010-01-01"), terms: board_terms }
 const renewing = Cover.renewing(a1)
@@ -20,6 +21,16 @@ test "acres and house sites stop counting when their protection ends" {
   expect land.protected_acres(date("2029-12-31")) == 150.5
   expect land.protected_acres(date("2030-01-01")) == 100
   expect land.sites_left(date("2029-12-31")) == 3 and land.sites_left(date("2030-01-01")) == 2
+}
+
+test "the minimum size is the largest among the agreements that still protect the land" {
+  strict = Agreement { ..a1, name: "A2", terms: Terms { ..board_terms, minimum_size: 60 } }
+  var land = mixed_land()
+  land.add(:ending(strict, date("2025-01-01")), Portion { acres: 1, sites: 0, reported: a1.start })
+  expect land.minimum_size(date("2024-12-31")) == 60
+  expect land.minimum_size(date("2025-01-01")) == 40
+  _ = land.split_off(renewing, 100, 2)
+  expect land.minimum_size(date("2030-01-01")) is none
 }
 
 test "a portion has to be named unless it's the only one" {

@@ -4,16 +4,13 @@ import unicode
 import ./acres { in_words }
 import ./breach { Breach }
 import ./standing { ParcelStanding, PortionStanding, Standing }
-import ./terms { Terms }
 
 // The totals at the end always cover every parcel, even those that aren't listed.
 pub fn text(standing: Standing, only_attention: Bool = false) -> Text {
   var out = "Standing on {standing.day}\n\n"
   for parcel in standing.parcels {
     if only_attention and not parcel.needs_attention() { continue }
-    for line in parcel_lines(parcel, standing.terms) {
-      out.add("{printf.replace_control_chars(line)}\n")
-    }
+    for line in parcel_lines(parcel) { out.add("{printf.replace_control_chars(line)}\n") }
 
     out.add("\n")
   }
@@ -33,7 +30,7 @@ fn summary(total: acres.Acres, protected: acres.Acres, sites: Int) -> Text {
   "{in_words(total)}, {acres.number(protected)} protected, {sites.with_noun("house site", "house sites")} left"
 }
 
-fn parcel_lines(parcel: ParcelStanding, terms: Terms) -> List<Text> {
+fn parcel_lines(parcel: ParcelStanding) -> List<Text> {
   totals = summary(parcel.acres, parcel.protected_acres, parcel.sites_left)
   var lines: List<Text> = ["Parcel {parcel.name} ({parcel.owner}): {totals}"]
   portions = unicode.format_table(parcel.portions.map(portion_row), [:left, :right])
@@ -45,7 +42,7 @@ fn parcel_lines(parcel: ParcelStanding, terms: Terms) -> List<Text> {
   }
 
   for breach in parcel.breaches {
-    lines.push("  BREACH ({breach.kind.name}): {describe(breach, terms)}")
+    lines.push("  BREACH ({breach.kind.name}): {describe(breach)}")
   }
 
   lines
@@ -68,11 +65,13 @@ fn portion_row(portion: PortionStanding) -> List<Text> {
   ]
 }
 
-fn describe(breach: Breach, terms: Terms) -> Text {
+fn describe(breach: Breach) -> Text {
   Breach { date, parcel, .. } = breach
   match breach.kind {
-    :division =>
-      "a division on {date} left {parcel} with less than {in_words(terms.minimum_size)} protected"
+    :division => {
+      minimum = breach.minimum else panic("a division's breach has a minimum")
+      "a division on {date} left {parcel} with less than {in_words(minimum)} protected"
+    }
     :house => "a house was permitted on {parcel} on {date} with no site left"
     :farming => "a report on {date} said that {parcel} wasn't being farmed"
   }

@@ -73,8 +73,7 @@ spec fn is_recorded(
       and identical(now[name], Parcel { ..was[name], owner: buyer })
     :notice(name, noticed) =>
       rules.edits_only(was, now, name) and rules.is_noticed(was[name], now[name], noticed, day)
-    :divide(name, shares) =>
-      rules.is_divided(was, now, name, shares, terms.minimum_size, number, day)
+    :divide(name, shares) => rules.is_divided(was, now, name, shares, number, day)
     :merge(names, into) => rules.is_merged(was, now, names, into)
     :permit(name, label) => {
       flag = Breach { entry: number, date: day, parcel: name, kind: :house }
@@ -224,9 +223,7 @@ fn Register.divide(edit self, name: Str, shares: [Share], entry: Int, day: Date)
 
   claim if fails { identical(self, old self) }
   claim same_totals(was, @parcels)
-  claim if succeeds {
-    rules.is_divided(was, @parcels, name, shares, @terms.minimum_size, entry, day)
-  }
+  claim if succeeds { rules.is_divided(was, @parcels, name, shares, entry, day) }
 
   // Each piece keeps its parent's reports and breaches, and is flagged if it's protected and too
   // small.
@@ -235,9 +232,16 @@ fn Register.divide(edit self, name: Str, shares: [Share], entry: Int, day: Date)
       @parcels.get(share.parcel) is some(piece)
         and piece.land.has_reports_of(was[name].land)
         and piece.breaches.has_all(was[name].breaches)
-        and if piece.land.is_undersized(day, @terms.minimum_size) {
-          piece.breaches.has(Breach { entry, date: day, parcel: share.parcel, kind: :division })
-        }
+        and if piece.land.minimum_size(day) is some(minimum)
+            and piece.land.is_undersized(day, minimum) {
+              piece.breaches.has(Breach {
+                entry,
+                date: day,
+                parcel: share.parcel,
+                kind: :division,
+                minimum,
+              })
+            }
     }
   }
 
@@ -251,7 +255,7 @@ fn Register.divide(edit self, name: Str, shares: [Share], entry: Int, day: Date)
     was.get(name) is some(parent) and parent.land.has_unlapsed(label, day)
   }
 
-  pieces = division.successors(@parcel(name), shares, @terms.minimum_size, entry, day)
+  pieces = division.successors(@parcel(name), shares, entry, day)
   @replace(name, pieces)
 }
 

@@ -140,16 +140,14 @@ pub spec fn is_divided(
   now: Map<Text, Parcel>,
   parent: Str,
   shares: [Share],
-  minimum: Area,
   entry: Int,
   day: Date,
 ) -> Bool {
   was.has(parent) and every name: Text {
     if shares.any(share => share.parcel == name) {
-      spec flag = Breach { entry, date: day, parcel: name, kind: :division }
       (name == parent or not was.has(name))
         and now.get(name) is some(piece)
-        and is_piece_of(was[parent], piece, minimum, flag)
+        and is_piece_of(was[parent], piece, name, entry, day)
         and piece.land.units() == units_given(shares, name)
         and has_deeded_acres(was[parent].land, piece.land, shares, name)
         and has_deeded_sites(was[parent].land, piece.land, shares, name, day)
@@ -238,11 +236,17 @@ spec fn gives(share: Share, parent: Land, cover: Cover, name: Str) -> Bool {
   share.parcel == name and parent.is_named(cover, share.tract.portion)
 }
 
-// A piece has its parent's owner, reports and breaches, and is flagged just if it's undersized.
-pub spec fn is_piece_of(parent: Parcel, piece: Parcel, minimum: Area, flag: Breach) -> Bool {
+// A piece has its parent's owner, reports and breaches, and is flagged just if it's below the
+// minimum size that its own agreements hold it to. The flag names that minimum.
+pub spec fn is_piece_of(parent: Parcel, piece: Parcel, name: Str, entry: Int, day: Date) -> Bool {
   piece.owner == parent.owner
     and piece.land.has_reports_of(parent.land)
-    and is_flagged_if(piece.land.is_undersized(flag.date, minimum), parent, piece, flag)
+    and if piece.land.minimum_size(day) is some(minimum) {
+      flag = Breach { entry, date: day, parcel: name, kind: :division, minimum }
+      is_flagged_if(piece.land.is_undersized(day, minimum), parent, piece, flag)
+    } else {
+      identical(piece.breaches, parent.breaches)
+    }
 }
 
 // These are two or more different parcels of one owner, and no other parcel is called `into`.
