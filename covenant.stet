@@ -33,6 +33,7 @@ pub type Tract = parcel.Tract
 pub type Share = division.Share
 pub type Noticed = parcel.Noticed
 pub type LandUse = parcel.LandUse
+pub type Amendment = terms.Amendment
 pub type Refusal = refusal.Refusal
 
 // The register, and what it holds.

@@ -5,7 +5,7 @@ import ./breach { Kind }
 import ./division { Share }
 import ./parcel { LandUse, Tract }
 import ./register { Entry, Event }
-import ./terms { Days, Months, Renewal, Terms, Years }
+import ./terms { Amendment, Days, Months, Renewal, Terms, Years }
 
 // The lines are in date order, and those on the same day are in the order they were written.
 pub type History { pub readonly terms: Terms, pub readonly lines: List<Line> }
@@ -44,6 +44,7 @@ table Verb | form: Str {
   permit   | "permit PARCEL [on PORTION]"
   report   | "report PARCEL farmed|idle"
   resolve  | "resolve PARCEL division|house|farming"
+  amend    | "amend TERM: N years|days|acres|months"
 }
 
 data Stated { line: Int, amount: Text }
@@ -68,6 +69,7 @@ pub fn parse(text: Str) -> History fails Mistake {
         lines.push(Line { number, entry: parse_entry(line) })
       } else {
         (term, amount) = parse_term(line)
+          else fail Unreadable { message: "expected a date, or one of {term_titles()}" }
         if stated.has(term) {
           fail Unreadable { message: "the {term.title} line is given twice" }
         }
@@ -85,12 +87,12 @@ pub fn parse(text: Str) -> History fails Mistake {
 
 fn is_line_break(char: Char) -> Bool { char is '\n'..='\r' | '\u{85}' | '\u{2028}' | '\u{2029}' }
 
-fn parse_term(line: Str) -> (Term, Text) fails Unreadable {
-  (title, value) = line.cut(':')
-  term = Term.all.first_where(term => term.title == title.trim()) else fail Unreadable {
-    message: "expected a date, or one of {Term.all.map(term => term.title).join(", ")}",
-  }
+fn term_titles() -> Text { Term.all.map(term => term.title).join(", ") }
 
+// Returns none if the line doesn't begin with the title of a term.
+fn parse_term(line: Str) -> (Term, Text)? fails Unreadable {
+  (title, value) = line.cut(':')
+  term = try Term.all.first_where(term => term.title == title.trim())
   if (value else "").words().list() is [amount, unit] and unit.trim_suffix("s") == term.unit {
     return (term, amount)
   }
@@ -114,9 +116,19 @@ fn term_value<T: Plain>(stated: Map<Term, Stated>, term: Term, read: fn(Str) -> 
     fails Mistake {
   given = stated.get(term)
     else fail Mistake { line: none, message: "the terms need a line {term.title}: N {term.unit}s" }
-  read(given.amount) else fail Mistake {
-    line: given.line,
-    message: "{given.amount} {term.unit}s isn't allowed here",
+  read(given.amount)
+    else fail Mistake { line: given.line, message: not_allowed(term, given.amount) }
+}
+
+fn not_allowed(term: Term, amount: Str) -> Text { "{amount} {term.unit}s isn't allowed here" }
+
+fn amendment_of(term: Term, amount: Str) -> Amendment? {
+  match term {
+    :years => :years(try Years.of(try amount.to_int()))
+    :notice_days => :notice_days(try Days.of(try amount.to_int()))
+    :minimum_size => :minimum_size(try area_of(amount))
+    :acres_per_site => :acres_per_site(try area_of(amount))
+    :report_months => :report_months(try Months.of(try amount.to_int()))
   }
 }
 
@@ -187,6 +199,12 @@ fn parse_event(verb: Verb, text: Str) -> Event? fails Unreadable {
     :resolve => {
       [name, kind] = words else return none
       :resolve(name, try Kind.from_name(kind))
+    }
+    :amend => {
+      if details is none { return none }
+      (term, amount) = parse_term(text)
+        else fail Unreadable { message: "expected amend, and then one of {term_titles()}" }
+      :amend(amendment_of(term, amount) else fail Unreadable { message: not_allowed(term, amount) })
     }
   }
 }

@@ -70,6 +70,46 @@ test "each term is given once, in its own unit" {
   expect mistake_in("colour: green").starts_with("line 1: expected a date, or one of term, ")
 }
 
+test "an amendment names any one of the five terms" {
+  expect event_of("amend term: 1 year") == :amend(:years(1))
+  expect event_of("amend exit notice: 0 days") == :amend(:notice_days(0))
+  expect event_of("amend minimum size : 12.5 acres") == :amend(:minimum_size(12.5))
+  expect event_of("amend land per house site:80 acres") == :amend(:acres_per_site(80))
+  expect event_of("amend farming report every: 6 months") == :amend(:report_months(6))
+}
+
+test "anything else after amend is a mistake on that line" {
+  (words, start) = each(
+    ("", "expected amend TERM: N years|days|acres|months"),
+    ("term 5 years", "expected amend TERM: N years|days|acres|months"),
+    ("A1 term: 5 years", "expected amend, and then one of term, exit notice, "),
+    ("term:", "expected term: N years"),
+    ("term: 5 months", "expected term: N years"),
+    ("term: 5 years, exit notice: 30 days", "expected term: N years"),
+    ("term: 0 years", "0 years isn't allowed here"),
+  )
+  expect mistake_in("{terms_text}2020-01-01 amend {words}").starts_with("line 6: {start}")
+}
+
+test "an amendment takes just the values that the undated term takes, and means the same" {
+  term = each(Term.all)
+  amounts = "-1 0 0.0001 0.001 1 1.5 1,200 9999 10000 119988 119989 3652424 3652425 40000000000 40000000000.001 x"
+  written = "{term.title}: {each(amounts.words().list())} {term.unit}s"
+  edited = terms_text.replace(terms_text.lines()[Int(term)], written)
+  if mistake_in(edited) == "no mistake" {
+    :amend(amendment) = event_of("amend {written}") else panic("its verb is amend")
+    var amended = board_terms
+    amended.amend(amendment)
+    expect amended == parse(edited).terms
+  } else {
+    expect event_of("amend {written}") fails Mistake { line: 6, .. }
+  }
+}
+
+test "an amendment doesn't stand in for an undated term" {
+  expect mistake_in("2000-01-01 amend " + terms_text) == "the terms need a line term: N years"
+}
+
 test "a mistake in an entry gives its line and the form to use" {
   expect mistake_in("2021-02-29 notice a") == "line 1: 2021-02-29 isn't a date such as 2027-01-31"
   expect mistake_in("2021-02-28").starts_with("line 1: expected one of add, enroll, ")
@@ -110,6 +150,7 @@ table whole_parcel_entry(verb: Verb) -> Str {
   :permit  => "permit a on A1"
   :report  => "report a farmed"
   :resolve => "resolve a farming"
+  :amend   => "amend minimum size: 60 acres"
 }
 
 // Returns the acreage of every portion in the county.

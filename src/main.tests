@@ -212,6 +212,181 @@ test "a portion that needs no report doesn't hide the next one's" with scenarios
   })
 }
 
+test "an amendment binds only the enrollments that are written after it" with scenarios {
+  input = terms_text + """
+    2020-01-01 add 1: 160 acres owned by Ada
+    2020-01-01 add 2: 160 acres owned by Bo
+    2020-01-01 enroll 1 as A1
+    2020-01-01 amend land per house site: 80 acres
+    2020-01-01 amend term: 15 years
+    2020-01-01 enroll 2 as A2
+    """
+  expected = """
+    Standing on 2020-06-01
+
+    Parcel 1 (Ada): 160 acres, 160 protected, 4 house sites left
+      A1  160 acres  4 sites  renews yearly; notice now would end it on 2030-01-01
+      Next farming report due by 2021-01-01
+
+    Parcel 2 (Bo): 160 acres, 160 protected, 2 house sites left
+      A2  160 acres  2 sites  renews yearly; notice now would end it on 2035-01-01
+      Next farming report due by 2021-01-01
+
+    2 parcels: 320 acres, 320 protected, 6 house sites left
+    Needing attention: 0
+
+    """
+  with_tool(() => {
+    expect run_command("--on 2020-06-01", input: input) == CommandResult { stdout: expected }
+  })
+}
+
+test "one notice ends each portion by its own agreement's terms" with scenarios {
+  input = terms_text + """
+    2010-01-01 add 1: 200 acres owned by Ada
+    2010-01-01 enroll 1 as A1: 120 acres
+    2015-01-01 amend term: 3 years
+    2015-01-01 amend exit notice: 30 days
+    2016-01-01 enroll 1 as A2
+    2017-01-01 amend term: 20 years
+    2020-11-15 notice 1
+    2020-11-15 report 1 farmed
+    """
+  expected = """
+    Standing on 2021-01-01
+
+    Parcel 1 (Ada): 200 acres, 200 protected, 5 house sites left
+      A1/2031  120 acres  3 sites  protection ends on 2031-01-01
+      A2/2023   80 acres  2 sites  protection ends on 2023-01-01
+      Next farming report due by 2021-11-15
+
+    1 parcel: 200 acres, 200 protected, 5 house sites left
+    Needing attention: 0
+
+    """
+  with_tool(() => {
+    expect run_command("--on 2021-01-01", input: input) == CommandResult { stdout: expected }
+  })
+}
+
+test "each portion's report falls due by its own agreement's period" with scenarios {
+  input = terms_text + """
+    2020-01-01 add 1: 80 acres owned by Ada
+    2020-01-01 enroll 1 as A1
+    2020-01-01 add 4: 80 acres owned by Bo
+    2020-01-01 enroll 4 as B1
+    2020-02-01 amend farming report every: 6 months
+    2020-03-01 add 2: 80 acres owned by Ada
+    2020-03-01 enroll 2 as A2
+    2020-04-01 merge 1 2 into 3
+    """
+  expected = """
+    Standing on 2020-10-01
+
+    Parcel 3 (Ada): 160 acres, 160 protected, 4 house sites left
+      A1  80 acres  2 sites  renews yearly; notice now would end it on 2030-01-01
+      A2  80 acres  2 sites  renews yearly; notice now would end it on 2030-03-01
+      OVERDUE: a farming report was due by 2020-09-01
+
+    Parcel 4 (Bo): 80 acres, 80 protected, 2 house sites left
+      B1  80 acres  2 sites  renews yearly; notice now would end it on 2030-01-01
+      Next farming report due by 2021-01-01
+
+    2 parcels: 240 acres, 240 protected, 6 house sites left
+    Needing attention: 1
+
+    """
+  with_tool(() => {
+    expect run_command("--on 2020-10-01", input: input) == CommandResult { stdout: expected }
+  })
+}
+
+test "a piece is held to the largest minimum among its own agreements" with scenarios {
+  input = terms_text + """
+    2020-01-01 add 1: 200 acres owned by Ada
+    2020-01-01 enroll 1 as A1: 160 acres
+    2020-02-01 amend minimum size: 60 acres
+    2020-03-01 enroll 1 as A2
+    2020-04-01 divide 1: 2 gets 45 acres of A1, 3 gets 45 acres of A1, 3 gets 10 acres of A2, 4 gets 40 acres of A1, 4 gets 30 acres of A2, 5 gets 30 acres of A1
+    2020-05-01 amend minimum size: 10 acres
+    """
+  expected = """
+    Standing on 2020-06-01
+
+    Parcel 2 (Ada): 45 acres, 45 protected, 1 house site left
+      A1  45 acres  1 site  renews yearly; notice now would end it on 2030-01-01
+      Next farming report due by 2021-01-01
+
+    Parcel 3 (Ada): 55 acres, 55 protected, 1 house site left
+      A1  45 acres  1 site   renews yearly; notice now would end it on 2030-01-01
+      A2  10 acres  0 sites  renews yearly; notice now would end it on 2030-03-01
+      Next farming report due by 2021-01-01
+      BREACH (division): a division on 2020-04-01 left 3 with less than 60 acres protected
+
+    Parcel 4 (Ada): 70 acres, 70 protected, 2 house sites left
+      A1  40 acres  1 site  renews yearly; notice now would end it on 2030-01-01
+      A2  30 acres  1 site  renews yearly; notice now would end it on 2030-03-01
+      Next farming report due by 2021-01-01
+
+    Parcel 5 (Ada): 30 acres, 30 protected, 1 house site left
+      A1  30 acres  1 site  renews yearly; notice now would end it on 2030-01-01
+      Next farming report due by 2021-01-01
+      BREACH (division): a division on 2020-04-01 left 5 with less than 40 acres protected
+
+    4 parcels: 200 acres, 200 protected, 5 house sites left
+    Needing attention: 2
+
+    """
+  with_tool(() => {
+    expect run_command("--on 2020-06-01", input: input) == CommandResult { stdout: expected }
+  })
+}
+
+test "land that's enrolled again gets the terms of its new enrollment" with scenarios {
+  input = terms_text + """
+    2000-01-01 add 1: 100 acres owned by Ada
+    2000-01-01 enroll 1 as A1
+    2000-02-01 notice 1
+    2005-01-01 amend minimum size: 20 acres
+    2005-01-01 amend land per house site: 25 acres
+    2010-01-01 enroll 1 as A2: 50 acres
+    2010-01-01 divide 1: 2 gets 25 acres of A2, 2 gets 50 acres of A1/2010, 3 gets 25 acres of A2
+    """
+  expected = """
+    Standing on 2010-06-01
+
+    Parcel 2 (Ada): 75 acres, 25 protected, 1 house site left
+      A1/2010  50 acres  0 sites  protection ended on 2010-01-01
+      A2       25 acres  1 site   renews yearly; notice now would end it on 2020-01-01
+      Next farming report due by 2011-01-01
+
+    Parcel 3 (Ada): 25 acres, 25 protected, 1 house site left
+      A2  25 acres  1 site  renews yearly; notice now would end it on 2020-01-01
+      Next farming report due by 2011-01-01
+
+    2 parcels: 100 acres, 50 protected, 2 house sites left
+    Needing attention: 0
+
+    """
+  with_tool(() => {
+    expect run_command("--on 2010-06-01", input: input) == CommandResult { stdout: expected }
+  })
+}
+
+test "amending a term leaves the example's standing as it was" with scenarios {
+  term = each(
+    "term: 15 years",
+    "exit notice: 400 days",
+    "minimum size: 100 acres",
+    "land per house site: 80 acres",
+    "farming report every: 1 month",
+  )
+  with_tool(() => {
+    expect run_command("--on 2027-01-07", input: "{valley.utf8_lossy()}2015-01-01 amend {term}")
+      == CommandResult { stdout: valley_standing.utf8_lossy() }
+  })
+}
+
 test "the day is today unless it's given" with scenarios {
   with_tool(() => {
     expect run_command("valley").stdout.starts_with("Standing on {time.date(Clock.now())}\n")

@@ -8,7 +8,7 @@ import ./land { Land }
 import ./parcel { LandUse, Noticed, Parcel, Tract, acres_under, sites_under }
 import ./refusal { Refusal }
 import ./rules
-import ./terms { Terms }
+import ./terms { Amendment, Terms }
 
 pub type Event =
   | add(parcel: Text, acres: Area, owner: Text)
@@ -20,11 +20,12 @@ pub type Event =
   | permit(parcel: Text, portion: Text?)
   | report(parcel: Text, LandUse)
   | resolve(parcel: Text, Kind)
+  | amend(Amendment)
 
 pub data Entry { date: Date, event: Event }
 
 pub type Register {
-  pub readonly terms: Terms,
+  pub readonly terms: Terms,  // The terms that a new agreement gets.
   pub readonly parcels: Map<Text, Parcel> = Map(),
   pub readonly latest: Date? = none,  // The date of the last entry.
   pub readonly entries: Int = 0,
@@ -88,6 +89,7 @@ spec fn is_recorded(
     }
     :resolve(name, kind) =>
       rules.edits_only(was, now, name) and rules.is_resolved(was[name], now[name], kind)
+    :amend(_) => identical(now, was)
   }
 }
 
@@ -107,8 +109,14 @@ pub fn Register.record(edit self, entry: Entry) fails Refusal {
 
   claim if succeeds { is_recorded(was, @parcels, entry, @entries, @terms) }
 
-  // Entries are numbered, and taken in date order, under one set of terms.
-  claim @terms == old @terms
+  // Only an amendment changes the terms for new agreements.
+  claim if succeeds and entry.event is :amend(amendment) {
+    rules.is_amended(old @terms, @terms, amendment)
+  } else {
+    @terms == old @terms
+  }
+
+  // Entries are numbered, and taken in date order.
   claim if succeeds {
     is_in_order and @latest == entry.date and @entries == old @entries + 1
   }
@@ -156,6 +164,9 @@ pub fn Register.record(edit self, entry: Entry) fails Refusal {
     succeeds == any breach in parcel.breaches { breach.kind == kind }
   }
 
+  // Nor is an amendment, even one that restates a value.
+  claim if entry.event is :amend(_) { succeeds == is_in_order }
+
   // No entry is refused over house sites that have lapsed.
   claim if fails :too_many_sites(label, _) | :sites_left_over(label, _) {
     entry.event is :divide(name, _) | :notice(name, _)
@@ -191,6 +202,7 @@ pub fn Register.record(edit self, entry: Entry) fails Refusal {
     :report(name, use) =>
       @parcel(name).report(use, Breach { entry: number, date: day, parcel: name, kind: :farming })
     :resolve(name, kind) => @parcel(name).resolve(kind)
+    :amend(amendment) => @terms.amend(amendment)
   }
 
   @latest = day

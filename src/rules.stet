@@ -7,6 +7,7 @@ import ./breach { Breach, Kind }
 import ./division { Share }
 import ./land { Land }
 import ./parcel { LandUse, Noticed, Parcel, Tract }
+import ./terms { Amendment, Terms }
 
 pub spec fn spares_others(was: Map<Text, Parcel>, now: Map<Text, Parcel>, name: Str) -> Bool {
   every other: Text { other == name or identical(now.get(other), was.get(other)) }
@@ -132,6 +133,17 @@ pub spec fn is_resolved(was: Parcel, now: Parcel, kind: Kind) -> Bool {
   now.owner == was.owner and identical(now.land, was.land) and every breach: Breach {
     now.breaches.has(breach) == (was.breaches.has(breach) and breach.kind != kind)
   }
+}
+
+// An amendment sets the term that it names, and the other four stay as they were.
+pub spec fn is_amended(was: Terms, now: Terms, change: Amendment) -> Bool {
+  now.renewal.years == (if change is :years(new) { new } else { was.renewal.years })
+    and now.renewal.notice_days
+      == (if change is :notice_days(new) { new } else { was.renewal.notice_days })
+    and now.minimum_size == (if change is :minimum_size(new) { new } else { was.minimum_size })
+    and now.acres_per_site
+      == (if change is :acres_per_site(new) { new } else { was.acres_per_site })
+    and now.report_months == (if change is :report_months(new) { new } else { was.report_months })
 }
 
 // A division replaces one parcel with the pieces that it names, and touches no other.

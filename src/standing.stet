@@ -10,6 +10,7 @@ import ./refusal { Refusal }
 import ./register { Register }
 import ./terms { Terms }
 
+// `terms` are those that a new agreement would get.
 pub data Standing { day: Date, terms: Terms, parcels: List<ParcelStanding> }
 
 pub data ParcelStanding {

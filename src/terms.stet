@@ -16,3 +16,21 @@ pub data Terms {
   acres_per_site: Area,   // An enrollment grants a house site for each whole multiple of this.
   report_months: Months,  // How long protected land may go without a farming report.
 }
+
+// A new value for one of the five terms.
+pub type Amendment =
+  | years(Years)
+  | notice_days(Days)
+  | minimum_size(Area)
+  | acres_per_site(Area)
+  | report_months(Months)
+
+pub fn Terms.amend(edit self, amendment: Amendment) {
+  match amendment {
+    :years(years) => @renewal.years = years
+    :notice_days(days) => @renewal.notice_days = days
+    :minimum_size(acres) => @minimum_size = acres
+    :acres_per_site(acres) => @acres_per_site = acres
+    :report_months(months) => @report_months = months
+  }
+}
