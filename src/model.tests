@@ -2,6 +2,7 @@
 // agreement a year at a time. The model shares no logic with the library.
 import random
 import time { Date }
+import ./breach { Breach }
 import ./helpers { date }
 import ./history { Mistake }
 import ./printout
@@ -21,8 +22,7 @@ data Board {
 fn one_of(edit rng: random.Rng, choices: [Int]) -> Int { choices[rng.below(choices.size)] }
 
 // The sizes are a whole number of fields, or miss one by a thousandth of an acre.
-fn Board.draw(edit rng: random.Rng) -> Board {
-  field = one_of(edit rng, [2, 1000, 12_345, 640_000])
+fn Board.draw(edit rng: random.Rng, field: Int) -> Board {
   Board {
     field,
     years: one_of(edit rng, [1, 2, 5, 20]),
@@ -55,7 +55,7 @@ fn Board.terms(self) -> Text {
 }
 
 data Field {
-  board: Board,
+  board: Board,  // As it stood when the field was last enrolled.
   parcel: Text,
   agreement: Text? = none,
   start: Date,
@@ -128,7 +128,8 @@ data Attempt { entry: Text, refusal: Text? = none }
 
 data Model {
   rng: random.Rng,
-  board: Board,
+  first_board: Board,
+  board: Board,  // As amended so far.
   day: Date = date("2000-02-29"),
   fields: List<Field> = [],
   owners: Map<Text, Text> = Map(),
@@ -136,6 +137,8 @@ data Model {
   lines: List<Text> = [],  // Just the valid entries.
   attempts: List<Attempt> = [],
 }
+
+fn Model.new(rng: random.Rng, board: Board) -> Model { Model { rng, first_board: board, board } }
 
 fn Model.write(edit self, entry: Str) {
   @lines.push("{@day} {entry}")
@@ -192,8 +195,22 @@ fn Model.protected_fields(self, parcel: Str) -> Int {
   @in_parcel(parcel).count(at => @fields[at].is_protected(@day))
 }
 
-fn Model.flag(edit self, parcel: Str, kind: Str) {
-  @breaches[parcel].add("{kind} {parcel} {@day} {@lines.size}")
+fn Model.flag(edit self, parcel: Str, kind: Str, minimum: Int = 0) {
+  @breaches[parcel].add("{kind} {parcel} {@day} {minimum} {@lines.size}")
+}
+
+fn Model.amend(edit self) {
+  drawn = Board.draw(edit @rng, @board.field)
+  term = @rng.below(5)
+  match term {
+    0 => @board.years = drawn.years
+    1 => @board.notice_days = drawn.notice_days
+    2 => @board.minimum = drawn.minimum
+    3 => @board.per_site = drawn.per_site
+    else => @board.months = drawn.months
+  }
+
+  @write("amend {drawn.terms().lines()[term]}")
 }
 
 fn Model.add(edit self) {
@@ -300,7 +317,9 @@ fn Model.divide(edit self, parcel: Str) {
   for piece, _ in pieces {
     @owners[piece] = owner
     @breaches[piece] = inherited
-    if 0 < @board.field * @protected_fields(piece) < @board.minimum { @flag(piece, "division") }
+    protected = @in_parcel(piece).filter(at => @fields[at].is_protected(@day))
+    minimum = protected.map(at => @fields[at].board.minimum).max() else continue
+    if @board.field * protected.size < minimum { @flag(piece, "division", minimum) }
   }
 }
 
@@ -487,6 +506,7 @@ fn Model.step(edit self) {
   if parcels.size < 2 { return @add() }
   parcel = parcels[@rng.below(parcels.size)]
   if @rng.below(3) == 0 { @blunder(parcel) }
+  if @rng.below(5) == 0 { @amend() }
   match @rng.below(12) {
     0 => @add()
     1 | 2 => @enroll(parcel)
@@ -511,6 +531,10 @@ fn Model.step(edit self) {
   }
 }
 
+fn as_flag(breach: Breach) -> Text {
+  "{breach.kind} {breach.parcel} {breach.date} {breach.minimum?.units else 0} {breach.entry}"
+}
+
 fn Model.expect_parcel(self, found: ParcelStanding) {
   fields = @in_parcel(found.name).map(at => @fields[at])
   protected = fields.filter(field => field.is_protected(@day))
@@ -523,10 +547,7 @@ fn Model.expect_parcel(self, found: ParcelStanding) {
       .group_by(field => field.label())
       .map((label, group) => (label, @board.field * group.size))
       .sorted()
-  expect found.breaches
-      .map(breach => "{breach.kind} {breach.parcel} {breach.date} {breach.entry}")
-      .sorted()
-    == @breaches[found.name].keys().sorted()
+  expect found.breaches.map(as_flag).sorted() == @breaches[found.name].keys().sorted()
   expect (found.report is :overdue(_)) == protected.any(field => field.report_due() < @day)
 }
 
@@ -541,11 +562,12 @@ fn Model.summary(self, fields: [Int]) -> Text {
 }
 
 fn Model.breach_line(self, breach: Str) -> Text {
-  [kind, parcel, day, _] = breach.words().list() else panic("flag wrote it")
+  [kind, parcel, day, size, _] = breach.words().list() else panic("flag wrote it")
+  minimum = size.to_int() else panic("flag wrote it")
   "BREACH ({kind}): " + match kind {
     "house" => "a house was permitted on {parcel} on {day} with no site left"
     "farming" => "a report on {day} said that {parcel} wasn't being farmed"
-    else => "a division on {day} left {parcel} with less than {acreage(@board.minimum)} protected"
+    else => "a division on {day} left {parcel} with less than {acreage(minimum)} protected"
   }
 }
 
@@ -589,7 +611,7 @@ fn Model.expect_printout(self, found: standing.Standing, only_attention: Bool) {
 
 // Records every attempt, and carries on after a refusal, as the library's callers may.
 fn Model.expect_refusals(self) {
-  written = history.parse(@board.terms() + @attempts.map(attempt => attempt.entry).join("\n"))
+  written = history.parse(@first_board.terms() + @attempts.map(attempt => attempt.entry).join("\n"))
   var county = Register.new(written.terms)
   for at, line in written.lines {
     var outcome = "accepted"
@@ -604,7 +626,7 @@ fn Model.expect_refusals(self) {
 }
 
 fn Model.standing_of_valid_entries(self) -> standing.Standing {
-  standing.of_history(history.parse(@board.terms() + @lines.join("\n")), @day)
+  standing.of_history(history.parse(@first_board.terms() + @lines.join("\n")), @day)
 }
 
 fn Model.run(edit self) {
@@ -620,13 +642,14 @@ fn Model.run(edit self) {
 }
 
 test "random histories agree with the model" {
-  var model = Model { rng: random.new(each(0..40)), board: Board {} }
+  var model = Model(random.new(each(0..40)), Board {})
   model.run()
 }
 
 test "random histories agree with the model under random terms" (seed: u32) {
   var rng = random.new(seed)
-  board = Board.draw(edit rng)
-  var model = Model { rng, board }
+  field = one_of(edit rng, [2, 1000, 12_345, 640_000])
+  board = Board.draw(edit rng, field)
+  var model = Model(rng, board)
   model.run()
 }
