@@ -16,6 +16,7 @@ import ./src/refusal
 import ./src/register
 import ./src/standing
 import ./src/terms
+import ./src/terms_list
 
 // The board's terms, and their units.
 pub type Terms = terms.Terms
@@ -58,6 +59,10 @@ pub type PortionStanding = standing.PortionStanding
 pub type Protection = standing.Protection
 pub type ReportStatus = standing.ReportStatus
 
+// Which terms bind the land on a given day.
+pub type TermsList = terms_list.TermsList
+pub type AgreementInForce = terms_list.AgreementInForce
+
 // Reads the terms and entries from the text format that README.md describes.
 pub fn parse_history(text: Str) -> History fails Mistake { history.parse(text) }
 
@@ -74,4 +79,14 @@ pub fn standing_of_register(county: Register, day: Date) -> Standing fails Refus
 // Puts a standing into the words that the command prints.
 pub fn standing_text(found: Standing, only_attention: Bool = false) -> Text {
   printout.text(found, only_attention)
+}
+
+// Counts the entries up to and including `day`. Later ones are still checked for mistakes.
+pub fn terms_of_history(written: History, day: Date) -> TermsList fails Mistake {
+  terms_list.of_history(written, day)
+}
+
+// Lists each agreement that protects any land. A register can't look back to before its last entry.
+pub fn terms_of_register(county: Register, day: Date) -> TermsList fails Refusal {
+  terms_list.of_register(county, day)
 }

@@ -8,6 +8,7 @@ import ./land { Land, Portion }
 import ./parcel { Parcel }
 import ./refusal { Refusal }
 import ./register { Register }
+import ./replay
 import ./terms { Terms }
 
 // `terms` are those that a new agreement would get.
@@ -127,32 +128,24 @@ pub fn of_register(register: Register, day: Date) -> Standing fails Refusal {
 
 // Counts the entries up to and including `day`. Later ones are still checked for mistakes.
 pub fn of_history(history: History, day: Date) -> Standing fails Mistake {
-  // The entries are recorded in order, with none skipped or repeated.
+  // The entries are recorded in order, with none skipped or repeated, starting from the undated
+  // terms.
   claim before Register.record(so_far, entry) {
-    history.lines.get(so_far.entries) is some(next) and identical(next.entry, entry)
+    history.lines.get(so_far.entries) is some(next)
+      and identical(next.entry, entry)
+      and (so_far.entries > 0 or so_far.terms == history.terms)
   }
 
   // The result is the register's standing when it has all the entries up to that day, and no more.
   claim before of_register(so_far, on) {
     on == day
-      and so_far.terms == history.terms
+      and (so_far.entries > 0 or so_far.terms == history.terms)
       and every at, line in history.lines { (at < so_far.entries) == (line.entry.date <= day) }
   }
 
   claim if succeeds { last of_register returned found and identical(found, result) }
 
-  var register = Register.new(history.terms)
-  counted = history.lines.partition_point(line => line.entry.date <= day)
-  prove every at, line in history.lines { (at < counted) == (line.entry.date <= day) }
-  for line in history.lines[..counted] { record_line(edit register, line) }
-  prove register.entries == counted
-  standing = of_register(register, day) catch _ { panic("no entry so far is after that day") }
-  for line in history.lines[counted..] { record_line(edit register, line) }
-  standing
-}
-
-fn record_line(edit register: Register, line: history.Line) fails Mistake {
-  register.record(line.entry) catch e { fail Mistake { line: line.number, message: "{e}" } }
+  replay.look_on(history, day, of_register)
 }
 
 fn of_parcel(name: Str, parcel: Parcel, day: Date) -> ParcelStanding {
