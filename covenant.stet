@@ -90,3 +90,6 @@ pub fn terms_of_history(written: History, day: Date) -> TermsList fails Mistake 
 pub fn terms_of_register(county: Register, day: Date) -> TermsList fails Refusal {
   terms_list.of_register(county, day)
 }
+
+// Puts a list of terms into the words that the command prints.
+pub fn terms_text(found: TermsList) -> Text { printout.terms_text(found) }

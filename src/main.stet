@@ -1,4 +1,4 @@
-// covenant [FILE] [--on DATE] [--attention]
+// covenant [FILE] [--on DATE] [--attention | --terms]
 import cli
 import covenant
 import io
@@ -12,7 +12,8 @@ data Options {
   file: cli.File?,
   on: Date?,        // the day to report on, such as 2027-01-31 (default: today)
   attention: Bool,  // list only the parcels with a breach or an overdue report
-}
+  terms: Bool,      // list each agreement's terms, in place of the standing
+} where not (attention and terms), "--terms can't be used with --attention"
 
 Options is cli.Cli { file as "FILE", on as "--on DATE" }
 
@@ -20,6 +21,15 @@ fn today() -> Date { zone.local(system.time_zone()).to_local(Clock.now()).date }
 
 fn report_error(exit_code: u8, message: Str) -> u8 {
   io.report(exit_code, "covenant: {system.unquoted_line(message)}")
+}
+
+fn output_for(text: Str, day: Date, options: Options) -> Text {
+  written = covenant.parse_history(text)
+  if options.terms {
+    return covenant.terms_text(covenant.terms_of_history(written, day))
+  }
+
+  covenant.standing_text(covenant.standing_of_history(written, day), options.attention)
 }
 
 fn main() -> u8 {
@@ -30,11 +40,8 @@ fn main() -> u8 {
   }
 
   text = input.utf8() else return report_error(2, "the history isn't UTF-8 text")
-  found = covenant.standing_of_history(covenant.parse_history(text), day) catch e {
-    return report_error(1, "{e}")
-  }
-
-  io.with_stdout(write => write(covenant.standing_text(found, options.attention))) catch e {
+  output = output_for(text, day, options) catch e { return report_error(1, "{e}") }
+  io.with_stdout(write => write(output)) catch e {
     return report_error(3, "the output is incomplete: {e}")
   }
 

@@ -387,6 +387,80 @@ test "amending a term leaves the example's standing as it was" with scenarios {
   })
 }
 
+test "--terms lists the terms of each agreement that protects any land" with scenarios {
+  input = terms_text + """
+    2000-01-01 add 9: 50 acres owned by Cy
+    2000-01-01 enroll 9 as OLD
+    2000-02-01 notice 9
+    2001-01-01 add 1: 200 acres owned by Ada
+    2001-01-01 enroll 1 as Z1
+    2001-02-01 notice 1: 40 acres
+    2005-01-01 divide 1: 2 gets 100 acres of Z1, 3 gets 60 acres of Z1, 3 gets 40 acres of Z1/2011
+    2008-06-01 notice 2
+    2010-01-01 add 5: 1200.5 acres owned by Bo
+    2010-01-01 enroll 5 as B2: 1199.5 acres
+    2010-01-01 amend term: 1 year
+    2010-01-01 amend minimum size: 12.5 acres
+    2010-01-01 enroll 5 as B1
+    2011-01-01 amend farming report every: 1 month
+    2011-01-02 amend exit notice: 0 days
+    """
+  expected = """
+    Terms on 2011-01-01
+
+    New agreements: term 1 year, exit notice 90 days, minimum size 12.5 acres, land per house site 40 acres, farming report every 1 month
+    Z1 (enrolled 2001-01-01, 160 acres protected): term 10 years, exit notice 90 days, minimum size 40 acres, land per house site 40 acres, farming report every 12 months
+    B1 (enrolled 2010-01-01, 1 acre protected): term 1 year, exit notice 90 days, minimum size 12.5 acres, land per house site 40 acres, farming report every 12 months
+    B2 (enrolled 2010-01-01, 1199.5 acres protected): term 10 years, exit notice 90 days, minimum size 40 acres, land per house site 40 acres, farming report every 12 months
+
+    """
+  with_tool(() => {
+    expect run_command("--on 2011-01-01 --terms", input: input)
+      == CommandResult { stdout: expected }
+  })
+}
+
+test "--terms writes no thousands separators, and no escape codes" with scenarios {
+  input = terms_text + """
+    2020-01-01 amend term: 1000 years
+    2020-01-01 amend exit notice: 1095 days
+    2020-01-01 amend minimum size: 1200 acres
+    2020-01-01 amend land per house site: 1000.5 acres
+    2020-01-01 amend farming report every: 1200 months
+    2020-01-01 add a: 5000 acres owned by Ada
+    2020-01-01 enroll a as \u{1b}[2J
+    2020-01-01 amend exit notice: 1 day
+    2020-01-01 amend minimum size: 1 acre
+    """
+  expected = """
+    Terms on 2020-01-01
+
+    New agreements: term 1000 years, exit notice 1 day, minimum size 1 acre, land per house site 1000.5 acres, farming report every 1200 months
+    \u{fffd}[2J (enrolled 2020-01-01, 5000 acres protected): term 1000 years, exit notice 1095 days, minimum size 1200 acres, land per house site 1000.5 acres, farming report every 1200 months
+
+    """
+  with_tool(() => {
+    expect run_command("--on 2020-01-01 --terms", input: input)
+      == CommandResult { stdout: expected }
+  })
+}
+
+test "--terms refuses a mistake in a later amendment" with scenarios {
+  input = terms_text + "2020-01-01 amend term: 10 years\n2030-01-01 amend term: 0 years\n"
+  with_tool(() => {
+    expect run_command("--on 2020-06-01 --terms", input: input)
+      == CommandResult { exit_code: 1, stderr: "covenant: line 7: 0 years isn't allowed here\n" }
+  })
+}
+
+test "--terms with --attention is a bad option" with scenarios {
+  with_tool(() => {
+    refused = run_command("--on 2020-06-01 --terms --attention", input: terms_text)
+    expect refused.exit_code == 2 and refused.stdout == ""
+    expect refused.stderr.contains("--terms can't be used with --attention")
+  })
+}
+
 test "the day is today unless it's given" with scenarios {
   with_tool(() => {
     expect run_command("valley").stdout.starts_with("Standing on {time.date(Clock.now())}\n")

@@ -8,6 +8,7 @@ import ./history { Mistake }
 import ./printout
 import ./register { Register }
 import ./standing { ParcelStanding }
+import ./terms_list
 
 // The terms, and the size of every field. Areas are in thousandths of an acre.
 data Board {
@@ -609,6 +610,29 @@ fn Model.expect_printout(self, found: standing.Standing, only_attention: Bool) {
   expect printed.lines().map(line => line.words().list().join(" ")) == expected
 }
 
+fn Board.in_words(self) -> Text {
+  "term {counted(@years, "year")}, exit notice {counted(@notice_days, "day")}, "
+    + "minimum size {acreage(@minimum)}, land per house site {acreage(@per_site)}, "
+    + "farming report every {counted(@months, "month")}"
+}
+
+fn Model.expect_terms(self, same_day: standing.Standing) {
+  var expected = "Terms on {@day}\n\nNew agreements: {@board.in_words()}\n"
+  groups = @fields
+    .filter(field => field.is_protected(@day))
+    .group_by(field => ("{field.start}", field.agreement else panic("it's protected")))
+  for (start, name) in groups.keys().sorted() {
+    fields = groups[(start, name)]
+    expected += "{name} (enrolled {start}, {@acres(fields.size)} protected): "
+    expected += "{fields[0].board.in_words()}\n"
+  }
+
+  found = terms_list.of_history(@valid_history(), @day)
+  expect printout.terms_text(found) == expected
+  expect found.agreements.sum(listed => listed.protected_acres)
+    == same_day.parcels.sum(parcel => parcel.protected_acres)
+}
+
 // Records every attempt, and carries on after a refusal, as the library's callers may.
 fn Model.expect_refusals(self) {
   written = history.parse(@first_board.terms() + @attempts.map(attempt => attempt.entry).join("\n"))
@@ -619,23 +643,24 @@ fn Model.expect_refusals(self) {
     expect outcome.starts_with(@attempts[at].refusal else "accepted")
   }
 
-  expect standing.of_register(county, @day) == @standing_of_valid_entries()
+  expect standing.of_register(county, @day) == standing.of_history(@valid_history(), @day)
   if @attempts.find_where(attempt => attempt.refusal is not none) is some(first) {
     expect standing.of_history(written, @day) fails Mistake { line, .. } and line == first + 6
   }
 }
 
-fn Model.standing_of_valid_entries(self) -> standing.Standing {
-  standing.of_history(history.parse(@first_board.terms() + @lines.join("\n")), @day)
+fn Model.valid_history(self) -> history.History {
+  history.parse(@first_board.terms() + @lines.join("\n"))
 }
 
 fn Model.run(edit self) {
   for round in 0..10 {
     for _ in 0..15 { @step() }
-    found = @standing_of_valid_entries()
+    found = standing.of_history(@valid_history(), @day)
     expect found.parcels.map(parcel => parcel.name) == @owners.keys().sorted()
     for parcel in found.parcels { @expect_parcel(parcel) }
     @expect_printout(found, only_attention: round % 3 == 1)
+    @expect_terms(found)
   }
 
   @expect_refusals()

@@ -1,9 +1,11 @@
-// Puts a standing into words.
+// Puts a standing, or a list of terms, into words.
 import printf
 import unicode
 import ./acres { in_words }
 import ./breach { Breach }
 import ./standing { ParcelStanding, PortionStanding, Standing }
+import ./terms { Terms }
+import ./terms_list { TermsList }
 
 // The totals at the end always cover every parcel, even those that aren't listed.
 pub fn text(standing: Standing, only_attention: Bool = false) -> Text {
@@ -75,4 +77,31 @@ fn describe(breach: Breach) -> Text {
     :house => "a house was permitted on {parcel} on {date} with no site left"
     :farming => "a report on {date} said that {parcel} wasn't being farmed"
   }
+}
+
+pub fn terms_text(list: TermsList) -> Text {
+  var out = "Terms on {list.day}\n\nNew agreements: {terms_in_words(list.new_agreements)}\n"
+  for listed in list.agreements {
+    agreement = listed.agreement
+    name = printf.replace_control_chars(agreement.name)
+    details = "enrolled {agreement.start}, {in_words(listed.protected_acres)} protected"
+    out.add("{name} ({details}): {terms_in_words(agreement.terms)}\n")
+  }
+
+  out
+}
+
+fn terms_in_words(terms: Terms) -> Text {
+  [
+    "term {period(terms.renewal.years, "year")}",
+    "exit notice {period(terms.renewal.notice_days, "day")}",
+    "minimum size {in_words(terms.minimum_size)}",
+    "land per house site {in_words(terms.acres_per_site)}",
+    "farming report every {period(terms.report_months, "month")}",
+  ].join(", ")
+}
+
+// Unlike `with_noun`, this writes no thousands separators.
+fn period(count: Int, unit: Str) -> Text {
+  if count == 1 { "1 {unit}" } else { "{count} {unit}s" }
 }
