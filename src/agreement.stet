@@ -23,6 +23,10 @@ pub spec fn Cover.is_in_force(self, day: Date) -> Bool {
     or (self is :ending(_, end) and (end.year, end.month, end.day) > (day.year, day.month, day.day))
 }
 
+pub spec fn Agreement.protects(self, cover: Cover, day: Date) -> Bool {
+  cover.is_in_force(day) and cover is :renewing(own) | :ending(own, _) and own == self
+}
+
 // This land was enrolled, and its protection is over.
 pub spec fn Cover.is_lapsed(self, day: Date) -> Bool { self is not :open and not @is_in_force(day) }
 

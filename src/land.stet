@@ -2,7 +2,7 @@
 import decimal
 import time { Date }
 import ./acres { Acres, Area }
-import ./agreement { Cover }
+import ./agreement { Agreement, Cover }
 import ./refusal { Refusal }
 
 // House sites belong to a portion and not to the parcel, so that they lapse with the agreement
@@ -80,6 +80,11 @@ pub spec fn Land.protected_units(self, day: Date) -> Int {
     .sum(entry => if entry.key.is_in_force(day) { entry.value.acres.units } else { 0 })
 }
 
+pub spec fn Land.units_protected_by(self, agreement: Agreement, day: Date) -> Int {
+  @portions.entry_list()
+    .sum(entry => if agreement.protects(entry.key, day) { entry.value.acres.units } else { 0 })
+}
+
 pub spec fn Land.protected_sites(self, day: Date) -> Int {
   @portions.entry_list()
     .sum(entry => if entry.key.is_in_force(day) { entry.value.sites } else { 0 })
@@ -146,11 +151,15 @@ pub fn Land.minimum_size(self, day: Date) -> Area? {
     if @has_minimum(minimum, day) { result is some(largest) and minimum <= largest }
   }
 
-  minimums = @portions.filter_map((cover, _) => {
-    if cover.protects_on(day) { cover.agreement()?.terms.minimum_size } else { none }
-  })
+  var largest: Area? = none
+  for cover, _ in @portions {
+    if cover.protects_on(day) and cover.agreement() is some(agreement) {
+      minimum = agreement.terms.minimum_size
+      largest = max(largest else minimum, minimum)
+    }
+  }
 
-  minimums.max()
+  largest
 }
 
 // Finds the portion with this label. The label may be left out if there's only one portion.

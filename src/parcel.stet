@@ -27,6 +27,14 @@ pub spec fn sites_under(parcels: Map<Text, Parcel>, cover: Cover) -> Int {
   parcels.values().sum(parcel => parcel.land.sites_under(cover))
 }
 
+pub spec fn protected_units(parcels: Map<Text, Parcel>, day: Date) -> Int {
+  parcels.values().sum(parcel => parcel.land.protected_units(day))
+}
+
+pub spec fn units_protected_by(parcels: Map<Text, Parcel>, agreement: Agreement, day: Date) -> Int {
+  parcels.values().sum(parcel => parcel.land.units_protected_by(agreement, day))
+}
+
 pub fn Parcel.new(owner: Str, acres: Area, day: Date) -> Parcel {
   claim rules.is_added(result, acres, owner)
 

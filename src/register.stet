@@ -35,7 +35,8 @@ pub type Register {
 
 pub fn Register.new(terms: Terms) -> Register { Register { terms } }
 
-// The county has the same acres and house sites under each agreement and end date.
+// The county has the same acres and house sites under each agreement and end date. An agreement
+// includes its terms, so no acre has come under different ones.
 spec fn same_totals(was: Map<Text, Parcel>, now: Map<Text, Parcel>) -> Bool {
   every cover: Cover {
     acres_under(now, cover) == acres_under(was, cover)

@@ -5,7 +5,7 @@ import ./agreement { Cover }
 import ./breach { Breach }
 import ./history { History, Mistake }
 import ./land { Land, Portion }
-import ./parcel { Parcel }
+import ./parcel { Parcel, protected_units }
 import ./refusal { Refusal }
 import ./register { Register }
 import ./replay
@@ -95,6 +95,10 @@ pub spec fn ReportStatus.shows(self, land: Land, day: Date) -> Bool {
 pub fn of_register(register: Register, day: Date) -> Standing fails Refusal {
   claim fails == (register.latest is some(last) and last > day)
   claim if succeeds { result.day == day and result.shows(register) }
+  claim if succeeds {
+    result.parcels.sum(listed => listed.protected_acres.units)
+      == protected_units(register.parcels, day)
+  }
 
   // No report is asked for by a day on which the land that owes it is no longer protected.
   claim if succeeds {
@@ -124,6 +128,15 @@ pub fn of_register(register: Register, day: Date) -> Standing fails Refusal {
   var parcels = register.parcels.map((name, parcel) => of_parcel(name, parcel, day))
   parcels.sort_by(parcel => parcel.name[..])
   Standing { day, terms: register.terms, parcels }
+}
+
+// An amendment leaves the register's parcels as they were. So it changes no end date, house site,
+// report date or breach in the standing, on its own day or any later one.
+pub proof fn ignores_amendments(was: Register, amended: Register, day: Date) {
+  require identical(was.parcels, amended.parcels)
+  require not (amended.latest is some(last) and last > day)
+
+  claim Standing { ..of_register(amended, day), terms: was.terms }.shows(was)
 }
 
 // Counts the entries up to and including `day`. Later ones are still checked for mistakes.
