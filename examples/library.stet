@@ -14,8 +14,15 @@ fn main() {
 
   county.record(Entry { date: new_year(2010), event: :add("101", 200, "Ada Reyes") })
   county.record(Entry { date: new_year(2010), event: :enroll("101", "A1", none) })
+  county.record(Entry { date: new_year(2020), event: :amend(:years(15)) })
   county.record(Entry { date: new_year(2021), event: :notice("101", :whole) })
   for parcel in covenant.standing_of_register(county, new_year(2027)).parcels {
     Console.print("{parcel.name}: {parcel.protected_acres} acres, {parcel.sites_left} sites")
+  }
+
+  terms = covenant.terms_of_register(county, new_year(2027))
+  Console.print("New agreements: {terms.new_agreements.renewal.years} years")
+  for listed in terms.agreements {
+    Console.print("{listed.agreement.name}: {listed.agreement.terms.renewal.years} years")
   }
 }

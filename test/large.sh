@@ -10,6 +10,13 @@ expect_totals() {
   tail -n 2 out | diff expected -
 }
 
+# Compares the number of agreements in the list of terms, and their protected acres.
+expect_agreements() {
+  "$PROGRAM" "$1" --on 2027-01-07 --terms > out
+  echo "$2 $3" > expected
+  awk '$2 == "(enrolled" { count++; acres += $4 } END { print count, acres }' out | diff expected -
+}
+
 # Each farm has eight entries, and ends as one parcel that inherits a flagged division.
 terms > county
 awk 'BEGIN {
@@ -25,6 +32,7 @@ awk 'BEGIN {
   }
 }' >> county
 expect_totals county '50,000 parcels: 8000000 acres, 6500000 protected, 100,000 house sites left' 50000
+expect_agreements county 50000 6500000
 
 # Merges 2,000 agreements into one parcel, gives notice on each in turn, and divides it again.
 terms > wide
@@ -43,3 +51,17 @@ awk 'BEGIN {
   print ""
 }' >> wide
 expect_totals wide '2,000 parcels: 80000 acres, 80000 protected, 2,000 house sites left' 0
+expect_agreements wide 2000 80000
+
+# Each farm is enrolled under a larger minimum than the last. All but the first 30 are then flagged.
+terms > amended
+awk 'BEGIN {
+  for (i = 1; i <= 50000; i++) {
+    printf "2026-06-01 amend minimum size: %.3f acres\n", 29.97 + i / 1000
+    print "2026-06-01 add p" i ": 160 acres owned by Ada"
+    print "2026-06-01 enroll p" i " as A" i
+    print "2026-06-02 divide p" i ": a" i " gets 130 acres, b" i " gets 30 acres"
+  }
+}' >> amended
+expect_totals amended '100,000 parcels: 8000000 acres, 8000000 protected, 200,000 house sites left' 49970
+expect_agreements amended 50000 8000000
