@@ -29,11 +29,21 @@ For [examples/valley.txt](examples/valley.txt), that prints:
     3 parcels: 265.5 acres, 260 protected, 5 house sites left
     Needing attention: 1
 
-Without `--on` it reports on today, and without a file it reads standard input. `--attention` lists only the parcels with a breach or an overdue report. It exits with 0 if it printed a standing, 1 for a mistake in the history, 2 for a bad option or unreadable input, and 3 if its output was lost, or 141 if that went to a closed pipe.
+Without `--on` it reports on today, and without a file it reads standard input. `--attention` lists only the parcels with a breach or an overdue report. It exits with 0 if it printed its answer, 1 for a mistake in the history, 2 for a bad option or unreadable input, and 3 if its output was lost, or 141 if that went to a closed pipe.
+
+`--terms` prints which terms bind the land, in place of the standing, and can't be used with `--attention`. With `2020-01-01 amend land per house site: 80 acres` added to the example, that's:
+
+    Terms on 2027-01-07
+
+    New agreements: term 10 years, exit notice 90 days, minimum size 40 acres, land per house site 80 acres, farming report every 12 months
+    A1 (enrolled 2010-01-01, 200 acres protected): term 10 years, exit notice 90 days, minimum size 40 acres, land per house site 40 acres, farming report every 12 months
+    A2 (enrolled 2014-07-01, 60 acres protected): term 10 years, exit notice 90 days, minimum size 40 acres, land per house site 40 acres, farming report every 12 months
+
+There's a line for each agreement that protects any land that day, by date of enrollment and then by name. Its acres are all that it protects, across every parcel.
 
 ## Writing a history
 
-Blank lines and lines that start with `#` are skipped. All five terms are needed:
+Blank lines and lines that start with `#` are skipped. All five terms are needed, and hold until they're amended:
 
     term: 10 years
     exit notice: 90 days
@@ -58,6 +68,9 @@ Every other line is a date such as `2024-03-01`, and then one of these entries. 
 | `permit 101` | Uses up a house site, or is a breach if none is left. |
 | `report 101 farmed` | Files a farming report. `report 101 idle` is a breach. |
 | `resolve 101 division` | Closes its open breaches of one kind: `division`, `house` or `farming`. |
+| `amend minimum size: 60 acres` | Changes any one of the five terms, for the enrollments that come after it. |
+
+**Terms.** An agreement keeps the five terms in force at its enrollment, through every renewal, and land that's enrolled again gets those of its new enrollment. Each portion's house sites, end date and report date go by its own agreement's terms. A piece of a division is held to the largest minimum size among the agreements that protect any of it that day.
 
 **Owners.** An owner's name is the rest of the line. It can have commas and `#`, but not a colon, so write `Trust #2: Lind` another way, such as `Trust #2, Lind`.
 
@@ -69,39 +82,46 @@ Every other line is a date such as `2024-03-01`, and then one of these entries. 
 
 In your own project, run `stet add DIR county/covenant`, where DIR is this folder, and then write `import county/covenant`. [covenant.stet](covenant.stet) lists what that gives you, and [examples/library.stet](examples/library.stet) is a whole program.
 
-`Register.record` takes one entry, or fails with a `Refusal`. `standing_of_register` returns each parcel's standing as data. `parse_history`, `standing_of_history` and `standing_text` are what the command calls.
+`Register.record` takes one entry, or fails with a `Refusal`. `standing_of_register` returns each parcel's standing as data. In it, a division's breach has the `minimum` that was applied. `terms_of_register` returns the list of terms as data. `parse_history`, `standing_of_history`, `standing_text`, `terms_of_history` and `terms_text` are what the command calls.
 
 ## What's proved
 
 These hold for every call of `Register.record`, which is the only way to change a register. Its claims and src/rules.stet have the exact rules.
 
 - **Any entry** leaves alone the parcels that it doesn't name, and changes nothing if it's refused. It's never refused for giving too many or too few house sites of land whose protection has ended. Land that has an end date keeps it until that day, and only `resolve` makes a breach go away.
-- **A division or a merger** leaves the county with exactly the same acres and house sites under each agreement and end date, so no site that has lapsed comes back. Every successor has its parents' owner and open breaches, and none of its land counts as reported later than it was.
-- **Each piece of a division** has exactly the acres of each portion that the deed gives it. On protected land it has the house sites that the deed states, plus a number that's less than one away from its exact share of the rest. It gets a new breach if, and only if, it has some protected land but less than the minimum.
+- **An amendment** sets the one term that it names for new agreements, and leaves every parcel exactly as it was. So it changes no end date, house site, report date or breach in the standing. No other entry changes those terms.
+- **A division or a merger** leaves the county with exactly the same acres and house sites under each agreement and end date, so no acre comes under different terms, and no site that has lapsed comes back. Every successor has its parents' owner and open breaches, and none of its land counts as reported later than it was.
+- **Each piece of a division** has exactly the acres of each portion that the deed gives it. On protected land it has the house sites that the deed states, plus a number that's less than one away from its exact share of the rest. It gets a new breach if, and only if, it has some protected land but less than the largest minimum among the agreements that protect any of it. The breach records that minimum.
 - **A sale** changes one owner's name and nothing else.
-- **An exit notice** stops exactly the acres that it names from renewing. They take the house sites that it states, or else a number that's less than one away from their exact share. No acre or site is made or lost, and the owner and breaches stay as they were. So do the report dates, except that land which joins a portion with the same end date leaves that portion with the older of the two.
-- **The end date** that a notice gives is the one that comes of stopping just those renewals that are at least the notice period away. It's never inside the first term.
+- **An exit notice** stops exactly the acres that it names from renewing. They stay under the same agreement and terms, and take the house sites that it states, or else a number that's less than one away from their exact share. No acre or site is made or lost, and the owner and breaches stay as they were. So do the report dates, except that land which joins a portion with the same end date leaves that portion with the older of the two.
+- **The end date** that a notice gives is the one that comes of stopping just those renewals that are at least the notice period away, by that agreement's own terms. It's never inside the first term.
 - **A house** on a protected portion uses one of that portion's sites, or is flagged if it has none. Nothing else changes.
-- **An enrollment** moves only unprotected land, keeps the parcel's acreage, and grants a site for each whole multiple of the land per site. An agreement's name is used only once.
+- **An enrollment** moves only unprotected land, keeps the parcel's acreage, gives the agreement the terms then in force, and grants a site for each whole multiple of its land per site. An agreement's name is used only once.
 - **A farming report** covers the whole parcel, changes no acres or sites, and is flagged just if protected land is idle.
-- A sale, a report or a permit is never refused if it's in date order and names land that's in the register. Nor is a new parcel that has a free name and fits the limit on acreage, a merger of one owner's parcels that takes no other parcel's name, or the resolving of an open breach.
+- A sale, a report or a permit is never refused if it's in date order and names land that's in the register. Nor is an amendment, a new parcel that has a free name and fits the limit on acreage, a merger of one owner's parcels that takes no other parcel's name, or the resolving of an open breach.
 
 These hold for the standing, as data:
 
 - It lists each parcel in the register once, with its owner, acres, portions, end dates and open breaches.
 - Its protected acres and house sites are those of land that still renews, or whose end date is after that day.
-- A protected portion needs a report one report period after its last, unless that day is on or after its end date, or after 9999. The parcel's date is the earliest of those, and it's overdue from the next day. So no report is asked for by a day on which its land is no longer protected, and protected land that has missed one is always overdue.
+- A protected portion needs a report one of its own agreement's report periods after its last, unless that day is on or after its end date, or after 9999. The parcel's date is the earliest of those, and it's overdue from the next day. So no report is asked for by a day on which its land is no longer protected, and protected land that has missed one is always overdue.
 - A parcel needs attention just if it has a breach or an overdue report.
 - A history's standing comes from recording, in order, all the entries that were read for that day or before, and no later one.
 
-The proofs start once the text has been read, and stop before the standing is put into words. They don't rule out a panic: overflow and indexes are checked at run time. That a name such as `A1/2031` fits only one of a parcel's portions is also checked each time it's used.
+These hold for the list of terms, as data:
+
+- It has the register's terms for new agreements. It lists just the agreements that protect some land that day, each once and with all the acres that it protects, by date of enrollment and then by name.
+- Its protected acres add up to those in the same register's standing for that day.
+- A history's list comes from the same entries as its standing.
+
+The proofs start once the text has been read, and stop before the standing or the list is put into words. They don't rule out a panic: overflow and indexes are checked at run time. That a name such as `A1/2031` fits only one of a parcel's portions is also checked each time it's used.
 
 ## What's only tested
 
-- Reading the history, printing the standing with its county totals, and the command's options and exit codes.
+- Reading the history, printing the standing with its county totals, printing the list of terms, and the command's options and exit codes.
 - That valid enrollments, notices and divisions are accepted, and the reason given for each refusal.
 - Which way a share of house sites is rounded, in a division or a notice.
 - How portions are named, since the claims use the same names as the code.
 - That a mistake after the day reported on is still refused.
 
-Random histories are compared with a field-by-field model, down to the words that are printed. They vary the terms, enroll parts of parcels, give a piece several tracts, leave house sites unstated, state any count of those that have lapsed, and include entries that have to be refused. A script runs the built program on a county of 50,000 parcels, and another uses the library from a separate project.
+Random histories are compared with a field-by-field model, down to the words that are printed. They vary and amend the terms, enroll parts of parcels, give a piece several tracts, leave house sites unstated, state any count of those that have lapsed, and include entries that have to be refused. A script runs the built program on a county of 50,000 parcels, and another uses the library from a separate project.
