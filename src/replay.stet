@@ -4,7 +4,8 @@ import ./history { History, Line, Mistake }
 import ./refusal { Refusal }
 import ./register { Register }
 
-// `look` sees the entries up to and including `day`. Later ones are still checked for mistakes.
+// `look` sees the entries up to and including `day`, and may refuse only a register that has later
+// ones. Those are still checked for mistakes afterward.
 pub fn look_on<T: Owned>(
   history: History,
   day: Date,
