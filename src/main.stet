@@ -13,7 +13,7 @@ data Options {
   on: Date?,        // the day to report on, such as 2027-01-31 (default: today)
   attention: Bool,  // list only the parcels with a breach or an overdue report
   terms: Bool,      // list each agreement's terms, in place of the standing
-} where not (attention and terms), "--terms can't be used with --attention"
+}
 
 Options is cli.Cli { file as "FILE", on as "--on DATE" }
 
@@ -34,6 +34,10 @@ fn output_for(text: Str, day: Date, options: Options) -> Text {
 
 fn main() -> u8 {
   options = cli.read<Options>("covenant") catch e { return cli.report(e) }
+  if options.terms and options.attention {
+    return cli.report(cli.invalid("covenant", "--terms can't be used with --attention"))
+  }
+
   day = options.on else (today() catch e { return report_error(2, "{e}") })
   input = io.reader_or_stdin(options.file?.path()).read_all() catch e {
     return report_error(2, "{e}")
