@@ -1,22 +1,26 @@
 # Notes
 
 ## Open questions
-None.
+- **Should a move be flagged when it leaves the first parcel below the minimum size?** The ticket says that a move adds no breach, however small the strip. But it also says that a move does a division, and SPEC.md flags every division that leaves a protected piece too small (rule 5). The ticket lifts that for the strip, and doesn't mention the land that's left. So that land is flagged just as `divide` would flag it, even if it was too small already. Otherwise, moving 199 of 200 protected acres would leave a one-acre parcel with no breach.
+- **Should the second parcel ever be flagged?** Today it never is, since the buyer's breach is what the ticket removes. So a neighbor with no other protected land can come to hold 3 protected acres and a house site, with no breach.
 
 ## Rules that must always hold
 1. Dividing or merging parcels never creates or loses acreage, and every acre keeps its agreement and its end date.
 2. Dividing or merging parcels never creates a house site, and a house with no site left is flagged.
 3. A sale never shortens an agreement.
 4. An exit notice affects only the land it names, and never cuts short the years already promised.
-5. A division is flagged whenever it leaves a protected piece below the largest minimum size among the agreements that protect any of that piece on that day.
-6. No sale, division or merger hides a breach or an overdue farming report.
+5. A division is flagged whenever it leaves a protected piece below the largest minimum size among the agreements that protect any of that piece on that day. What a move leaves of its first parcel is such a piece, and the strip isn't.
+6. No sale, division, merger or move hides a breach or an overdue farming report.
 7. An entry that's refused changes nothing.
-8. No entry is refused because of house sites that have lapsed, and no division brings one back.
+8. No entry is refused because of house sites that have lapsed, and no division or move brings one back.
 9. No report is asked for by a day on which that land is no longer protected.
 10. Protected land that has missed a report is overdue, however soon its protection ends.
 11. An agreement keeps the five terms in force at its enrollment. An amendment never changes the end date, house sites or report date of land enrolled before it, or a breach already recorded.
 12. No sale, division, merger or notice puts any acre under different terms.
 13. The protected acres in the list of terms add up to those in the same day's standing.
+14. A move never creates or loses an acre or a house site.
+15. Every acre that moves keeps its agreement, its terms and its end date.
+16. A move changes no parcel but the two that it names.
 
 ## Other rules
 - The five undated terms hold from the start of a history, wherever they're written, so editing them changes past answers. An `amend` entry changes one term for the enrollments that come after it.
@@ -25,9 +29,9 @@ None.
 - An exit notice can't be withdrawn. The land can be enrolled again once its protection has ended.
 - An enrollment grants one house site for each whole multiple of its own land per site. Houses built before it don't count against them.
 - Land that's enrolled again gets new house sites, whatever other land has kept, since it had become free to build on.
-- House sites that a deed doesn't place are shared by largest remainder, and a piece's tracts of one portion count together. A tie goes to the piece whose tract is written first, or to the land under notice.
-- A division has to place every house site of protected land, and can give none to land that was never enrolled. A count that it states for land whose protection has ended, on that day or before, is ignored, however large.
-- The minimum size counts all of a piece's protected acres together, and a breach keeps the minimum that was applied. Only a division is flagged for it, never an enrollment or a notice.
+- House sites that a deed doesn't place are shared by largest remainder, and a piece's tracts of one portion count together. A tie goes to the piece whose tract is written first, to the land under notice, or to the strip that's moved.
+- A division has to place every house site of protected land, and can give none to land that was never enrolled. A count that it states for land whose protection has ended, on that day or before, is ignored, however large. A move's count is treated the same way.
+- The minimum size counts all of a piece's protected acres together, and a breach keeps the minimum that was applied. Only a division or a move is flagged for it, never an enrollment or a notice.
 - A division that's too small, or a house with no site, is recorded and flagged, not refused, since it has already happened.
 - A breach stays open until it's resolved, even after a merger, a later report or the end of protection. Each piece of a division inherits it, and is resolved on its own.
 - A farming report covers the whole parcel, and a portion's first is due its own agreement's report period after enrollment. Land that's merged into one portion goes by its oldest report. An overdue report clears when one is filed, or when that land's protection ends.
