@@ -1,4 +1,4 @@
-// One parcel, and the events that change it without moving its boundary.
+// One parcel, and the events that change it without replacing it.
 import time { Date }
 import ./acres { Acres, Area }
 import ./agreement { Agreement, Cover }
@@ -189,6 +189,22 @@ fn stop_renewing(edit land: Land, agreement: Agreement, acres: Area, sites: Size
   end = agreement.end_after_notice(day) else fail Refusal.past_calendar
   portion = land.split_off(:renewing(agreement), acres, sites)
   land.add(:ending(agreement, end), portion)
+}
+
+// Takes out a strip for a neighbor, and returns it with its cover. Its house sites follow the
+// acreage if no count is stated, or if they've lapsed.
+pub fn Parcel.give_up(edit self, strip: Tract, stated_sites: Size?, day: Date) -> (Cover, Portion)
+    fails Refusal {
+  cover = @land.find(strip.portion)
+  held = @land.portions[cover]
+  if @land.portions.size == 1 and strip.acres == held.acres { fail Refusal.whole_parcel }
+  sites = if stated_sites is some(stated) and not cover.has_ended_by(day) {
+    stated
+  } else {
+    held.sites_with(strip.acres)
+  }
+
+  (cover, @land.split_off(cover, strip.acres, sites))
 }
 
 // Records a house permit on one portion. `flag` is the breach to add if there's no site for it.

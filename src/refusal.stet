@@ -23,6 +23,7 @@ pub type Refusal =
   | named_twice(Text)
   | different_owners(Text, Text)
   | nothing_to_resolve(Kind)
+  | whole_parcel
 
 Refusal is Shown {
   fn text(self) -> Text {
@@ -50,6 +51,7 @@ Refusal is Shown {
       :different_owners(one, other) =>
         "the owners differ ({one} and {other}), so enter a sale first"
       :nothing_to_resolve(kind) => "the parcel has no open {kind.name} breach"
+      :whole_parcel => "a move can't take the whole parcel, so enter a sale or a merger"
     }
   }
 }

@@ -21,6 +21,7 @@ pub type Event =
   | report(parcel: Text, LandUse)
   | resolve(parcel: Text, Kind)
   | amend(Amendment)
+  | move(from: Text, to: Text, strip: Tract, sites: Size?)
 
 pub data Entry { date: Date, event: Event }
 
@@ -91,6 +92,7 @@ spec fn is_recorded(
     :resolve(name, kind) =>
       rules.edits_only(was, now, name) and rules.is_resolved(was[name], now[name], kind)
     :amend(_) => identical(now, was)
+    :move(from, to, strip, sites) => rules.is_moved(was, now, from, to, strip, sites, day)
   }
 }
 
@@ -101,7 +103,9 @@ pub fn Register.record(edit self, entry: Entry) fails Refusal {
 
   claim if fails { identical(self, old self) }
 
-  claim if entry.event is :divide(_, _) | :merge(_, _) { same_totals(was, @parcels) }
+  claim if entry.event is :divide(_, _) | :merge(_, _) | :move(_, _, _, _) {
+    same_totals(was, @parcels)
+  }
 
   // A sale changes the owner's name and nothing else.
   claim if succeeds and entry.event is :sell(name, buyer) {
@@ -170,7 +174,7 @@ pub fn Register.record(edit self, entry: Entry) fails Refusal {
 
   // No entry is refused over house sites that have lapsed.
   claim if fails :too_many_sites(label, _) | :sites_left_over(label, _) {
-    entry.event is :divide(name, _) | :notice(name, _)
+    entry.event is :divide(name, _) | :notice(name, _) | :move(name, _, _, _)
       and was.get(name) is some(parcel)
       and parcel.land.has_unlapsed(label, entry.date)
   }
@@ -204,6 +208,7 @@ pub fn Register.record(edit self, entry: Entry) fails Refusal {
       @parcel(name).report(use, Breach { entry: number, date: day, parcel: name, kind: :farming })
     :resolve(name, kind) => @parcel(name).resolve(kind)
     :amend(amendment) => @terms.amend(amendment)
+    :move(from, to, strip, sites) => @move(from, to, strip, sites, day)
   }
 
   @latest = day
@@ -398,4 +403,19 @@ fn Register.merge(edit self, names: [Text], into: Str) fails Refusal {
   }
 
   @parcels[into] = merged
+}
+
+// Moves a strip of one parcel's land into another, whoever owns them.
+fn Register.move(edit self, from: Str, to: Str, strip: Tract, sites: Size?, day: Date)
+    fails Refusal {
+  claim if fails { identical(self, old self) }
+  claim same_totals(old @parcels, @parcels)
+  claim if succeeds {
+    rules.is_moved(old @parcels, @parcels, from, to, strip, sites, day)
+  }
+
+  if not @parcels.has(to) { fail Refusal.unknown_parcel(to) }
+  if from == to { fail Refusal.named_twice(from) }
+  (cover, moved) = @parcel(from).give_up(strip, sites, day)
+  @parcels[to].land.add(cover, moved)
 }

@@ -232,3 +232,81 @@ test "idle land is a breach only if it's protected, and a later report doesn't c
   register.on("2015-01-01", :report("north", :farmed))
   expect register.flags("north") == ["farming on north"] and register.flags("wood") == []
 }
+
+fn to_south(acres: Area, portion: Text? = none, sites: Size? = none) -> Event {
+  :move("north", "south", Tract { acres, portion }, sites)
+}
+
+test "a strip keeps its agreement and end date, and both parcels keep their owners" {
+  var register = two_farms()
+  register.on("2020-06-01", :notice("north", :whole))
+  register.on("2020-06-01", :sell("south", "Bo"))
+  register.on("2021-01-01", to_south(0.001))
+  expect register.portions("north") == "A1/2030 159.999 4"
+  expect register.portions("south") == "A1/2030 0.001 0, A2 90 2"
+  expect register.parcels["north"].owner == "Ada" and register.parcels["south"].owner == "Bo"
+  expect register.flags("north") == [] and register.flags("south") == []
+}
+
+test "a strip takes its share of the house sites, and wins a tie, unless a count is stated" {
+  (event, expected) = each(
+    (to_south(19.999), "A1 19.999 0"),
+    (to_south(20), "A1 20 1"),
+    (to_south(100), "A1 100 3"),
+    (to_south(100, sites: 0), "A1 100 0"),
+    (to_south(1, sites: 4), "A1 1 4"),
+  )
+  var register = two_farms()
+  register.on("2015-01-01", event)
+  expect register.portions("south") == "{expected}, A2 90 2"
+}
+
+test "a strip may be all of one portion, if it leaves no house site behind" {
+  var register = two_farms()
+  day = "2020-06-01"
+  register.on(day, :notice("north", :tract(Tract { acres: 80 }, none)))
+  expect register.on(day, to_south(80)) fails :portion_needed(_)
+  expect register.on(day, to_south(80, "A1", 1)) fails :sites_left_over("A1", 1)
+  register.on(day, to_south(80, "A1"))
+  expect register.portions("north") == "A1/2030 80 2"
+  expect register.portions("south") == "A1 80 2, A2 90 2"
+}
+
+test "a move that doesn't fit the register is refused, and changes nothing" {
+  var register = two_farms()
+  day = "2015-01-01"
+  strip = Tract { acres: 3 }
+  expect register.on(day, :move("east", "south", strip, none)) fails :unknown_parcel("east")
+  expect register.on(day, :move("north", "east", strip, none)) fails :unknown_parcel("east")
+  expect register.on(day, :move("north", "north", strip, none)) fails :named_twice("north")
+  expect register.on(day, to_south(3, "A2")) fails :unknown_portion("A2", _)
+  expect register.on(day, to_south(160.001)) fails :too_many_acres("A1", _)
+  expect register.on(day, to_south(3, sites: 5)) fails :too_many_sites("A1", 4)
+  expect register.on(day, to_south(160)) fails :whole_parcel
+  expect register == two_farms()
+}
+
+test "a move's count of house sites is ignored from the day that protection ends" {
+  var register = two_farms()
+  register.on("2020-06-01", :notice("north", :tract(Tract { acres: 80 }, none)))
+  event = to_south(80, "A1/2030", each(0, 3, Size.largest()))
+  expect register.on("2029-12-31", event) fails :sites_left_over(_, 2) | :too_many_sites(_, 2)
+  register.on("2030-01-01", event)
+  expect register.parcels["south"].land.sites_left(date("2030-01-01")) == 2
+}
+
+test "a move can't hide an overdue report" {
+  var register = two_farms()
+  register.on("2015-01-01", to_south(3))
+  register.on("2015-06-01", :report(each("north", "south"), :farmed))
+  register.on("2015-07-01", to_south(3))
+  expect register.report_due("south", "2015-07-01") == date("2011-01-01")
+}
+
+test "a move leaves each open breach with the parcel that has it" {
+  var register = two_farms()
+  for name in ["north", "south"] { register.on("2014-01-01", :report(name, :idle)) }
+  register.on("2015-01-01", to_south(100))
+  expect register.flags("north") == ["farming on north"]
+  expect register.flags("south") == ["farming on south"]
+}

@@ -310,6 +310,81 @@ pub spec fn inherits(merged: Parcel, parent: Parcel) -> Bool {
     }
 }
 
+// A move takes a strip of one portion from one parcel to another, and touches no third. Each keeps
+// its own owner and breaches.
+pub spec fn is_moved(
+  was: Map<Text, Parcel>,
+  now: Map<Text, Parcel>,
+  from: Str,
+  to: Str,
+  strip: Tract,
+  sites: Size?,
+  day: Date,
+) -> Bool {
+  from != to
+    and was.has(from)
+    and now.has(from)
+    and was.has(to)
+    and now.has(to)
+    and (every other: Text {
+      other == from or other == to or identical(now.get(other), was.get(other))
+    })
+    and now[from].owner == was[from].owner
+    and now[to].owner == was[to].owner
+    and identical(now[from].breaches, was[from].breaches)
+    and identical(now[to].breaches, was[to].breaches)
+    and any cover: Cover {
+      was[from].land.is_named(cover, strip.portion)
+        and loses_strip(was[from].land, now[from].land, cover, strip.acres, sites, day)
+        and gains_strip(was[to].land, now[to].land, cover, was[from].land, now[from].land)
+    }
+}
+
+// One portion loses these acres, with the house sites that are stated, or else their fair share. A
+// count of sites that have lapsed is ignored. Nothing else changes.
+pub spec fn loses_strip(
+  was: Land,
+  now: Land,
+  cover: Cover,
+  acres: Area,
+  stated_sites: Size?,
+  day: Date,
+) -> Bool {
+  sites = was.sites_under(cover) - now.sites_under(cover)
+  was.portions.get(cover) is some(portion)
+    and now.acres_under(cover) == portion.acres.units - acres.units
+    and (if stated_sites is some(stated) and not cover.is_lapsed(day) {
+      sites == stated
+    } else {
+      portion.is_fair_share(sites, acres)
+    })
+    and now.has_reports_of(was)
+    and spares_other_portions(was, now, cover)
+}
+
+// One portion gains just the acres and house sites that the giver lost under the same cover, and
+// goes by the older of their reports. Nothing else changes.
+pub spec fn gains_strip(
+  was: Land,
+  now: Land,
+  cover: Cover,
+  giver_was: Land,
+  giver_now: Land,
+) -> Bool {
+  acres = giver_was.acres_under(cover) - giver_now.acres_under(cover)
+  sites = giver_was.sites_under(cover) - giver_now.sites_under(cover)
+  now.acres_under(cover) == was.acres_under(cover) + acres
+    and now.sites_under(cover) == was.sites_under(cover) + sites
+    and now.reported(cover) == older(was.reported(cover), giver_was.reported(cover))
+    and spares_other_portions(was, now, cover)
+}
+
+spec fn spares_other_portions(was: Land, now: Land, cover: Cover) -> Bool {
+  every other: Cover {
+    other == cover or now.portions.get(other) == was.portions.get(other)
+  }
+}
+
 // `now` has the breaches that `was` has, and `flag` too if the condition holds, and no others.
 pub spec fn is_flagged_if(condition: Bool, was: Parcel, now: Parcel, flag: Breach) -> Bool {
   every breach: Breach {
