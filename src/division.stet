@@ -75,10 +75,7 @@ pub fn successors(parent: Parcel, shares: [Share], entry: Int, day: Date) -> Map
     }
 
     var piece = Parcel { ..parent, land }
-    if land.minimum_size(day) is some(minimum) and land.protected_acres(day) < minimum {
-      piece.breaches.add(Breach { entry, date: day, parcel: name, kind: :division, minimum })
-    }
-
+    piece.flag_if_undersized(name, entry, day)
     pieces[name] = piece
   }
 

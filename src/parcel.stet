@@ -207,6 +207,14 @@ pub fn Parcel.give_up(edit self, strip: Tract, stated_sites: Size?, day: Date) -
   (cover, @land.split_off(cover, strip.acres, sites))
 }
 
+// Adds a breach if the entry that divided this land has left it with some protected acres, but
+// fewer than the minimum size.
+pub fn Parcel.flag_if_undersized(edit self, name: Str, entry: Int, day: Date) {
+  if @land.minimum_size(day) is some(minimum) and @land.protected_acres(day) < minimum {
+    @breaches.add(Breach { entry, date: day, parcel: name, kind: :division, minimum })
+  }
+}
+
 // Records a house permit on one portion. `flag` is the breach to add if there's no site for it.
 pub fn Parcel.permit_house(edit self, cover: Cover, flag: Breach) {
   spec sites = (old @land).sites_under(cover)

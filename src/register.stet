@@ -92,7 +92,7 @@ spec fn is_recorded(
     :resolve(name, kind) =>
       rules.edits_only(was, now, name) and rules.is_resolved(was[name], now[name], kind)
     :amend(_) => identical(now, was)
-    :move(from, to, strip, sites) => rules.is_moved(was, now, from, to, strip, sites, day)
+    :move(from, to, strip, sites) => rules.is_moved(was, now, from, to, strip, sites, number, day)
   }
 }
 
@@ -208,7 +208,7 @@ pub fn Register.record(edit self, entry: Entry) fails Refusal {
       @parcel(name).report(use, Breach { entry: number, date: day, parcel: name, kind: :farming })
     :resolve(name, kind) => @parcel(name).resolve(kind)
     :amend(amendment) => @terms.amend(amendment)
-    :move(from, to, strip, sites) => @move(from, to, strip, sites, day)
+    :move(from, to, strip, sites) => @move(from, to, strip, sites, number, day)
   }
 
   @latest = day
@@ -405,17 +405,20 @@ fn Register.merge(edit self, names: [Text], into: Str) fails Refusal {
   @parcels[into] = merged
 }
 
-// Moves a strip of one parcel's land into another, whoever owns them.
-fn Register.move(edit self, from: Str, to: Str, strip: Tract, sites: Size?, day: Date)
+// Moves a strip of one parcel's land into another, whoever owns them. The strip never stands alone,
+// so it isn't held to the minimum size. The land that it's divided from is.
+fn Register.move(edit self, from: Str, to: Str, strip: Tract, sites: Size?, entry: Int, day: Date)
     fails Refusal {
   claim if fails { identical(self, old self) }
   claim same_totals(old @parcels, @parcels)
   claim if succeeds {
-    rules.is_moved(old @parcels, @parcels, from, to, strip, sites, day)
+    rules.is_moved(old @parcels, @parcels, from, to, strip, sites, entry, day)
   }
 
   if not @parcels.has(to) { fail Refusal.unknown_parcel(to) }
   if from == to { fail Refusal.named_twice(from) }
-  (cover, moved) = @parcel(from).give_up(strip, sites, day)
+  edit giver = @parcel(from)
+  (cover, moved) = giver.give_up(strip, sites, day)
+  giver.flag_if_undersized(from, entry, day)
   @parcels[to].land.add(cover, moved)
 }

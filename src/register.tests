@@ -310,3 +310,25 @@ test "a move leaves each open breach with the parcel that has it" {
   expect register.flags("north") == ["farming on north"]
   expect register.flags("south") == ["farming on south"]
 }
+
+test "a move is flagged if it leaves the first parcel below the minimum size" {
+  var register = two_farms()
+  register.on("2015-01-01", to_south(120))
+  expect register.flags("north") == []
+  register.on("2015-01-01", to_south(0.001))
+  expect register.flags("north") == ["division on north"] and register.flags("south") == []
+}
+
+test "a move isn't flagged if it leaves the first parcel with no protected land" {
+  var register = two_farms()
+  register.on("2020-06-01", :notice("north", :tract(Tract { acres: 1 }, none)))
+  register.on("2030-01-01", to_south(159, "A1"))
+  expect register.flags("north") == []
+}
+
+test "a strip isn't flagged, even if it's the second parcel's only protected land" {
+  var register = two_farms()
+  register.on("2013-01-01", :add("lot", 2, "Bo"))
+  register.on("2015-01-01", :move("north", "lot", Tract { acres: 3 }, none))
+  expect register.flags("north") == [] and register.flags("lot") == []
+}

@@ -310,8 +310,8 @@ pub spec fn inherits(merged: Parcel, parent: Parcel) -> Bool {
     }
 }
 
-// A move takes a strip of one portion from one parcel to another, and touches no third. Each keeps
-// its own owner and breaches.
+// A move takes a strip of one portion from one parcel to another, and touches no third. What's left
+// of the first is a piece of a division. The second keeps its owner, and gets no breach.
 pub spec fn is_moved(
   was: Map<Text, Parcel>,
   now: Map<Text, Parcel>,
@@ -319,6 +319,7 @@ pub spec fn is_moved(
   to: Str,
   strip: Tract,
   sites: Size?,
+  entry: Int,
   day: Date,
 ) -> Bool {
   from != to
@@ -329,9 +330,8 @@ pub spec fn is_moved(
     and (every other: Text {
       other == from or other == to or identical(now.get(other), was.get(other))
     })
-    and now[from].owner == was[from].owner
+    and is_piece_of(was[from], now[from], from, entry, day)
     and now[to].owner == was[to].owner
-    and identical(now[from].breaches, was[from].breaches)
     and identical(now[to].breaches, was[to].breaches)
     and any cover: Cover {
       was[from].land.is_named(cover, strip.portion)
@@ -341,7 +341,7 @@ pub spec fn is_moved(
 }
 
 // One portion loses these acres, with the house sites that are stated, or else their fair share. A
-// count of sites that have lapsed is ignored. Nothing else changes.
+// count of sites that have lapsed is ignored. No other portion changes.
 pub spec fn loses_strip(
   was: Land,
   now: Land,
@@ -358,12 +358,11 @@ pub spec fn loses_strip(
     } else {
       portion.is_fair_share(sites, acres)
     })
-    and now.has_reports_of(was)
     and spares_other_portions(was, now, cover)
 }
 
 // One portion gains just the acres and house sites that the giver lost under the same cover, and
-// goes by the older of their reports. Nothing else changes.
+// goes by the older of their reports. No other portion changes.
 pub spec fn gains_strip(
   was: Land,
   now: Land,
