@@ -45,6 +45,7 @@ table Verb | form: Str {
   report   | "report PARCEL farmed|idle"
   resolve  | "resolve PARCEL division|house|farming"
   amend    | "amend TERM: N years|days|acres|months"
+  move     | "move PARCEL to PARCEL: N acres [of PORTION] [with N sites]"
 }
 
 data Stated { line: Int, amount: Text }
@@ -205,6 +206,11 @@ fn parse_event(verb: Verb, text: Str) -> Event? fails Unreadable {
       (term, amount) = parse_term(text)
         else fail Unreadable { message: "expected amend, and then one of {term_titles()}" }
       :amend(amendment_of(term, amount) else fail Unreadable { message: not_allowed(term, amount) })
+    }
+    :move => {
+      [from, "to", to] = subject else return none
+      (strip, sites) = try parse_tract_with_sites((try details).words().list())
+      :move(from, to, strip, sites)
     }
   }
 }

@@ -54,6 +54,9 @@ test "each kind of entry is read" {
     and event_of("permit a on A1") == :permit("a", "A1")
   expect event_of("report a idle") == :report("a", :idle)
   expect event_of("resolve a house") == :resolve("a", :house)
+  expect event_of("move a to b: 3 acres") == :move("a", "b", Tract { acres: 3 }, none)
+  expect event_of("move a to b: 2.5 acres of A1/2034 with 1 site")
+    == :move("a", "b", Tract { acres: 2.5, portion: "A1/2034" }, 1)
 }
 
 test "entries are put in date order, and keep their order within a day" {
@@ -123,6 +126,23 @@ test "a notice that can't be read is never taken to mean the whole parcel" {
   expect mistake_in("2021-02-28 {line}").starts_with("line 1: expected notice PARCEL")
 }
 
+test "a move names two parcels and one strip" {
+  words = each(
+    "a to b",
+    "a to b:",
+    "a b: 3 acres",
+    "a to b c: 3 acres",
+    "a to b: 3 acres of A1, 2 acres of A2",
+    "a to b: 3 acres with -1 sites",
+  )
+  expect mistake_in("2021-02-28 move {words}")
+    == "line 1: expected move PARCEL to PARCEL: N acres [of PORTION] [with N sites]"
+}
+
+test "a strip can't be zero acres" {
+  expect mistake_in("2021-02-28 move a to b: 0 acres").starts_with("line 1: 0 isn't an acreage")
+}
+
 fn deed_with(count: Str) -> Event { event_of("divide a: b gets 1 acre with {count} sites") }
 
 test "a count of house sites can be any whole number, however large, but nothing else" {
@@ -151,6 +171,7 @@ table whole_parcel_entry(verb: Verb) -> Str {
   :report  => "report a farmed"
   :resolve => "resolve a farming"
   :amend   => "amend minimum size: 60 acres"
+  :move    => "move a to b: 3 acres"
 }
 
 // Returns the acreage of every portion in the county.
