@@ -318,10 +318,31 @@ fn Model.divide(edit self, parcel: Str) {
   for piece, _ in pieces {
     @owners[piece] = owner
     @breaches[piece] = inherited
-    protected = @in_parcel(piece).filter(at => @fields[at].is_protected(@day))
-    minimum = protected.map(at => @fields[at].board.minimum).max() else continue
-    if @board.field * protected.size < minimum { @flag(piece, "division", minimum) }
+    @check_size(piece)
   }
+}
+
+fn Model.check_size(edit self, piece: Str) {
+  protected = @in_parcel(piece).filter(at => @fields[at].is_protected(@day))
+  minimum = protected.map(at => @fields[at].board.minimum).max() else return
+  if @board.field * protected.size < minimum { @flag(piece, "division", minimum) }
+}
+
+fn Model.move(edit self, parcel: Str, neighbor: Str) {
+  fields = @in_parcel(parcel)
+  (strip, rest) = @pick_tract(fields)
+  if parcel == neighbor or strip.size == fields.size { return }
+  tract = @tract(strip)
+  if @rng.below(2) == 0 {
+    sites = @sites_to_state(strip)
+    @write("move {parcel} to {neighbor}: {tract} with {sites} sites")
+  } else {
+    @write("move {parcel} to {neighbor}: {tract}")
+    @share_sites([strip, rest])
+  }
+
+  for at in strip { @fields[at].parcel = neighbor }
+  @check_size(parcel)
 }
 
 fn Model.merge(edit self, parcel: Str, other: Str) {
@@ -484,11 +505,48 @@ fn Model.bad_deeds(self, parcel: Str) -> List<(Text, Text)> {
   bad
 }
 
+fn Model.bad_moves(self, parcel: Str) -> List<(Text, Text)> {
+  neighbor = @owners.keys().first_where(name => name != parcel) else panic("there are two parcels")
+  start = "move {parcel} to {neighbor}:"
+  var bad: List<(Text, Text)> = [
+    ("move nowhere to {parcel}: 0.001 acres", "there's no parcel nowhere "),
+    ("{start} 0.001 acres of X", "the parcel has no portion X,"),
+  ]
+  portions = @portions(@in_parcel(parcel))
+  if portions.size > 1 {
+    bad.push(("{start} 0.001 acres", "say which portion is meant"))
+  }
+
+  for label, portion in portions {
+    sliver = "0.001 acres of {label}"
+    all = "{@acres(portion.size)} of {label}"
+    more = "{acreage(@board.field * portion.size + 1)} of {label}"
+    sites = @sites(portion)
+    bad.push(("move {parcel} to nowhere: {sliver}", "there's no parcel nowhere "))
+    bad.push(("move {parcel} to {parcel}: {sliver}", "parcel {parcel} is named twice"))
+    bad.push(("{start} {more}", "portion {label} has only {@acres(portion.size)} to give"))
+    if not @fields[portion[0]].has_lapsed(@day) {
+      bad.push(
+        ("{start} {sliver} with {sites + 1} sites", "portion {label} has only {sites} house")
+      )
+    }
+
+    if portions.size == 1 {
+      bad.push(("{start} {all}", "a move can't take the whole parcel"))
+    } else if sites > 0 {
+      bad.push(("{start} {all} with {sites - 1} sites", "1 house site of portion {label} "))
+    }
+  }
+
+  bad
+}
+
 // Writes an entry that should be refused, and so leaves the fields as they are.
 fn Model.blunder(edit self, parcel: Str) {
-  bad = match @rng.below(3) {
+  bad = match @rng.below(4) {
     0 => @bad_names(parcel)
     1 => @bad_tracts(parcel)
+    2 => @bad_moves(parcel)
     else => @bad_deeds(parcel)
   }
 
@@ -508,7 +566,7 @@ fn Model.step(edit self) {
   parcel = parcels[@rng.below(parcels.size)]
   if @rng.below(3) == 0 { @blunder(parcel) }
   if @rng.below(5) == 0 { @amend() }
-  match @rng.below(12) {
+  match @rng.below(14) {
     0 => @add()
     1 | 2 => @enroll(parcel)
     3 => @give_notice(parcel)
@@ -517,6 +575,7 @@ fn Model.step(edit self) {
     8 => @permit(parcel)
     9 => @report(parcel)
     10 => @resolve(parcel)
+    11 | 12 => @move(parcel, parcels[@rng.below(parcels.size)])
     else => {
       @owners[parcel] = if @rng.below(3) == 0 { "Bo" } else { "Ada" }
       @write("sell {parcel} to {@owners[parcel]}")
