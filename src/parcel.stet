@@ -195,6 +195,18 @@ fn stop_renewing(edit land: Land, agreement: Agreement, acres: Area, sites: Size
 // acreage if no count is stated, or if they've lapsed.
 pub fn Parcel.give_up(edit self, strip: Tract, stated_sites: Size?, day: Date) -> (Cover, Portion)
     fails Refusal {
+  spec was = old @land
+
+  claim if fails { identical(self, old self) }
+  claim if succeeds and result is (source, moved) {
+    was.is_named(source, strip.portion)
+      and rules.loses_strip(was, @land, source, strip.acres, stated_sites, day)
+      and @land.has_reports_of(was)
+      and moved.acres == strip.acres
+      and moved.sites == was.sites_under(source) - @land.sites_under(source)
+      and was.reported(source) == moved.reported
+  }
+
   cover = @land.find(strip.portion)
   held = @land.portions[cover]
   if @land.portions.size == 1 and strip.acres == held.acres { fail Refusal.whole_parcel }
@@ -210,6 +222,9 @@ pub fn Parcel.give_up(edit self, strip: Tract, stated_sites: Size?, day: Date) -
 // Adds a breach if the entry that divided this land has left it with some protected acres, but
 // fewer than the minimum size.
 pub fn Parcel.flag_if_undersized(edit self, name: Str, entry: Int, day: Date) {
+  claim identical(@land, old @land)
+  claim rules.is_piece_of(old self, self, name, entry, day)
+
   if @land.minimum_size(day) is some(minimum) and @land.protected_acres(day) < minimum {
     @breaches.add(Breach { entry, date: day, parcel: name, kind: :division, minimum })
   }

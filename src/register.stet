@@ -172,6 +172,11 @@ pub fn Register.record(edit self, entry: Entry) fails Refusal {
   // Nor is an amendment, even one that restates a value.
   claim if entry.event is :amend(_) { succeeds == is_in_order }
 
+  // A move is refused for just the mistakes that rules.stet lists.
+  claim if entry.event is :move(from, to, strip, sites) {
+    succeeds == (is_in_order and rules.can_move(was, from, to, strip, sites, entry.date))
+  }
+
   // No entry is refused over house sites that have lapsed.
   claim if fails :too_many_sites(label, _) | :sites_left_over(label, _) {
     entry.event is :divide(name, _) | :notice(name, _) | :move(name, _, _, _)
@@ -413,6 +418,20 @@ fn Register.move(edit self, from: Str, to: Str, strip: Tract, sites: Size?, entr
   claim same_totals(old @parcels, @parcels)
   claim if succeeds {
     rules.is_moved(old @parcels, @parcels, from, to, strip, sites, entry, day)
+  }
+
+  claim succeeds == rules.can_move(old @parcels, from, to, strip, sites, day)
+
+  // A move is no way to shed a breach or a report: the first parcel keeps some land and all of its
+  // breaches, and no land that it gives up counts as reported later than it was.
+  claim if succeeds {
+    spec giver = (old @parcels)[from]
+    @parcels[from].land.portions.size > 0
+      and @parcels[from].breaches.has_all(giver.breaches)
+      and every cover, portion in giver.land.portions {
+        @parcels[from].land.acres_under(cover) == portion.acres.units
+          or @parcels[to].land.has_no_report_after(cover, portion.reported)
+      }
   }
 
   if not @parcels.has(to) { fail Refusal.unknown_parcel(to) }

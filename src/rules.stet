@@ -310,6 +310,29 @@ pub spec fn inherits(merged: Parcel, parent: Parcel) -> Bool {
     }
 }
 
+// These are two different parcels, and the first has the strip and some land besides. A count of
+// house sites that haven't lapsed is no more than the portion has, and leaves none without land.
+pub spec fn can_move(
+  parcels: Map<Text, Parcel>,
+  from: Str,
+  to: Str,
+  strip: Tract,
+  sites: Size?,
+  day: Date,
+) -> Bool {
+  from != to
+    and parcels.has(to)
+    and parcels.get(from) is some(giver)
+    and any cover, portion in giver.land.portions {
+      spec is_part = strip.acres < portion.acres
+      giver.land.is_named(cover, strip.portion)
+        and (is_part or (strip.acres == portion.acres and giver.land.portions.size > 1))
+        and if sites is some(stated) and not cover.is_lapsed(day) {
+          stated == portion.sites or (is_part and stated < portion.sites)
+        }
+    }
+}
+
 // A move takes a strip of one portion from one parcel to another, and touches no third. What's left
 // of the first is a piece of a division. The second keeps its owner, and gets no breach.
 pub spec fn is_moved(
