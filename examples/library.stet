@@ -1,5 +1,5 @@
 // Uses the library directly, with no history file.
-import covenant { Entry, Register, Renewal, Terms }
+import covenant { Entry, Register, Renewal, Terms, Tract }
 import time { Date }
 
 fn new_year(year: Int) -> Date { Date.of(year, 1, 1) else panic("the year is in range") }
@@ -16,6 +16,9 @@ fn main() {
   county.record(Entry { date: new_year(2010), event: :enroll("101", "A1", none) })
   county.record(Entry { date: new_year(2020), event: :amend(:years(15)) })
   county.record(Entry { date: new_year(2021), event: :notice("101", :whole) })
+  county.record(Entry { date: new_year(2022), event: :add("205", 100, "Bo Lind") })
+  strip = Tract { acres: 3 }
+  county.record(Entry { date: new_year(2024), event: :move("101", "205", strip, none) })
   for parcel in covenant.standing_of_register(county, new_year(2027)).parcels {
     Console.print("{parcel.name}: {parcel.protected_acres} acres, {parcel.sites_left} sites")
   }

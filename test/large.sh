@@ -65,3 +65,16 @@ awk 'BEGIN {
 }' >> amended
 expect_totals amended '100,000 parcels: 8000000 acres, 8000000 protected, 200,000 house sites left' 49970
 expect_agreements amended 50000 8000000
+
+# Each farm gives a strip to the same neighbor, and every tenth is left too small.
+terms > moved
+awk 'BEGIN {
+  print "2026-06-01 add hub: 10 acres owned by Bo"
+  for (i = 0; i < 50000; i++) {
+    print "2026-06-01 add p" i ": 160 acres owned by Ada"
+    print "2026-06-01 enroll p" i " as A" i
+    print "2026-06-02 move p" i " to hub: " (i % 10 ? 20 : 130) " acres"
+  }
+}' >> moved
+expect_totals moved '50,001 parcels: 8000010 acres, 8000000 protected, 200,000 house sites left' 5000
+expect_agreements moved 50000 8000000

@@ -11,7 +11,8 @@ use_as_main() { sed 's#^import covenant#import county/covenant#' "$project/$1" >
 
 use_as_main examples/library.stet
 stet run src/main.stet > out
-printf '%s\n' '101: 200.000 acres, 5 sites' 'New agreements: 15 years' 'A1: 10 years' | diff - out
+printf '%s\n' '101: 197.000 acres, 5 sites' '205: 3.000 acres, 0 sites' \
+  'New agreements: 15 years' 'A1: 10 years' | diff - out
 
 # Whatever the command can do, the library's users can too.
 use_as_main src/main.stet
