@@ -1,6 +1,6 @@
 # Farmland Covenant Standing
 
-A library, and a small command, that follow self-renewing farmland agreements through divisions, mergers, sales and exit notices. Given the board's terms and history, it prints each parcel's protected acreage, when that protection ends, its remaining house sites and any breach.
+A library, and a small command, that follow self-renewing farmland agreements through divisions, mergers, boundary moves, sales and exit notices. Given the board's terms and history, it prints each parcel's protected acreage, when that protection ends, its remaining house sites and any breach.
 
 ## Running it
 
@@ -65,6 +65,7 @@ Every other line is a date such as `2024-03-01`, and then one of these entries. 
 | `notice 101: 80 acres` | Gives notice on just that much. |
 | `divide 101: 102 gets 150 acres, 103 gets 50 acres` | Replaces it with pieces, which must add up exactly. |
 | `merge 102 103 into 104` | Replaces parcels of one owner with a single one. |
+| `move 101 to 205: 3 acres` | Moves a strip from one parcel to another. Both keep their names and owners. |
 | `permit 101` | Uses up a house site, or is a breach if none is left. |
 | `report 101 farmed` | Files a farming report. `report 101 idle` is a breach. |
 | `resolve 101 division` | Closes its open breaches of one kind: `division`, `house` or `farming`. |
@@ -76,7 +77,9 @@ Every other line is a date such as `2024-03-01`, and then one of these entries. 
 
 **Portions.** A parcel's land is held in portions: `open` was never enrolled, `A1` still renews under agreement A1, and `A1/2031` is A1's land that ends in 2031. When a parcel has several, say which is meant, as in `80 acres of A1` or `permit 205 on A2`. To give one piece land from two portions, name that piece twice in the division.
 
-**House sites** belong to a portion. In a division or a partial notice they follow the acreage, unless you add `with 2 sites` after the acres. They lapse when the portion's protection ends, and from that day a division's count of them is ignored.
+**House sites** belong to a portion. In a division, a move or a partial notice they follow the acreage, unless you add `with 2 sites` after the acres. They lapse when the portion's protection ends, and from that day a division's or a move's count of them is ignored.
+
+**Moves.** A strip comes from one portion, as in `move 101 to 205: 2.5 acres of A1/2034 with 1 site`. It can be all of that portion, but not the whole parcel. It keeps its agreement, end date and report date, and if the second parcel already has that portion, the two go by the older report. Open breaches stay where they are, and the second parcel gets none, however small the strip. But the first parcel gets a `division` breach if it's left with some protected land and less than the minimum size, as any piece of a division would. [NOTES.md](NOTES.md) asks the board about that.
 
 ## Using the library
 
@@ -92,6 +95,8 @@ These hold for every call of `Register.record`, which is the only way to change 
 - **An amendment** sets the one term that it names for new agreements, and leaves every parcel exactly as it was. So it changes no end date, house site, report date or breach in the standing. No other entry changes those terms.
 - **A division or a merger** leaves the county with exactly the same acres and house sites under each agreement and end date, so no acre comes under different terms, and no site that has lapsed comes back. Every successor has its parents' owner and open breaches, and none of its land counts as reported later than it was.
 - **Each piece of a division** has exactly the acres of each portion that the deed gives it. On protected land it has the house sites that the deed states, plus a number that's less than one away from its exact share of the rest. It gets a new breach if, and only if, it has some protected land but less than the largest minimum among the agreements that protect any of it. The breach records that minimum.
+- **A move** takes exactly the acres that it names from one portion of the first parcel, and gives them to the second under the same agreement, terms and end date. They take the house sites that it states, or if it states none or they've lapsed, a number that's less than one away from their exact share. No acre or site is made or lost, and no other portion or owner changes. The strip keeps its report date, or joins a portion that then has the older of the two. Both parcels keep their breaches. The second gets no new one, and the first is flagged just as a piece of a division is.
+- **A move is accepted** if, and only if, it's in date order, names two different parcels and a portion that are there, asks for no more acres or unlapsed sites than the portion has, leaves no such site without land, and isn't the whole parcel.
 - **A sale** changes one owner's name and nothing else.
 - **An exit notice** stops exactly the acres that it names from renewing. They stay under the same agreement and terms, and take the house sites that it states, or else a number that's less than one away from their exact share. No acre or site is made or lost, and the owner and breaches stay as they were. So do the report dates, except that land which joins a portion with the same end date leaves that portion with the older of the two.
 - **The end date** that a notice gives is the one that comes of stopping just those renewals that are at least the notice period away, by that agreement's own terms. It's never inside the first term.
@@ -120,8 +125,8 @@ The proofs start once the text has been read, and stop before the standing or th
 
 - Reading the history, printing the standing with its county totals, printing the list of terms, and the command's options and exit codes.
 - That valid enrollments, notices and divisions are accepted, and the reason given for each refusal.
-- Which way a share of house sites is rounded, in a division or a notice.
+- Which way a share of house sites is rounded, in a division, a move or a notice.
 - How portions are named, since the claims use the same names as the code.
 - That a mistake after the day reported on is still refused.
 
-Random histories are compared with a field-by-field model, down to the words that are printed. They vary and amend the terms, enroll parts of parcels, give a piece several tracts, leave house sites unstated, state any count of those that have lapsed, and include entries that have to be refused. A script runs the built program on a county of 50,000 parcels, and another uses the library from a separate project.
+Random histories are compared with a field-by-field model, down to the words that are printed. They vary and amend the terms, enroll parts of parcels, give a piece several tracts, move strips, leave house sites unstated, state any count of those that have lapsed, and include entries that have to be refused. A script runs the built program on a county of 50,000 parcels, and another uses the library from a separate project.
