@@ -89,44 +89,61 @@ In your own project, run `stet add DIR county/covenant`, where DIR is this folde
 
 ## What's proved
 
-These hold for every call of `Register.record`, which is the only way to change a register. Its claims and src/rules.stet have the exact rules.
+The proofs start once a history has been read and sorted, and stop before the answer is put into words. They don't rule out a panic: overflow, indexes, and that a name such as `A1/2031` fits only one portion are checked at run time.
 
-- **Any entry** leaves alone the parcels that it doesn't name, and changes nothing if it's refused. It's never refused for giving too many or too few house sites of land whose protection has ended. Land that has an end date keeps it until that day, and only `resolve` makes a breach go away.
-- **An amendment** sets the one term that it names for new agreements, and leaves every parcel exactly as it was. So it changes no end date, house site, report date or breach in the standing. No other entry changes those terms.
-- **A division or a merger** leaves the county with exactly the same acres and house sites under each agreement and end date, so no acre comes under different terms, and no site that has lapsed comes back. Every successor has its parents' owner and open breaches, and none of its land counts as reported later than it was.
-- **Each piece of a division** has exactly the acres of each portion that the deed gives it. On protected land it has the house sites that the deed states, plus a number that's less than one away from its exact share of the rest. It gets a new breach if, and only if, it has some protected land but less than the largest minimum among the agreements that protect any of it. The breach records that minimum.
-- **A move** takes exactly the acres that it names from one portion of the first parcel, and gives them to the second under the same agreement, terms and end date. They take the house sites that it states, or if it states none or they've lapsed, a number that's less than one away from their exact share. No acre or site is made or lost, and no other portion or owner changes. The strip keeps its report date, or joins a portion that then has the older of the two. Both parcels keep their breaches. The second gets no new one, and the first is flagged just as a piece of a division is.
-- **A move is accepted** if, and only if, it's in date order, names two different parcels and a portion that are there, asks for no more acres or unlapsed sites than the portion has, leaves no such site without land, and isn't the whole parcel.
+### Recording an entry
+
+These hold for every call of `Register.record`, which is the only way to change a register. Its claims and src/rules.stet have the exact rules. A *fair share* of house sites is the exact share by acreage, rounded either up or down.
+
+- **Any entry** leaves alone the parcels that it doesn't name, and changes nothing if it's refused. Land that has an end date keeps it until that day, and only `resolve` makes a breach go away.
+- **An enrollment** takes only unprotected land, and keeps the parcel's acreage. The agreement gets the terms then in force, and a house site for each whole multiple of its land per site. Its name is used only once.
+- **An amendment** sets the one term that it names for new agreements, and leaves every parcel exactly as it was. No other entry changes those terms.
 - **A sale** changes one owner's name and nothing else.
-- **An exit notice** stops exactly the acres that it names from renewing. They stay under the same agreement and terms, and take the house sites that it states, or else a number that's less than one away from their exact share. No acre or site is made or lost, and the owner and breaches stay as they were. So do the report dates, except that land which joins a portion with the same end date leaves that portion with the older of the two.
-- **The end date** that a notice gives is the one that comes of stopping just those renewals that are at least the notice period away, by that agreement's own terms. It's never inside the first term.
+- **A division, a merger or a move** never makes or loses an acre or a house site. Each keeps its agreement, terms and end date, so no site that has lapsed comes back.
+- **The parcels that come of a division or a merger** have their parents' owner and open breaches. None of their land counts as reported later than it was.
+- **Each piece of a division** has exactly the acres of each portion that the deed gives it. On protected land it has the house sites that the deed states. The other sites go in fair shares to the tracts that state none.
+- **A piece gets a new breach** if, and only if, it has some protected land but less than the minimum size. That's the largest minimum among the agreements that protect any of it, and the breach records it.
+- **A move** passes exactly the acres that it names from one portion to the second parcel. They take the house sites that it states, or a fair share if it states none or they've lapsed. No other portion or owner changes.
+- **After a move,** both parcels keep their breaches. The first is flagged just as a piece of a division is, and the second never is.
+- **An exit notice** stops exactly the acres that it names from renewing, under the same agreement and terms. They take the house sites that it states, or else a fair share. No acre or site is made or lost, and the owner and breaches don't change.
+- **The end date** that a notice gives comes of stopping just the renewals that are at least that agreement's notice period away. It's never inside the first term.
+- **Land that's moved or put under notice** keeps its report date. If it joins a portion that's already there, the two go by the older date.
 - **A house** on a protected portion uses one of that portion's sites, or is flagged if it has none. Nothing else changes.
-- **An enrollment** moves only unprotected land, keeps the parcel's acreage, gives the agreement the terms then in force, and grants a site for each whole multiple of its land per site. An agreement's name is used only once.
-- **A farming report** covers the whole parcel, changes no acres or sites, and is flagged just if protected land is idle.
-- A sale, a report or a permit is never refused if it's in date order and names land that's in the register. Nor is an amendment, a new parcel that has a free name and fits the limit on acreage, a merger of one owner's parcels that takes no other parcel's name, or the resolving of an open breach.
+- **A farming report** covers the whole parcel and changes no acres or sites. It's flagged if, and only if, protected land is idle.
 
-These hold for the standing, as data:
+These entries are always accepted, if they're in date order:
+
+- An amendment, or a sale, report or permit that names land in the register.
+- A new parcel that has a free name and fits the limit on acreage.
+- A merger of one owner's parcels that takes no other parcel's name.
+- The resolving of an open breach.
+- A move between two different parcels, if the first has the acres and house sites that it names, keeps some land, and is left with no site that has no land. A count of lapsed sites is ignored. Every other move is refused.
+
+Accepting a valid enrollment, notice or division is only tested. But it's proved that no refusal gives lapsed house sites as its reason.
+
+### The standing, as data
 
 - It lists each parcel in the register once, with its owner, acres, portions, end dates and open breaches.
 - Its protected acres and house sites are those of land that still renews, or whose end date is after that day.
-- A protected portion needs a report one of its own agreement's report periods after its last, unless that day is on or after its end date, or after 9999. The parcel's date is the earliest of those, and it's overdue from the next day. So no report is asked for by a day on which its land is no longer protected, and protected land that has missed one is always overdue.
-- A parcel needs attention just if it has a breach or an overdue report.
-- A history's standing comes from recording, in order, all the entries that were read for that day or before, and no later one.
+- A protected portion's next report is due its own agreement's report period after its last. None is needed if that's on or after its end date, or after 9999.
+- A parcel's report date is the earliest that any of its portions needs, and it's overdue from the next day. So protected land that has missed a report is always overdue.
+- A parcel needs attention if, and only if, it has a breach or an overdue report.
+- A history's standing counts every entry that was read for that day or before, in date order, and no later one.
 
-These hold for the list of terms, as data:
+### The list of terms, as data
 
-- It has the register's terms for new agreements. It lists just the agreements that protect some land that day, each once and with all the acres that it protects, by date of enrollment and then by name.
-- Its protected acres add up to those in the same register's standing for that day.
+- It has the register's terms for new agreements.
+- It lists just the agreements that protect some land that day, by date of enrollment and then by name. Each is there once, with all the acres that it protects.
+- Its protected acres add up to those in the same day's standing.
 - A history's list comes from the same entries as its standing.
-
-The proofs start once the text has been read, and stop before the standing or the list is put into words. They don't rule out a panic: overflow and indexes are checked at run time. That a name such as `A1/2031` fits only one of a parcel's portions is also checked each time it's used.
 
 ## What's only tested
 
-- Reading the history, printing the standing with its county totals, printing the list of terms, and the command's options and exit codes.
-- That valid enrollments, notices and divisions are accepted, and the reason given for each refusal.
-- Which way a share of house sites is rounded, in a division, a move or a notice.
+- Reading the history, and sorting it so that each day's entries stay in the order written.
+- That a valid history is accepted, and that a mistake after the day reported on is still refused.
+- The reason given for each refusal.
+- Which way a fair share of house sites is rounded.
 - How portions are named, since the claims use the same names as the code.
-- That a mistake after the day reported on is still refused.
+- Printing the standing with its county totals, printing the list of terms, and the command's options and exit codes.
 
 Random histories are compared with a field-by-field model, down to the words that are printed. They vary and amend the terms, enroll parts of parcels, give a piece several tracts, move strips, leave house sites unstated, state any count of those that have lapsed, and include entries that have to be refused. A script runs the built program on a county of 50,000 parcels, and another uses the library from a separate project.
