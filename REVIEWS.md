@@ -63,3 +63,70 @@ The farming breach stays on 101, now one acre that was never enrolled. The 200 i
     2024-05-01 move 102 to 103: 0.1 acres
 
 103 reported a month before, and now shows "OVERDUE: a farming report was due by 2021-01-01", with nothing to say that only 0.1 acres owe it. The ticket asks for the older date, and another report clears it. Is that enough?
+
+## 2027-01-08, second review, at e4fe6a7
+
+**No bug found.** Five more behaviors are listed below for the owner to decide.
+
+### What was tried
+- 7,446 random moves, each against the same history with `divide`, `sell` and `merge` in its place. The two were accepted or refused alike, and gave the same standing apart from breaches.
+- 600 random histories with no `move`, against the program as it was before moves. The 300 with no `amend` were also run against the one before amendments. The output was identical.
+- On 600 histories with moves, dropping the entries after the day reported on changed nothing, and `--attention` listed just the parcels with a breach or an overdue report.
+- 24,000 histories with words dropped, added or replaced, including huge numbers. None caused a panic, and every refusal named a line and printed no standing.
+- A clerk's likely slips, no-break spaces and invisible marks in names, the years 0000 and 9999, and a history with no entries.
+- Repeated and malformed options, a slow pipe, UTF-16, a file name that isn't UTF-8, and closed input and output.
+- 2 million reports, a chain of 10,000 mergers, and 1,000 lots divided off one at a time. None took over 2 seconds.
+- The library from another project: carrying on after a refusal, a copied register, and the longest periods and largest count of sites.
+
+### For the owner to decide
+Each case has the five terms of examples/valley.txt, and is run with `--on 2024-06-01`. All follow README.md and NOTES.md. They're numbered on from the first review.
+
+**5. A sale of a part still sells the whole parcel, if it's written without a colon.**
+
+    2024-01-01 add 101: 200 acres owned by Ada
+    2024-01-01 enroll 101 as A1
+    2024-05-01 sell 101 to Bo, 40 acres
+
+This prints "Parcel 101 (Bo, 40 acres): 200 acres", and exits with 0. An earlier ticket had the colon refused and commas allowed. In the same way, `sell 101 to Bo # deed 12` puts the comment in the owner's name. Should a name that has "N acres" in it be refused too?
+
+**6. A partial notice can take a farm's only house site, so that its first house is a breach.**
+
+    2024-01-01 add 101: 60 acres owned by Ada
+    2024-01-01 enroll 101 as A1
+    2024-02-01 notice 101: 30 acres
+    2024-05-01 permit 101 on A1
+
+The parcel shows both "1 house site left" and "BREACH (house): a house was permitted on 101 on 2024-05-01 with no site left". The tie gave the site to the land under notice, where it lapses in 2034. There's no breach without the notice, or if it says `with 0 sites`. SPEC.md says that a notice affects only the land it names. Should a tie stay with the land that still renews, and should the breach name its portion?
+
+**7. One `resolve` closes unrelated breaches.**
+
+    2024-01-01 add 101: 30 acres owned by Ada
+    2024-01-01 enroll 101 as A1
+    2024-01-01 add 205: 30 acres owned by Ada
+    2024-01-01 enroll 205 as A2
+    2024-02-01 permit 101
+    2024-03-01 permit 205
+    2024-04-01 merge 101 205 into 206
+    2024-05-01 resolve 206 house
+
+Both houses' breaches are gone, and the standing says "Needing attention: 0". Before the merger, the board could have settled one and kept the other open. After it, no entry does that. Should `resolve` be able to name one breach?
+
+**8. A resolved breach comes back with land that was never enrolled.**
+
+    2024-01-01 add 101: 101 acres owned by Ada
+    2024-01-01 enroll 101 as A1: 100 acres
+    2024-02-01 report 101 idle
+    2024-03-01 divide 101: 101 gets 100 acres of A1, 102 gets 1 acre of open
+    2024-04-01 resolve 101 farming
+    2024-05-01 merge 101 102 into 101
+
+The board resolved the breach on all the protected land, but the open acre kept a copy. So 101 again shows "BREACH (farming): a report on 2024-02-01 said that 101 wasn't being farmed". Should a piece that was never enrolled inherit breaches?
+
+**9. House sites don't follow land that leaves in small strips.**
+
+    2024-01-01 add 101: 200 acres owned by Ada
+    2024-01-01 enroll 101 as A1
+    2024-01-01 add 205: 10 acres owned by Bo
+    2024-05-01 move 101 to 205: 10 acres
+
+With the last line written ten times, each parcel has 100 protected acres, but 101 has all 5 sites and 205 has none. One move of 100 acres gives 205 three. Each strip's share is rounded on its own, and no site is made or lost. Is it enough that the clerk can state a count?
