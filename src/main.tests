@@ -622,6 +622,77 @@ test "a move that can't be made is a mistake on its line" with scenarios {
   })
 }
 
+test "a move that makes a small house lot is flagged" with scenarios {
+  input = terms_text + """
+    2024-01-01 add 101: 200 acres owned by Ada
+    2024-01-01 enroll 101 as A1
+    2024-01-01 add 205: 0.1 acres owned by Bo
+    2024-01-01 add 301: 5 acres owned by Cy
+    2024-05-01 move 101 to 205: 1 acre with 1 site
+    2024-05-01 move 101 to 301: 40 acres
+    2024-05-02 permit 205 on A1
+    """
+  expected = """
+    Standing on 2024-06-01
+
+    Parcel 101 (Ada): 159 acres, 159 protected, 3 house sites left
+      A1  159 acres  3 sites  renews yearly; notice now would end it on 2034-01-01
+      Next farming report due by 2025-01-01
+
+    Parcel 205 (Bo): 1.1 acres, 1 protected, 0 house sites left
+      A1       1 acre  0 sites  renews yearly; notice now would end it on 2034-01-01
+      open  0.1 acres  0 sites  not enrolled
+      Next farming report due by 2025-01-01
+      BREACH (division): a division on 2024-05-01 left 205 with less than 40 acres protected
+
+    Parcel 301 (Cy): 45 acres, 40 protected, 1 house site left
+      A1    40 acres  1 site   renews yearly; notice now would end it on 2034-01-01
+      open   5 acres  0 sites  not enrolled
+      Next farming report due by 2025-01-01
+
+    3 parcels: 205.1 acres, 200 protected, 4 house sites left
+    Needing attention: 1
+
+    """
+  with_tool(() => {
+    expect run_command("--on 2024-06-01", input: input) == CommandResult { stdout: expected }
+  })
+}
+
+test "each parcel of a move is held to the minimum size of its own agreements" with scenarios {
+  input = terms_text + """
+    2024-01-01 add 101: 50 acres owned by Ada
+    2024-01-01 enroll 101 as A1: 45 acres
+    2024-01-01 amend minimum size: 60 acres
+    2024-01-01 add 205: 45 acres owned by Bo
+    2024-01-01 enroll 205 as A2
+    2024-04-01 move 101 to 205: 5 acres of open
+    2024-05-01 move 101 to 205: 10 acres
+    """
+  expected = """
+    Standing on 2024-06-01
+
+    Parcel 101 (Ada): 35 acres, 35 protected, 1 house site left
+      A1  35 acres  1 site  renews yearly; notice now would end it on 2034-01-01
+      Next farming report due by 2025-01-01
+      BREACH (division): a division on 2024-05-01 left 101 with less than 40 acres protected
+
+    Parcel 205 (Bo): 60 acres, 55 protected, 1 house site left
+      A1    10 acres  0 sites  renews yearly; notice now would end it on 2034-01-01
+      A2    45 acres  1 site   renews yearly; notice now would end it on 2034-01-01
+      open   5 acres  0 sites  not enrolled
+      Next farming report due by 2025-01-01
+      BREACH (division): a division on 2024-05-01 left 205 with less than 60 acres protected
+
+    2 parcels: 95 acres, 90 protected, 2 house sites left
+    Needing attention: 2
+
+    """
+  with_tool(() => {
+    expect run_command("--on 2024-06-01", input: input) == CommandResult { stdout: expected }
+  })
+}
+
 test "the day is today unless it's given" with scenarios {
   with_tool(() => {
     expect run_command("valley").stdout.starts_with("Standing on {time.date(Clock.now())}\n")
