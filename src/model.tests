@@ -343,6 +343,7 @@ fn Model.move(edit self, parcel: Str, neighbor: Str) {
 
   for at in strip { @fields[at].parcel = neighbor }
   @check_size(parcel)
+  if @fields[strip[0]].is_protected(@day) { @check_size(neighbor) }
 }
 
 fn Model.merge(edit self, parcel: Str, other: Str) {

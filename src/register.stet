@@ -51,6 +51,27 @@ spec fn is_open(parcels: Map<Text, Parcel>, breach: Breach) -> Bool {
   }
 }
 
+// Each parcel that has gained or lost protected land, and is left with some but less than its
+// minimum size, has a breach from this entry.
+spec fn flags_small_parcels(
+  was: Map<Text, Parcel>,
+  now: Map<Text, Parcel>,
+  entry: Int,
+  day: Date,
+) -> Bool {
+  every name, parcel in now {
+    every cover: Cover {
+      if cover.is_in_force(day)
+          and was.get(name) is some(earlier)
+          and parcel.land.acres_under(cover) != earlier.land.acres_under(cover)
+          and parcel.land.minimum_size(day) is some(minimum)
+          and parcel.land.is_undersized(day, minimum) {
+        parcel.breaches.has(Breach { entry, date: day, parcel: name, kind: :division, minimum })
+      }
+    }
+  }
+}
+
 // The entry has done what rules.stet says that it must, and has changed no other parcel.
 spec fn is_recorded(
   was: Map<Text, Parcel>,
@@ -138,6 +159,11 @@ pub fn Register.record(edit self, entry: Entry) fails Refusal {
     every breach: Breach {
       if is_open(was, breach) { is_open(@parcels, breach) }
     }
+  }
+
+  // A move is no way to get round the minimum size.
+  claim if succeeds and entry.event is :move(_, _, _, _) {
+    flags_small_parcels(was, @parcels, @entries, entry.date)
   }
 
   // A sale, a report or a house is never turned away, if it's on land that's in the register.
@@ -421,6 +447,7 @@ fn Register.move(edit self, from: Str, to: Str, strip: Tract, sites: Size?, entr
   }
 
   claim succeeds == rules.can_move(old @parcels, from, to, strip, sites, day)
+  claim if succeeds { flags_small_parcels(old @parcels, @parcels, entry, day) }
 
   // A move is no way to shed a breach or a report: the first parcel keeps some land and all of its
   // breaches, and no land that it gives up counts as reported later than it was.
