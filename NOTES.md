@@ -2,14 +2,13 @@
 
 ## Open questions
 - **Should a move be flagged when it leaves the first parcel below the minimum size?** The ticket says that a move adds no breach, however small the strip. But it also says that a move does a division, and SPEC.md flags every division that leaves a protected piece too small (rule 5). The ticket lifts that for the strip, and doesn't mention the land that's left. So that land is flagged just as `divide` would flag it, even if it was too small already. Otherwise, moving 199 of 200 protected acres would leave a one-acre parcel with no breach.
-- **Should the second parcel ever be flagged?** Today it never is, since the buyer's breach is what the ticket removes. So a neighbor with no other protected land can come to hold 3 protected acres and a house site, with no breach.
 
 ## Rules that must always hold
 1. Dividing or merging parcels never creates or loses acreage, and every acre keeps its agreement and its end date.
 2. Dividing or merging parcels never creates a house site, and a house with no site left is flagged.
 3. A sale never shortens an agreement.
 4. An exit notice affects only the land it names, and never cuts short the years already promised.
-5. A division is flagged whenever it leaves a protected piece below the largest minimum size among the agreements that protect any of that piece on that day. What a move leaves of its first parcel is such a piece, and the strip isn't.
+5. A division is flagged whenever it leaves a protected piece below the largest minimum size among the agreements that protect any of that piece on that day. What a move leaves of its first parcel is such a piece, whatever the strip.
 6. No sale, division, merger or move hides a breach or an overdue farming report.
 7. An entry that's refused changes nothing.
 8. No entry is refused because of house sites that have lapsed, and no division or move brings one back.
@@ -21,6 +20,7 @@
 14. A move never creates or loses an acre or a house site.
 15. Every acre that moves keeps its agreement, its terms and its end date.
 16. A move changes no parcel but the two that it names.
+17. A move of protected land flags each of its two parcels that it leaves with some protected land, but less than the minimum size.
 
 ## Other rules
 - The five undated terms hold from the start of a history, wherever they're written, so editing them changes past answers. An `amend` entry changes one term for the enrollments that come after it.

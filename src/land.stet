@@ -37,7 +37,15 @@ pub fn Portion.sites_with(self, acres: Area) -> Size {
   shares[0]
 }
 
-pub type Land { pub readonly portions: Map<Cover, Portion> = Map() }
+pub type Land {
+  pub readonly portions: Map<Cover, Portion> = Map(),
+  ample_size: Acres = 0,  // No agreement that this land has been under has a larger minimum size.
+}
+  claim every cover, _ in @portions {
+    if cover is :renewing(own) | :ending(own, _) { own.terms.minimum_size <= @ample_size }
+  }
+
+pub Land is Equal
 
 pub fn Land.new() -> Land { Land {} }
 
@@ -162,6 +170,22 @@ pub fn Land.minimum_size(self, day: Date) -> Area? {
   largest
 }
 
+// Returns true if so much is protected that it meets any minimum size. This stops counting there,
+// so that a parcel with many portions isn't added up again for each strip that it gains.
+pub fn Land.is_ample(self, day: Date) -> Bool {
+  claim every minimum: Area {
+    if result and @has_minimum(minimum, day) { not @is_undersized(day, minimum) }
+  }
+
+  var total: Acres = 0
+  for cover, portion in @portions {
+    if cover.protects_on(day) { total += portion.acres }
+    if total >= @ample_size { return true }
+  }
+
+  false
+}
+
 // Finds the portion with this label. The label may be left out if there's only one portion.
 pub fn Land.find(self, label: Text?) -> Cover fails Refusal {
   claim if succeeds { @is_named(result, label) }
@@ -206,6 +230,7 @@ pub fn Land.add(edit self, cover: Cover, portion: Portion) {
     other == cover or @portions.get(other) == (old @portions).get(other)
   }
 
+  if cover.agreement() is some(own) { @ample_size = max(@ample_size, own.terms.minimum_size) }
   @portions[cover] = if @portions.get(cover) is some(held) {
     Portion {
       acres: held.acres + portion.acres,

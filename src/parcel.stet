@@ -219,12 +219,13 @@ pub fn Parcel.give_up(edit self, strip: Tract, stated_sites: Size?, day: Date) -
   (cover, @land.split_off(cover, strip.acres, sites))
 }
 
-// Adds a breach if the entry that divided this land has left it with some protected acres, but
-// fewer than the minimum size.
+// Adds a breach if a division or a move has left this parcel with some protected acres, but fewer
+// than the minimum size.
 pub fn Parcel.flag_if_undersized(edit self, name: Str, entry: Int, day: Date) {
   claim identical(@land, old @land)
   claim rules.is_piece_of(old self, self, name, entry, day)
 
+  if @land.is_ample(day) { return }
   if @land.minimum_size(day) is some(minimum) and @land.protected_acres(day) < minimum {
     @breaches.add(Breach { entry, date: day, parcel: name, kind: :division, minimum })
   }

@@ -436,8 +436,8 @@ fn Register.merge(edit self, names: [Text], into: Str) fails Refusal {
   @parcels[into] = merged
 }
 
-// Moves a strip of one parcel's land into another, whoever owns them. The strip never stands alone,
-// so it isn't held to the minimum size. The land that it's divided from is.
+// Moves a strip of one parcel's land into another, whoever owns them. What's left of the first is
+// held to the minimum size, and so is the second if the strip is protected.
 fn Register.move(edit self, from: Str, to: Str, strip: Tract, sites: Size?, entry: Int, day: Date)
     fails Refusal {
   claim if fails { identical(self, old self) }
@@ -466,5 +466,7 @@ fn Register.move(edit self, from: Str, to: Str, strip: Tract, sites: Size?, entr
   edit giver = @parcel(from)
   (cover, moved) = giver.give_up(strip, sites, day)
   giver.flag_if_undersized(from, entry, day)
-  @parcels[to].land.add(cover, moved)
+  edit taker = @parcels[to]
+  taker.land.add(cover, moved)
+  if cover.protects_on(day) { taker.flag_if_undersized(to, entry, day) }
 }

@@ -326,9 +326,22 @@ test "a move isn't flagged if it leaves the first parcel with no protected land"
   expect register.flags("north") == []
 }
 
-test "a strip isn't flagged, even if it's the second parcel's only protected land" {
+test "a protected strip flags the second parcel each time, until it reaches the minimum size" {
   var register = two_farms()
   register.on("2013-01-01", :add("lot", 2, "Bo"))
   register.on("2015-01-01", :move("north", "lot", Tract { acres: 3 }, none))
-  expect register.flags("north") == [] and register.flags("lot") == []
+  expect register.flags("north") == [] and register.flags("lot") == ["division on lot"]
+  register.on("2015-01-01", :move("north", "lot", Tract { acres: 36.999 }, none))
+  register.on("2015-01-01", :move("north", "lot", Tract { acres: 0.001 }, none))
+  expect register.flags("lot") == ["division on lot", "division on lot"]
+}
+
+test "an unprotected strip never flags the second parcel, however small that is" {
+  var register = two_farms()
+  register.on("2013-01-01", :add("lot", 2, "Bo"))
+  register.on("2013-01-01", :enroll("lot", "A3", none))
+  register.on("2013-01-01", :add("wood", 100, "Ada"))
+  register.on("2020-06-01", :notice("north", :whole))
+  register.on("2030-01-01", :move(each("north", "wood"), "lot", Tract { acres: 3 }, none))
+  expect register.flags("lot") == []
 }

@@ -334,7 +334,8 @@ pub spec fn can_move(
 }
 
 // A move takes a strip of one portion from one parcel to another, and touches no third. What's left
-// of the first is a piece of a division. The second keeps its owner, and gets no breach.
+// of the first is a piece of a division. The second keeps its owner, and is held to the minimum
+// size just if the strip is protected.
 pub spec fn is_moved(
   was: Map<Text, Parcel>,
   now: Map<Text, Parcel>,
@@ -355,12 +356,23 @@ pub spec fn is_moved(
     })
     and is_piece_of(was[from], now[from], from, entry, day)
     and now[to].owner == was[to].owner
-    and identical(now[to].breaches, was[to].breaches)
     and any cover: Cover {
       was[from].land.is_named(cover, strip.portion)
         and loses_strip(was[from].land, now[from].land, cover, strip.acres, sites, day)
         and gains_strip(was[to].land, now[to].land, cover, was[from].land, now[from].land)
+        and every breach: Breach {
+          now[to].breaches.has(breach)
+            == (was[to].breaches.has(breach)
+              or (cover.is_in_force(day) and is_size_flag(breach, now[to].land, to, entry, day)))
+        }
     }
+}
+
+// This land is below the minimum size that its own agreements hold it to, and the breach says so.
+pub spec fn is_size_flag(breach: Breach, land: Land, name: Str, entry: Int, day: Date) -> Bool {
+  land.minimum_size(day) is some(minimum)
+    and land.is_undersized(day, minimum)
+    and breach == Breach { entry, date: day, parcel: name, kind: :division, minimum }
 }
 
 // One portion loses these acres, with the house sites that are stated, or else their fair share. A
