@@ -693,6 +693,78 @@ test "each parcel of a move is held to the minimum size of its own agreements" w
   })
 }
 
+test "a breach goes with the last of a parcel's enrolled land" with scenarios {
+  input = terms_text + """
+    2024-01-01 add 101: 201 acres owned by Ada
+    2024-01-01 enroll 101 as A1: 200 acres
+    2024-01-01 add 205: 1 acre owned by Bo
+    2024-04-01 report 101 idle
+    2024-05-01 move 101 to 205: 200 acres of A1
+    """
+  expected = """
+    Standing on 2024-06-01
+
+    Parcel 101 (Ada): 1 acre, 0 protected, 0 house sites left
+      open  1 acre  0 sites  not enrolled
+
+    Parcel 205 (Bo): 201 acres, 200 protected, 5 house sites left
+      A1    200 acres  5 sites  renews yearly; notice now would end it on 2034-01-01
+      open     1 acre  0 sites  not enrolled
+      Next farming report due by 2025-04-01
+      BREACH (farming): a report on 2024-04-01 said that 101 wasn't being farmed
+
+    2 parcels: 202 acres, 200 protected, 5 house sites left
+    Needing attention: 1
+
+    """
+  with_tool(() => {
+    expect run_command("--on 2024-06-01", input: input) == CommandResult { stdout: expected }
+  })
+}
+
+test "only the last protected strip, and the last enrolled one, pass a breach on" with scenarios {
+  input = terms_text + """
+    2010-01-01 add 101: 201 acres owned by Ada
+    2010-01-01 enroll 101 as A1: 200 acres
+    2010-02-01 notice 101: 80 acres of A1
+    2024-01-01 add 205: 1 acre owned by Bo
+    2024-01-01 add 301: 1 acre owned by Cy
+    2024-01-01 add 401: 1 acre owned by Di
+    2024-04-01 report 101 idle
+    2024-05-01 move 101 to 205: 120 acres of A1
+    2024-05-02 move 101 to 301: 3 acres of A1/2020
+    2024-05-03 move 101 to 401: 77 acres of A1/2020
+    """
+  expected = """
+    Standing on 2024-06-01
+
+    Parcel 101 (Ada): 1 acre, 0 protected, 0 house sites left
+      open  1 acre  0 sites  not enrolled
+
+    Parcel 205 (Bo): 121 acres, 120 protected, 3 house sites left
+      A1    120 acres  3 sites  renews yearly; notice now would end it on 2034-01-01
+      open     1 acre  0 sites  not enrolled
+      Next farming report due by 2025-04-01
+      BREACH (farming): a report on 2024-04-01 said that 101 wasn't being farmed
+
+    Parcel 301 (Cy): 4 acres, 0 protected, 0 house sites left
+      A1/2020  3 acres  0 sites  protection ended on 2020-01-01
+      open      1 acre  0 sites  not enrolled
+
+    Parcel 401 (Di): 78 acres, 0 protected, 0 house sites left
+      A1/2020  77 acres  0 sites  protection ended on 2020-01-01
+      open       1 acre  0 sites  not enrolled
+      BREACH (farming): a report on 2024-04-01 said that 101 wasn't being farmed
+
+    4 parcels: 204 acres, 120 protected, 3 house sites left
+    Needing attention: 2
+
+    """
+  with_tool(() => {
+    expect run_command("--on 2024-06-01", input: input) == CommandResult { stdout: expected }
+  })
+}
+
 test "the day is today unless it's given" with scenarios {
   with_tool(() => {
     expect run_command("valley").stdout.starts_with("Standing on {time.date(Clock.now())}\n")
