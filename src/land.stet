@@ -70,6 +70,15 @@ pub spec fn Land.has_unlapsed(self, label: Str, day: Date) -> Bool {
   any cover, _ in @portions { cover.label() == label and not cover.is_lapsed(day) }
 }
 
+pub spec fn Land.has_protected(self, day: Date) -> Bool {
+  any cover, _ in @portions { cover.is_in_force(day) }
+}
+
+// Some of this land was enrolled, even if its protection has ended.
+pub spec fn Land.has_enrolled(self) -> Bool {
+  any cover, _ in @portions { cover is :renewing(_) | :ending(_, _) }
+}
+
 pub spec fn Land.has_no_report_after(self, cover: Cover, day: Date) -> Bool {
   @portions.get(cover) is some(portion) and portion.reported <= day
 }

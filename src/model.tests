@@ -196,6 +196,10 @@ fn Model.protected_fields(self, parcel: Str) -> Int {
   @in_parcel(parcel).count(at => @fields[at].is_protected(@day))
 }
 
+fn Model.enrolled_fields(self, parcel: Str) -> Int {
+  @in_parcel(parcel).count(at => @fields[at].agreement is not none)
+}
+
 fn Model.flag(edit self, parcel: Str, kind: Str, minimum: Int = 0) {
   @breaches[parcel].add("{kind} {parcel} {@day} {minimum} {@lines.size}")
 }
@@ -341,7 +345,15 @@ fn Model.move(edit self, parcel: Str, neighbor: Str) {
     @share_sites([strip, rest])
   }
 
+  had_protected = @protected_fields(parcel) > 0
+  had_enrolled = @enrolled_fields(parcel) > 0
   for at in strip { @fields[at].parcel = neighbor }
+  if (had_protected and @protected_fields(parcel) == 0)
+      or (had_enrolled and @enrolled_fields(parcel) == 0) {
+    @breaches[neighbor] = @breaches[neighbor].union(@breaches[parcel])
+  }
+
+  if @enrolled_fields(parcel) == 0 { @breaches[parcel] = Set() }
   @check_size(parcel)
   if @fields[strip[0]].is_protected(@day) { @check_size(neighbor) }
 }

@@ -51,6 +51,29 @@ spec fn is_open(parcels: Map<Text, Parcel>, breach: Breach) -> Bool {
   }
 }
 
+spec fn is_on_enrolled_land(parcels: Map<Text, Parcel>, breach: Breach) -> Bool {
+  any name: Text {
+    parcels.get(name) is some(parcel) and parcel.breaches.has(breach) and parcel.land.has_enrolled()
+  }
+}
+
+spec fn is_on_protected_land(parcels: Map<Text, Parcel>, breach: Breach, day: Date) -> Bool {
+  any name: Text {
+    parcels.get(name) is some(parcel)
+      and parcel.breaches.has(breach)
+      and parcel.land.has_protected(day)
+  }
+}
+
+// A breach that showed on some parcel with protected land still does, and likewise with land that
+// was ever enrolled.
+spec fn strands_no_breach(was: Map<Text, Parcel>, now: Map<Text, Parcel>, day: Date) -> Bool {
+  every breach: Breach {
+    (if is_on_protected_land(was, breach, day) { is_on_protected_land(now, breach, day) })
+      and if is_on_enrolled_land(was, breach) { is_on_enrolled_land(now, breach) }
+  }
+}
+
 // Each parcel that has gained or lost protected land, and is left with some but less than its
 // minimum size, has a breach from this entry.
 spec fn flags_small_parcels(
@@ -159,6 +182,11 @@ pub fn Register.record(edit self, entry: Entry) fails Refusal {
     every breach: Breach {
       if is_open(was, breach) { is_open(@parcels, breach) }
     }
+  }
+
+  // Redrawing boundaries never takes all the protected or enrolled land away from a breach.
+  claim if entry.event is :divide(_, _) | :merge(_, _) | :move(_, _, _, _) {
+    strands_no_breach(was, @parcels, entry.date)
   }
 
   // A move is no way to get round the minimum size.
@@ -448,6 +476,7 @@ fn Register.move(edit self, from: Str, to: Str, strip: Tract, sites: Size?, entr
 
   claim succeeds == rules.can_move(old @parcels, from, to, strip, sites, day)
   claim if succeeds { flags_small_parcels(old @parcels, @parcels, entry, day) }
+  claim strands_no_breach(old @parcels, @parcels, day)
 
   // A move is no way to shed a breach or a report: the first parcel keeps some land and all of its
   // breaches, and no land that it gives up counts as reported later than it was.
