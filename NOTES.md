@@ -9,7 +9,7 @@
 3. A sale never shortens an agreement.
 4. An exit notice affects only the land it names, and never cuts short the years already promised.
 5. A division is flagged whenever it leaves a protected piece below the largest minimum size among the agreements that protect any of that piece on that day. What a move leaves of its first parcel is such a piece, whatever the strip.
-6. No sale, division, merger or move hides a breach or an overdue farming report.
+6. No sale, division, merger or move hides a breach or an overdue farming report, or takes all the protected land away from a breach.
 7. An entry that's refused changes nothing.
 8. No entry is refused because of house sites that have lapsed, and no division or move brings one back.
 9. No report is asked for by a day on which that land is no longer protected.

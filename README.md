@@ -79,7 +79,9 @@ Every other line is a date such as `2024-03-01`, and then one of these entries. 
 
 **House sites** belong to a portion. In a division, a move or a partial notice they follow the acreage, unless you add `with 2 sites` after the acres. They lapse when the portion's protection ends, and from that day a division's or a move's count of them is ignored.
 
-**Moves.** A strip comes from one portion, as in `move 101 to 205: 2.5 acres of A1/2034 with 1 site`. It can be all of that portion, but not the whole parcel. It keeps its agreement, end date and report date, and if the second parcel already has that portion, the two go by the older report. Open breaches stay where they are.
+**Moves.** A strip comes from one portion, as in `move 101 to 205: 2.5 acres of A1/2034 with 1 site`. It can be all of that portion, but not the whole parcel. It keeps its agreement, end date and report date, and if the second parcel already has that portion, the two go by the older report.
+
+When the strip is the last of the first parcel's protected land, or the last of its land that was ever enrolled, the second parcel takes on its open breaches, each shown once. The first keeps them too, unless it has only `open` land left. Other moves pass none on.
 
 The first parcel gets a `division` breach if it's left with some protected land and less than the minimum size, as any piece of a division would. If the strip is protected that day, the same goes for the second parcel, with the strip in it. Either is flagged even if it was too small already. Each move is judged alone, in the order written.
 
@@ -101,12 +103,12 @@ These hold for every call of `Register.record`, which is the only way to change 
 - **An enrollment** takes only unprotected land, and keeps the parcel's acreage. The agreement gets the terms then in force, and a house site for each whole multiple of its land per site. Its name is used only once.
 - **An amendment** sets the one term that it names for new agreements, and leaves every parcel exactly as it was. No other entry changes those terms.
 - **A sale** changes one owner's name and nothing else.
-- **A division, a merger or a move** never makes or loses an acre or a house site. Each keeps its agreement, terms and end date, so no site that has lapsed comes back.
+- **A division, a merger or a move** never makes or loses an acre or a house site. Each keeps its agreement, terms and end date, so no site that has lapsed comes back. A breach that showed on some parcel with protected land still does.
 - **The parcels that come of a division or a merger** have their parents' owner and open breaches. None of their land counts as reported later than it was.
 - **Each piece of a division** has exactly the acres of each portion that the deed gives it. On protected land it has the house sites that the deed states. The other sites go in fair shares to the tracts that state none.
 - **A piece gets a new breach** if, and only if, it has some protected land but less than the minimum size. That's the largest minimum among the agreements that protect any of it, and the breach records it.
 - **A move** passes exactly the acres that it names from one portion to the second parcel. They take the house sites that it states, or a fair share if it states none or they've lapsed. No other portion or owner changes.
-- **After a move,** both parcels keep their breaches. The first is flagged just as a piece of a division is, and so is the second if the strip is protected. An unprotected strip never flags the second.
+- **After a move,** both parcels keep their breaches, unless the first has only `open` land left. The second takes on the first's if, and only if, the strip was the last of the first's protected land, or the last that was ever enrolled. The first is flagged just as a piece of a division is, and so is the second if the strip is protected. An unprotected strip never flags the second.
 - **An exit notice** stops exactly the acres that it names from renewing, under the same agreement and terms. They take the house sites that it states, or else a fair share. No acre or site is made or lost, and the owner and breaches don't change.
 - **The end date** that a notice gives comes of stopping just the renewals that are at least that agreement's notice period away. It's never inside the first term.
 - **Land that's moved or put under notice** keeps its report date. If it joins a portion that's already there, the two go by the older date.

@@ -149,6 +149,26 @@ pub fn Land.protected_acres(self, day: Date) -> Acres {
   total
 }
 
+pub fn Land.is_all_open(self) -> Bool {
+  claim result == not @has_enrolled()
+
+  @portions.all((cover, _) => cover is :open)
+}
+
+// Returns true if a strip under this cover, which has just been taken out, was the last of the
+// protected land, or the last that was ever enrolled.
+pub fn Land.has_lost_last(self, strip: Cover, day: Date) -> Bool {
+  claim result
+    == ((strip.is_in_force(day) and not @has_protected(day))
+      or (strip is not :open and not @has_enrolled()))
+
+  if strip.protects_on(day) {
+    not @portions.any((cover, _) => cover.protects_on(day))
+  } else {
+    strip is not :open and @is_all_open()
+  }
+}
+
 pub fn Land.sites_left(self, day: Date) -> Int {
   claim result == @protected_sites(day)
 

@@ -219,6 +219,16 @@ pub fn Parcel.give_up(edit self, strip: Tract, stated_sites: Size?, day: Date) -
   (cover, @land.split_off(cover, strip.acres, sites))
 }
 
+// Brings the breaches up to date, now that this is only a piece of the parcel that had them. None
+// of them can concern land that was never enrolled.
+pub fn Parcel.judge_as_piece(edit self, name: Str, entry: Int, day: Date) {
+  claim identical(@land, old @land)
+  claim rules.is_rest_of(old self, self, name, entry, day)
+
+  if @land.is_all_open() { @breaches = Set() }
+  @flag_if_undersized(name, entry, day)
+}
+
 // Adds a breach if a division or a move has left this parcel with some protected acres, but fewer
 // than the minimum size.
 pub fn Parcel.flag_if_undersized(edit self, name: Str, entry: Int, day: Date) {

@@ -478,12 +478,14 @@ fn Register.move(edit self, from: Str, to: Str, strip: Tract, sites: Size?, entr
   claim if succeeds { flags_small_parcels(old @parcels, @parcels, entry, day) }
   claim strands_no_breach(old @parcels, @parcels, day)
 
-  // A move is no way to shed a breach or a report: the first parcel keeps some land and all of its
-  // breaches, and no land that it gives up counts as reported later than it was.
+  // A move is no way to shed a breach or a report: the first parcel keeps some land, its breaches
+  // stay with it or else go with the last of its enrolled land, and no land that it gives up counts
+  // as reported later than it was.
   claim if succeeds {
     spec giver = (old @parcels)[from]
+    spec heir = if @parcels[from].land.has_enrolled() { from } else { to }
     @parcels[from].land.portions.size > 0
-      and @parcels[from].breaches.has_all(giver.breaches)
+      and @parcels[heir].breaches.has_all(giver.breaches)
       and every cover, portion in giver.land.portions {
         @parcels[from].land.acres_under(cover) == portion.acres.units
           or @parcels[to].land.has_no_report_after(cover, portion.reported)
@@ -494,8 +496,11 @@ fn Register.move(edit self, from: Str, to: Str, strip: Tract, sites: Size?, entr
   if from == to { fail Refusal.named_twice(from) }
   edit giver = @parcel(from)
   (cover, moved) = giver.give_up(strip, sites, day)
-  giver.flag_if_undersized(from, entry, day)
+  passed_on = if giver.land.has_lost_last(cover, day) { giver.breaches } else { Set<Breach>() }
+  giver.judge_as_piece(from, entry, day)
+
   edit taker = @parcels[to]
   taker.land.add(cover, moved)
+  taker.breaches.add_all(passed_on)
   if cover.protects_on(day) { taker.flag_if_undersized(to, entry, day) }
 }

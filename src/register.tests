@@ -303,12 +303,46 @@ test "a move can't hide an overdue report" {
   expect register.report_due("south", "2015-07-01") == date("2011-01-01")
 }
 
-test "a move leaves each open breach with the parcel that has it" {
+test "a move that leaves some protected land leaves each open breach where it is" {
   var register = two_farms()
   for name in ["north", "south"] { register.on("2014-01-01", :report(name, :idle)) }
   register.on("2015-01-01", to_south(100))
   expect register.flags("north") == ["farming on north"]
   expect register.flags("south") == ["farming on south"]
+}
+
+test "a breach goes with the last protected land, and stays on land whose protection ended" {
+  (day, passed_on) = each(("2029-12-31", 0), ("2030-01-01", 1))
+  var register = two_farms()
+  register.on("2020-06-01", :notice("north", :tract(Tract { acres: 40 }, none)))
+  register.on("2021-01-01", :report("north", :idle))
+  register.on(day, to_south(120, "A1"))
+  expect register.flags("north") == ["farming on north"]
+  expect register.flags("south") == register.flags("north")[..passed_on]
+}
+
+test "the second parcel keeps its own breaches, and one that both have counts once" {
+  var register = two_farms()
+  register.on("2013-01-01", :add("wood", 100, "Ada"))
+  register.on("2013-01-01", :merge(["north", "wood"], "all"))
+  register.on("2014-01-01", :report("all", :idle))
+  register.on("2015-01-01", :divide("all", [
+    gets("a", 150, "A1"),
+    gets("a", 100, "open"),
+    gets("b", 10, "A1"),
+  ]))
+  register.on("2016-01-01", :move("a", "b", Tract { acres: 150, portion: "A1" }, none))
+  expect register.flags("a") == [] and register.flags("b") == ["farming on all", "division on b"]
+}
+
+test "an open strip passes no breach on, even from a parcel with no protected land" {
+  var register = two_farms()
+  register.on("2013-01-01", :add("wood", 100, "Ada"))
+  register.on("2013-01-01", :merge(["north", "wood"], "north"))
+  register.on("2014-01-01", :report("north", :idle))
+  register.on("2020-06-01", :notice("north", :whole))
+  register.on("2030-01-01", to_south(100, "open"))
+  expect register.flags("north") == ["farming on north"] and register.flags("south") == []
 }
 
 test "a move is flagged if it leaves the first parcel below the minimum size" {

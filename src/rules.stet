@@ -334,8 +334,8 @@ pub spec fn can_move(
 }
 
 // A move takes a strip of one portion from one parcel to another, and touches no third. What's left
-// of the first is a piece of a division. The second keeps its owner, and is held to the minimum
-// size just if the strip is protected.
+// of the first is a piece of a division. The second keeps its owner and its breaches. It may take
+// on the first's, and is held to the minimum size just if the strip is protected.
 pub spec fn is_moved(
   was: Map<Text, Parcel>,
   now: Map<Text, Parcel>,
@@ -354,7 +354,7 @@ pub spec fn is_moved(
     and (every other: Text {
       other == from or other == to or identical(now.get(other), was.get(other))
     })
-    and is_piece_of(was[from], now[from], from, entry, day)
+    and is_rest_of(was[from], now[from], from, entry, day)
     and now[to].owner == was[to].owner
     and any cover: Cover {
       was[from].land.is_named(cover, strip.portion)
@@ -363,9 +363,26 @@ pub spec fn is_moved(
         and every breach: Breach {
           now[to].breaches.has(breach)
             == (was[to].breaches.has(breach)
+              or (loses_last(was[from].land, now[from].land, day)
+                and was[from].breaches.has(breach))
               or (cover.is_in_force(day) and is_size_flag(breach, now[to].land, to, entry, day)))
         }
     }
+}
+
+// What a move leaves of its first parcel keeps its breaches, unless it has only open land.
+pub spec fn is_rest_of(parent: Parcel, piece: Parcel, name: Str, entry: Int, day: Date) -> Bool {
+  piece.owner == parent.owner and piece.land.has_reports_of(parent.land) and every breach: Breach {
+    piece.breaches.has(breach)
+      == ((piece.land.has_enrolled() and parent.breaches.has(breach))
+        or is_size_flag(breach, piece.land, name, entry, day))
+  }
+}
+
+// The last of the protected land has gone, or the last that was ever enrolled.
+pub spec fn loses_last(was: Land, now: Land, day: Date) -> Bool {
+  (was.has_protected(day) and not now.has_protected(day))
+    or (was.has_enrolled() and not now.has_enrolled())
 }
 
 // This land is below the minimum size that its own agreements hold it to, and the breach says so.
