@@ -765,6 +765,54 @@ test "only the last protected strip, and the last enrolled one, pass a breach on
   })
 }
 
+const two_houses = """
+  2024-01-01 add 101: 30 acres owned by Ada
+  2024-01-01 enroll 101 as A1
+  2024-01-01 add 205: 30 acres owned by Ada
+  2024-01-01 enroll 205 as A2
+  2024-02-01 permit 101
+  2024-02-01 report 101 idle
+  2024-03-01 permit 205
+  2024-04-01 merge 101 205 into 206
+  2024-05-01 resolve 206 house of 2024-02-01
+
+  """
+
+test "a resolve with a date settles one house, and leaves another's breach open" with scenarios {
+  expected = """
+    Standing on 2024-06-01
+
+    Parcel 206 (Ada): 60 acres, 60 protected, 0 house sites left
+      A1  30 acres  0 sites  renews yearly; notice now would end it on 2034-01-01
+      A2  30 acres  0 sites  renews yearly; notice now would end it on 2034-01-01
+      Next farming report due by 2025-01-01
+      BREACH (farming): a report on 2024-02-01 said that 101 wasn't being farmed
+      BREACH (house): a house was permitted on 205 on 2024-03-01 with no site left on A2
+
+    1 parcel: 60 acres, 60 protected, 0 house sites left
+    Needing attention: 1
+
+    """
+  with_tool(() => {
+    expect run_command("--on 2024-06-01", input: terms_text + two_houses)
+      == CommandResult { stdout: expected }
+  })
+}
+
+test "a resolve whose date is bad, or fits no open breach, is a mistake on its line"
+    with scenarios {
+  (words, reason) = each(
+    ("farming of 2024-03-01", "the parcel has no open farming breach of 2024-03-01"),
+    ("house of 2024-02-01", "the parcel has no open house breach of 2024-02-01"),
+    ("house of 2024-02-30", "2024-02-30 isn't a date such as 2027-01-31"),
+  )
+  input = terms_text + two_houses + "2024-05-01 resolve 206 {words}"
+  with_tool(() => {
+    expect run_command("--on 2024-06-01", input: input)
+      == CommandResult { exit_code: 1, stderr: "covenant: line 15: {reason}\n" }
+  })
+}
+
 test "the day is today unless it's given" with scenarios {
   with_tool(() => {
     expect run_command("valley").stdout.starts_with("Standing on {time.date(Clock.now())}\n")
