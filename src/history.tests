@@ -143,6 +143,26 @@ test "a strip can't be zero acres" {
   expect mistake_in("2021-02-28 move a to b: 0 acres").starts_with("line 1: 0 isn't an acreage")
 }
 
+// Parcels a and b both have one breach of each kind from 2020-02-01, and two from 2020-03-01.
+fn breaches_after(entry: Str) -> List<List<breach.Breach>> {
+  var text = "{terms_text}2020-01-01 add a: 30 acres owned by Ada\n2020-01-01 enroll a as A1\n"
+  text.add("2020-01-01 add c: 1 acre owned by Bo\n")
+  for day in ["2020-02-01", "2020-03-01", "2020-03-01"] {
+    text.add("{day} permit a\n{day} report a idle\n{day} move a to c: 1 acre\n")
+  }
+
+  text.add("2020-04-01 divide a: a gets 20 acres, b gets 7 acres\n2020-05-01 {entry}")
+  standing.of_history(parse(text), date("2020-05-01")).parcels.map(parcel => parcel.breaches)
+}
+
+test "a resolve with a date closes just one parcel's breaches of that kind and date" {
+  kind = each(Kind.all)
+  day = date(each("2020-02-01", "2020-03-01"))
+  var expected = breaches_after("report a farmed")
+  expected[0].retain(open => (open.kind, open.date) != (kind, day))
+  expect breaches_after("resolve a {kind.name} of {day}") == expected
+}
+
 fn deed_with(count: Str) -> Event { event_of("divide a: b gets 1 acre with {count} sites") }
 
 test "a count of house sites can be any whole number, however large, but nothing else" {

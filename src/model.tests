@@ -389,11 +389,17 @@ fn Model.report(edit self, parcel: Str) {
   if use == "idle" and @protected_fields(parcel) > 0 { @flag(parcel, "farming") }
 }
 
+fn kind_and_date(breach: Str) -> Text {
+  [kind, _, day, ..] = breach.words().list() else panic("flag wrote it")
+  "{kind} of {day}"
+}
+
 fn Model.resolve(edit self, parcel: Str) {
-  breach = @breaches[parcel].keys().first() else return
-  kind = breach.cut(' ').0
-  @breaches[parcel].retain(open => not open.starts_with(kind))
-  @write("resolve {parcel} {kind}")
+  breaches = @breaches[parcel].keys()
+  breach = @rng.choice(breaches) else return
+  named = if @rng.below(3) == 0 { Text(breach.cut(' ').0) } else { kind_and_date(breach) }
+  @breaches[parcel].retain(open => not kind_and_date(open).starts_with(named))
+  @write("resolve {parcel} {named}")
 }
 
 // Each of these lists entries that should be refused, with their reasons.
@@ -423,6 +429,14 @@ fn Model.bad_names(self, parcel: Str) -> List<(Text, Text)> {
   for kind in ["division", "house", "farming"] {
     if @breaches[parcel].any(open => open.starts_with(kind)) { continue }
     bad.push(("resolve {parcel} {kind}", "the parcel has no open {kind} breach"))
+  }
+
+  own = @breaches[parcel].map(kind_and_date)
+  known = @breaches.values().flat_map(breaches => breaches.map(kind_and_date))
+  if known.last_where(named => not own.has(named)) is some(named) {
+    bad.push(
+      ("resolve {parcel} {named}", "the parcel has no open {named.replace(" of", " breach of")}")
+    )
   }
 
   bad
