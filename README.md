@@ -69,6 +69,7 @@ Every other line is a date such as `2024-03-01`, and then one of these entries. 
 | `permit 101` | Uses up a house site, or is a breach if none is left. |
 | `report 101 farmed` | Files a farming report. `report 101 idle` is a breach. |
 | `resolve 101 division` | Closes its open breaches of one kind: `division`, `house` or `farming`. |
+| `resolve 101 house of 2024-02-01` | Closes just those of that kind and date. It's a mistake if there are none. Breaches of one kind from one day can only be closed together. |
 | `amend minimum size: 60 acres` | Changes any one of the five terms, for the enrollments that come after it. |
 
 **Terms.** An agreement keeps the five terms in force at its enrollment, through every renewal, and land that's enrolled again gets those of its new enrollment. Each portion's house sites, end date and report date go by its own agreement's terms. A piece of a division is held to the largest minimum size among the agreements that protect any of it that day.
@@ -89,7 +90,7 @@ The first parcel gets a `division` breach if it's left with some protected land 
 
 In your own project, run `stet add DIR county/covenant`, where DIR is this folder, and then write `import county/covenant`. [covenant.stet](covenant.stet) lists what that gives you, and [examples/library.stet](examples/library.stet) is a whole program.
 
-`Register.record` takes one entry, or fails with a `Refusal`. `standing_of_register` returns each parcel's standing as data. In it, a division's breach has the `minimum` that was applied. `terms_of_register` returns the list of terms as data. `parse_history`, `standing_of_history`, `standing_text`, `terms_of_history` and `terms_text` are what the command calls.
+`Register.record` takes one entry, or fails with a `Refusal`. A `resolve` is `:resolve(parcel, kind, date)`, with `none` to close that kind of any date. `standing_of_register` returns each parcel's standing as data. In it, a division's breach has the `minimum` that was applied. `terms_of_register` returns the list of terms as data. `parse_history`, `standing_of_history`, `standing_text`, `terms_of_history` and `terms_text` are what the command calls.
 
 ## What's proved
 
@@ -114,13 +115,14 @@ These hold for every call of `Register.record`, which is the only way to change 
 - **Land that's moved or put under notice** keeps its report date. If it joins a portion that's already there, the two go by the older date.
 - **A house** on a protected portion uses one of that portion's sites, or is flagged if it has none. Nothing else changes.
 - **A farming report** covers the whole parcel and changes no acres or sites. It's flagged if, and only if, protected land is idle.
+- **A `resolve`** closes just that parcel's breaches of the kind that it names, and of the date, if it gives one. Nothing else changes.
 
 These entries are always accepted, if they're in date order:
 
 - An amendment, or a sale, report or permit that names land in the register.
 - A new parcel that has a free name and fits the limit on acreage.
 - A merger of one owner's parcels that takes no other parcel's name.
-- The resolving of an open breach.
+- A `resolve` that names one of the parcel's open breaches. Any other is refused.
 - A move between two different parcels, if the first has the acres and house sites that it names, keeps some land, and is left with no site that has no land. A count of lapsed sites is ignored. Every other move is refused.
 
 Accepting a valid enrollment, notice or division is only tested. But it's proved that no refusal gives lapsed house sites as its reason.

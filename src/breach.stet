@@ -14,3 +14,8 @@ pub data Breach {
   kind: Kind,
   minimum: Area? = none,  // The minimum size that a division's piece was held to.
 } where (kind is :division) == (minimum is not none)
+
+// With no date, any breach of that kind counts.
+pub fn Breach.is_of(self, kind: Kind, dated: Date?) -> Bool {
+  @kind == kind and (dated is none or dated == @date)
+}

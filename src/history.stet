@@ -43,7 +43,7 @@ table Verb | form: Str {
   merge    | "merge PARCEL PARCEL ... into PARCEL"
   permit   | "permit PARCEL [on PORTION]"
   report   | "report PARCEL farmed|idle"
-  resolve  | "resolve PARCEL division|house|farming"
+  resolve  | "resolve PARCEL division|house|farming [of DATE]"
   amend    | "amend TERM: N years|days|acres|months"
   move     | "move PARCEL to PARCEL: N acres [of PORTION] [with N sites]"
 }
@@ -137,8 +137,7 @@ fn area_of(amount: Str) -> Area? { Area.of(try Acres.read(amount)) }
 
 fn parse_entry(line: Str) -> Entry fails Unreadable {
   words = line.words().list()
-  date = Date.parse(words[0])
-    else fail Unreadable { message: "{words[0]} isn't a date such as 2027-01-31" }
+  date = parse_date(words[0])
   verb = Verb.from_name(words.get(1) else "")
     else fail Unreadable { message: "expected one of {Verb.all.map(verb => verb.name).join(", ")}" }
   event = parse_event(verb, words[2..].join(" "))
@@ -197,9 +196,10 @@ fn parse_event(verb: Verb, text: Str) -> Event? fails Unreadable {
       [name, use] = words else return none
       :report(name, try LandUse.from_name(use))
     }
-    :resolve => {
-      [name, kind] = words else return none
-      :resolve(name, try Kind.from_name(kind))
+    :resolve => match words {
+      [name, kind] => :resolve(name, try Kind.from_name(kind), none)
+      [name, kind, "of", dated] => :resolve(name, try Kind.from_name(kind), parse_date(dated))
+      else => none
     }
     :amend => {
       if details is none { return none }
@@ -243,6 +243,10 @@ fn parse_tract(words: [Str]) -> Tract? fails Unreadable {
     [amount, "acre" | "acres", "of", portion] => Tract { acres: parse_area(amount), portion }
     else => none
   }
+}
+
+fn parse_date(word: Str) -> Date fails Unreadable {
+  Date.parse(word) else fail Unreadable { message: "{word} isn't a date such as 2027-01-31" }
 }
 
 fn parse_area(amount: Str) -> Area fails Unreadable {

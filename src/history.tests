@@ -53,7 +53,8 @@ test "each kind of entry is read" {
   expect event_of("permit a") == :permit("a", none)
     and event_of("permit a on A1") == :permit("a", "A1")
   expect event_of("report a idle") == :report("a", :idle)
-  expect event_of("resolve a house") == :resolve("a", :house)
+  expect event_of("resolve a house") == :resolve("a", :house, none)
+  expect event_of("resolve a house of 2019-02-01") == :resolve("a", :house, date("2019-02-01"))
   expect event_of("move a to b: 3 acres") == :move("a", "b", Tract { acres: 3 }, none)
   expect event_of("move a to b: 2.5 acres of A1/2034 with 1 site")
     == :move("a", "b", Tract { acres: 2.5, portion: "A1/2034" }, 1)
@@ -141,6 +142,12 @@ test "a move names two parcels and one strip" {
 
 test "a strip can't be zero acres" {
   expect mistake_in("2021-02-28 move a to b: 0 acres").starts_with("line 1: 0 isn't an acreage")
+}
+
+test "a resolve whose date can't be read is never taken to mean every date" {
+  words = each("of", "2020-02-01", "on 2020-02-01", "of 2020-02-01 2020-03-01")
+  expect mistake_in("2021-02-28 resolve a house {words}")
+    == "line 1: expected resolve PARCEL division|house|farming [of DATE]"
 }
 
 // Parcels a and b both have one breach of each kind from 2020-02-01, and two from 2020-03-01.

@@ -787,7 +787,7 @@ test "a resolve with a date settles one house, and leaves another's breach open"
       A2  30 acres  0 sites  renews yearly; notice now would end it on 2034-01-01
       Next farming report due by 2025-01-01
       BREACH (farming): a report on 2024-02-01 said that 101 wasn't being farmed
-      BREACH (house): a house was permitted on 205 on 2024-03-01 with no site left on A2
+      BREACH (house): a house was permitted on 205 on 2024-03-01 with no site left
 
     1 parcel: 60 acres, 60 protected, 0 house sites left
     Needing attention: 1

@@ -266,15 +266,19 @@ pub fn Parcel.report(edit self, use: LandUse, flag: Breach) {
   if use is :idle and @land.protected_acres(flag.date) > 0 { @breaches.add(flag) }
 }
 
-// Closes this parcel's open breaches of one kind.
-pub fn Parcel.resolve(edit self, kind: Kind) fails Refusal {
+// Closes this parcel's open breaches of one kind, or with a date, just those from that day.
+pub fn Parcel.resolve(edit self, kind: Kind, dated: Date?) fails Refusal {
   claim if fails { identical(self, old self) }
   claim if succeeds {
     every breach: Breach {
-      @breaches.has(breach) == ((old @breaches).has(breach) and breach.kind != kind)
+      @breaches.has(breach)
+        == ((old @breaches).has(breach) and not rules.is_named_breach(breach, kind, dated))
     }
   }
 
-  if not @breaches.any(breach => breach.kind == kind) { fail Refusal.nothing_to_resolve(kind) }
-  @breaches.retain(breach => breach.kind != kind)
+  if not @breaches.any(breach => breach.is_of(kind, dated)) {
+    fail Refusal.nothing_to_resolve(kind, dated)
+  }
+
+  @breaches.retain(breach => not breach.is_of(kind, dated))
 }

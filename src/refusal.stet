@@ -22,7 +22,7 @@ pub type Refusal =
   | too_few_parcels
   | named_twice(Text)
   | different_owners(Text, Text)
-  | nothing_to_resolve(Kind)
+  | nothing_to_resolve(Kind, dated: Date?)
   | whole_parcel
 
 Refusal is Shown {
@@ -50,7 +50,8 @@ Refusal is Shown {
       :named_twice(name) => "parcel {name} is named twice"
       :different_owners(one, other) =>
         "the owners differ ({one} and {other}), so enter a sale first"
-      :nothing_to_resolve(kind) => "the parcel has no open {kind.name} breach"
+      :nothing_to_resolve(kind, none) => "the parcel has no open {kind.name} breach"
+      :nothing_to_resolve(kind, some(day)) => "the parcel has no open {kind.name} breach of {day}"
       :whole_parcel => "a move can't take the whole parcel, so enter a sale or a merger"
     }
   }

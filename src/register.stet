@@ -19,7 +19,7 @@ pub type Event =
   | merge(parcels: List<Text>, into: Text)
   | permit(parcel: Text, portion: Text?)
   | report(parcel: Text, LandUse)
-  | resolve(parcel: Text, Kind)
+  | resolve(parcel: Text, Kind, dated: Date?)
   | amend(Amendment)
   | move(from: Text, to: Text, strip: Tract, sites: Size?)
 
@@ -133,8 +133,8 @@ spec fn is_recorded(
       flag = Breach { entry: number, date: day, parcel: name, kind: :farming }
       rules.edits_only(was, now, name) and rules.is_reported(was[name], now[name], use, flag)
     }
-    :resolve(name, kind) =>
-      rules.edits_only(was, now, name) and rules.is_resolved(was[name], now[name], kind)
+    :resolve(name, kind, dated) =>
+      rules.edits_only(was, now, name) and rules.is_resolved(was[name], now[name], kind, dated)
     :amend(_) => identical(now, was)
     :move(from, to, strip, sites) => rules.is_moved(was, now, from, to, strip, sites, number, day)
   }
@@ -177,10 +177,10 @@ pub fn Register.record(edit self, entry: Entry) fails Refusal {
     }
   }
 
-  // Only the board can make a breach go away.
-  claim if entry.event is not :resolve(_, _) {
-    every breach: Breach {
-      if is_open(was, breach) { is_open(@parcels, breach) }
+  // A breach goes away only if the board resolves its kind, and gives no date but its own.
+  claim every breach: Breach {
+    if is_open(was, breach) and not is_open(@parcels, breach) {
+      entry.event is :resolve(_, kind, dated) and rules.is_named_breach(breach, kind, dated)
     }
   }
 
@@ -219,8 +219,10 @@ pub fn Register.record(edit self, entry: Entry) fails Refusal {
     succeeds
   }
 
-  claim if entry.event is :resolve(name, kind) and is_in_order and was.get(name) is some(parcel) {
-    succeeds == any breach in parcel.breaches { breach.kind == kind }
+  claim if entry.event is :resolve(name, kind, dated)
+      and is_in_order
+      and was.get(name) is some(parcel) {
+    succeeds == any breach in parcel.breaches { rules.is_named_breach(breach, kind, dated) }
   }
 
   // Nor is an amendment, even one that restates a value.
@@ -265,7 +267,7 @@ pub fn Register.record(edit self, entry: Entry) fails Refusal {
     }
     :report(name, use) =>
       @parcel(name).report(use, Breach { entry: number, date: day, parcel: name, kind: :farming })
-    :resolve(name, kind) => @parcel(name).resolve(kind)
+    :resolve(name, kind, dated) => @parcel(name).resolve(kind, dated)
     :amend(amendment) => @terms.amend(amendment)
     :move(from, to, strip, sites) => @move(from, to, strip, sites, number, day)
   }

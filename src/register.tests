@@ -202,9 +202,11 @@ test "resolving closes one kind of breach on one parcel" {
   var register = two_farms()
   for _ in 0..3 { register.on("2015-01-01", :permit("south", none)) }
   register.on("2016-01-01", :divide("south", [gets("a", 80), gets("b", 10)]))
-  register.on("2017-01-01", :resolve("b", :house))
+  register.on("2017-01-01", :resolve("b", :house, none))
   expect register.flags("a") == ["house on south"] and register.flags("b") == ["division on b"]
-  expect register.on("2017-01-01", :resolve("b", :house)) fails :nothing_to_resolve(:house)
+  expect register.on("2017-01-01", :resolve("b", :house, none)) fails :nothing_to_resolve(
+    :house, none,
+  )
 }
 
 test "a report is due a year after the enrollment or the last report" {

@@ -128,10 +128,16 @@ pub spec fn is_reported(was: Parcel, now: Parcel, use: LandUse, flag: Breach) ->
     }
 }
 
-// Resolving closes the breaches of one kind, and changes nothing else.
-pub spec fn is_resolved(was: Parcel, now: Parcel, kind: Kind) -> Bool {
+// A `resolve` names the breaches of one kind, and if it gives a date, just those of that day.
+pub spec fn is_named_breach(breach: Breach, kind: Kind, dated: Date?) -> Bool {
+  breach.kind == kind and if dated is some(day) { breach.date == day }
+}
+
+// Resolving closes the breaches that it names, and changes nothing else.
+pub spec fn is_resolved(was: Parcel, now: Parcel, kind: Kind, dated: Date?) -> Bool {
   now.owner == was.owner and identical(now.land, was.land) and every breach: Breach {
-    now.breaches.has(breach) == (was.breaches.has(breach) and breach.kind != kind)
+    now.breaches.has(breach)
+      == (was.breaches.has(breach) and not is_named_breach(breach, kind, dated))
   }
 }
 
