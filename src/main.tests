@@ -813,6 +813,40 @@ test "a resolve whose date is bad, or fits no open breach, is a mistake on its l
   })
 }
 
+test "a piece with only open land inherits no breach, and so can't bring one back" with scenarios {
+  input = terms_text + """
+    2010-01-01 add 101: 201 acres owned by Ada
+    2010-01-01 enroll 101 as A1: 200 acres
+    2010-02-01 notice 101: 80 acres of A1
+    2024-02-01 report 101 idle
+    2024-03-01 divide 101: 101 gets 120 acres of A1, 102 gets 0.5 acres of open, 103 gets 0.5 acres of open, 104 gets 80 acres of A1/2020
+    2024-04-01 resolve 101 farming
+    2024-05-01 merge 101 102 into 101
+    """
+  expected = """
+    Standing on 2024-06-01
+
+    Parcel 101 (Ada): 120.5 acres, 120 protected, 3 house sites left
+      A1    120 acres  3 sites  renews yearly; notice now would end it on 2034-01-01
+      open  0.5 acres  0 sites  not enrolled
+      Next farming report due by 2025-02-01
+
+    Parcel 103 (Ada): 0.5 acres, 0 protected, 0 house sites left
+      open  0.5 acres  0 sites  not enrolled
+
+    Parcel 104 (Ada): 80 acres, 0 protected, 0 house sites left
+      A1/2020  80 acres  0 sites  protection ended on 2020-01-01
+      BREACH (farming): a report on 2024-02-01 said that 101 wasn't being farmed
+
+    3 parcels: 201 acres, 120 protected, 3 house sites left
+    Needing attention: 1
+
+    """
+  with_tool(() => {
+    expect run_command("--on 2024-06-01", input: input) == CommandResult { stdout: expected }
+  })
+}
+
 test "the day is today unless it's given" with scenarios {
   with_tool(() => {
     expect run_command("valley").stdout.starts_with("Standing on {time.date(Clock.now())}\n")
