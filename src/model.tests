@@ -321,7 +321,7 @@ fn Model.divide(edit self, parcel: Str) {
 
   for piece, _ in pieces {
     @owners[piece] = owner
-    @breaches[piece] = inherited
+    @breaches[piece] = if @enrolled_fields(piece) > 0 { inherited } else { Set() }
     @check_size(piece)
   }
 }

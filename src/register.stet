@@ -33,6 +33,7 @@ pub type Register {
   agreements: Set<Text> = Set(),
   acres_added: Acres = 0,
 }
+  claim rules.spares_open_land(@parcels)
 
 pub fn Register.new(terms: Terms) -> Register { Register { terms } }
 
@@ -340,6 +341,7 @@ fn Register.divide(edit self, name: Str, shares: [Share], entry: Int, day: Date)
 
 fn Register.replace(edit self, name: Str, pieces: Map<Text, Parcel>) fails Refusal {
   proved require @parcels.has(name)
+  proved require rules.spares_open_land(pieces)
   spec was = old @parcels
 
   claim if fails { identical(self, old self) }

@@ -17,6 +17,11 @@ pub spec fn edits_only(was: Map<Text, Parcel>, now: Map<Text, Parcel>, name: Str
   was.has(name) and now.has(name) and spares_others(was, now, name)
 }
 
+// No breach shows on a parcel that has only open land.
+pub spec fn spares_open_land(parcels: Map<Text, Parcel>) -> Bool {
+  every _, parcel in parcels { parcel.breaches.is_empty() or parcel.land.has_enrolled() }
+}
+
 // A parcel comes into the register as open land, with no house sites and no breaches.
 pub spec fn is_added(parcel: Parcel, acres: Area, owner: Str) -> Bool {
   parcel.owner == owner and parcel.breaches.is_empty() and every cover: Cover {
