@@ -21,6 +21,8 @@
 15. Every acre that moves keeps its agreement, its terms and its end date.
 16. A move changes no parcel but the two that it names.
 17. A move of protected land flags each of its two parcels that it leaves with some protected land, but less than the minimum size.
+18. Until it's resolved, a breach shows on some parcel that has land that was ever enrolled, and never on a parcel that has only `open` land.
+19. A `resolve` with a date closes no breach of another date or kind, and changes no other parcel.
 
 ## Other rules
 - The five undated terms hold from the start of a history, wherever they're written, so editing them changes past answers. An `amend` entry changes one term for the enrollments that come after it.
@@ -33,7 +35,7 @@
 - A division has to place every house site of protected land, and can give none to land that was never enrolled. A count that it states for land whose protection has ended, on that day or before, is ignored, however large. A move's count is treated the same way.
 - The minimum size counts all of a piece's protected acres together, and a breach keeps the minimum that was applied. Only a division or a move is flagged for it, never an enrollment or a notice.
 - A division that's too small, or a house with no site, is recorded and flagged, not refused, since it has already happened.
-- A breach stays open until it's resolved, even after a merger, a later report or the end of protection. Each piece of a division inherits it, and is resolved on its own.
+- A breach stays open until it's resolved, even after a merger, a later report or the end of protection. Each parcel that has it is resolved on its own, so a merger or a move can bring it back from one that wasn't.
 - A farming report covers the whole parcel, and a portion's first is due its own agreement's report period after enrollment. Land that's merged into one portion goes by its oldest report. An overdue report clears when one is filed, or when that land's protection ends.
 - A portion needs a report only if it falls due before the portion's end date. A parcel's date is the earliest among its protected portions that need one. If none does, no report line is printed, and the library's standing says `not_needed`.
 - Names and owners are compared exactly as spelled. Only a history forbids a colon in an owner's name, and `Register.record` takes any. In a history, a parcel's name is one word with no comma or colon. A parcel's name is free again once the parcel is divided or merged. An agreement's name is used only once, has no slash, and isn't `open`.

@@ -80,6 +80,8 @@ Every other line is a date such as `2024-03-01`, and then one of these entries. 
 
 **House sites** belong to a portion. In a division, a move or a partial notice they follow the acreage, unless you add `with 2 sites` after the acres. They lapse when the portion's protection ends, and from that day a division's or a move's count of them is ignored.
 
+**Breaches** stay open until they're resolved. Each piece of a division inherits them, even if its protection has ended, unless it has only `open` land.
+
 **Moves.** A strip comes from one portion, as in `move 101 to 205: 2.5 acres of A1/2034 with 1 site`. It can be all of that portion, but not the whole parcel. It keeps its agreement, end date and report date, and if the second parcel already has that portion, the two go by the older report.
 
 When the strip is the last of the first parcel's protected land, or the last of its land that was ever enrolled, the second parcel takes on its open breaches, each shown once. The first keeps them too, unless it has only `open` land left. Other moves pass none on.
@@ -100,12 +102,13 @@ The proofs start once a history has been read and sorted, and stop before the an
 
 These hold for every call of `Register.record`, which is the only way to change a register. Its claims and src/rules.stet have the exact rules. A *fair share* of house sites is the exact share by acreage, rounded either up or down.
 
-- **Any entry** leaves alone the parcels that it doesn't name, and changes nothing if it's refused. Land that has an end date keeps it until that day, and only `resolve` makes a breach go away.
+- **Any entry** leaves alone the parcels that it doesn't name, and changes nothing if it's refused. Land that has an end date keeps it until that day.
+- **A breach** shows on some parcel with land that was ever enrolled, until a `resolve` names it. It never shows on a parcel with only `open` land.
 - **An enrollment** takes only unprotected land, and keeps the parcel's acreage. The agreement gets the terms then in force, and a house site for each whole multiple of its land per site. Its name is used only once.
 - **An amendment** sets the one term that it names for new agreements, and leaves every parcel exactly as it was. No other entry changes those terms.
 - **A sale** changes one owner's name and nothing else.
 - **A division, a merger or a move** never makes or loses an acre or a house site. Each keeps its agreement, terms and end date, so no site that has lapsed comes back. A breach that showed on some parcel with protected land still does.
-- **The parcels that come of a division or a merger** have their parents' owner and open breaches. None of their land counts as reported later than it was.
+- **The parcels that come of a division or a merger** have their parents' owner and open breaches, but a piece with only `open` land has none. None of their land counts as reported later than it was.
 - **Each piece of a division** has exactly the acres of each portion that the deed gives it. On protected land it has the house sites that the deed states. The other sites go in fair shares to the tracts that state none.
 - **A piece gets a new breach** if, and only if, it has some protected land but less than the minimum size. That's the largest minimum among the agreements that protect any of it, and the breach records it.
 - **A move** passes exactly the acres that it names from one portion to the second parcel. They take the house sites that it states, or a fair share if it states none or they've lapsed. No other portion or owner changes.

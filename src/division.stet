@@ -30,7 +30,7 @@ pub fn successors(parent: Parcel, shares: [Share], entry: Int, day: Date) -> Map
   claim if succeeds {
     every name, piece in result {
       piece.land.has_reports_of(parent.land)
-        and piece.breaches.has_all(parent.breaches)
+        and (if piece.land.has_enrolled() { piece.breaches.has_all(parent.breaches) })
         and if piece.land.minimum_size(day) is some(minimum)
             and piece.land.is_undersized(day, minimum) {
               piece.breaches.has(Breach {
@@ -41,7 +41,7 @@ pub fn successors(parent: Parcel, shares: [Share], entry: Int, day: Date) -> Map
                 minimum,
               })
             } else {
-              piece.breaches == parent.breaches
+              parent.breaches.has_all(piece.breaches)
             }
     }
   }
@@ -76,7 +76,7 @@ pub fn successors(parent: Parcel, shares: [Share], entry: Int, day: Date) -> Map
     }
 
     var piece = Parcel { ..parent, land }
-    piece.flag_if_undersized(name, entry, day)
+    piece.judge_as_piece(name, entry, day)
     pieces[name] = piece
   }
 

@@ -223,7 +223,7 @@ pub fn Parcel.give_up(edit self, strip: Tract, stated_sites: Size?, day: Date) -
 // of them can concern land that was never enrolled.
 pub fn Parcel.judge_as_piece(edit self, name: Str, entry: Int, day: Date) {
   claim identical(@land, old @land)
-  claim rules.is_rest_of(old self, self, name, entry, day)
+  claim rules.is_piece_of(old self, self, name, entry, day)
 
   if @land.is_all_open() { @breaches = Set() }
   @flag_if_undersized(name, entry, day)
@@ -233,7 +233,10 @@ pub fn Parcel.judge_as_piece(edit self, name: Str, entry: Int, day: Date) {
 // than the minimum size.
 pub fn Parcel.flag_if_undersized(edit self, name: Str, entry: Int, day: Date) {
   claim identical(@land, old @land)
-  claim rules.is_piece_of(old self, self, name, entry, day)
+  claim every breach: Breach {
+    @breaches.has(breach)
+      == ((old @breaches).has(breach) or rules.is_size_flag(breach, @land, name, entry, day))
+  }
 
   if @land.is_ample(day) { return }
   if @land.minimum_size(day) is some(minimum) and @land.protected_acres(day) < minimum {

@@ -305,13 +305,13 @@ fn Register.divide(edit self, name: Str, shares: [Share], entry: Int, day: Date)
   claim same_totals(was, @parcels)
   claim if succeeds { rules.is_divided(was, @parcels, name, shares, entry, day) }
 
-  // Each piece keeps its parent's reports and breaches, and is flagged if it's protected and too
-  // small.
+  // Each piece keeps its parent's reports, and its breaches unless it has only open land. It's
+  // flagged if it's protected and too small.
   claim if succeeds {
     was.has(name) and every share in shares {
       @parcels.get(share.parcel) is some(piece)
         and piece.land.has_reports_of(was[name].land)
-        and piece.breaches.has_all(was[name].breaches)
+        and (if piece.land.has_enrolled() { piece.breaches.has_all(was[name].breaches) })
         and if piece.land.minimum_size(day) is some(minimum)
             and piece.land.is_undersized(day, minimum) {
               piece.breaches.has(Breach {
@@ -325,11 +325,7 @@ fn Register.divide(edit self, name: Str, shares: [Share], entry: Int, day: Date)
     }
   }
 
-  claim if succeeds {
-    shares.size > 0
-      and @parcels.get(shares[0].parcel) is some(heir)
-      and heir.breaches.has_all(was[name].breaches)
-  }
+  claim strands_no_breach(was, @parcels, day)
 
   claim if fails :too_many_sites(label, _) | :sites_left_over(label, _) {
     was.get(name) is some(parent) and parent.land.has_unlapsed(label, day)

@@ -259,17 +259,21 @@ spec fn gives(share: Share, parent: Land, cover: Cover, name: Str) -> Bool {
   share.parcel == name and parent.is_named(cover, share.tract.portion)
 }
 
-// A piece has its parent's owner, reports and breaches, and is flagged just if it's below the
-// minimum size that its own agreements hold it to. The flag names that minimum.
+// A piece has its parent's owner and reports, and its breaches too unless it has only open land.
+// It's flagged just if it's too small.
 pub spec fn is_piece_of(parent: Parcel, piece: Parcel, name: Str, entry: Int, day: Date) -> Bool {
-  piece.owner == parent.owner
-    and piece.land.has_reports_of(parent.land)
-    and if piece.land.minimum_size(day) is some(minimum) {
-      flag = Breach { entry, date: day, parcel: name, kind: :division, minimum }
-      is_flagged_if(piece.land.is_undersized(day, minimum), parent, piece, flag)
-    } else {
-      identical(piece.breaches, parent.breaches)
-    }
+  piece.owner == parent.owner and piece.land.has_reports_of(parent.land) and every breach: Breach {
+    piece.breaches.has(breach)
+      == ((piece.land.has_enrolled() and parent.breaches.has(breach))
+        or is_size_flag(breach, piece.land, name, entry, day))
+  }
+}
+
+// This land is below the minimum size that its own agreements hold it to, and the breach says so.
+pub spec fn is_size_flag(breach: Breach, land: Land, name: Str, entry: Int, day: Date) -> Bool {
+  land.minimum_size(day) is some(minimum)
+    and land.is_undersized(day, minimum)
+    and breach == Breach { entry, date: day, parcel: name, kind: :division, minimum }
 }
 
 // These are two or more different parcels of one owner, and no other parcel is called `into`.
@@ -365,7 +369,7 @@ pub spec fn is_moved(
     and (every other: Text {
       other == from or other == to or identical(now.get(other), was.get(other))
     })
-    and is_rest_of(was[from], now[from], from, entry, day)
+    and is_piece_of(was[from], now[from], from, entry, day)
     and now[to].owner == was[to].owner
     and any cover: Cover {
       was[from].land.is_named(cover, strip.portion)
@@ -381,26 +385,10 @@ pub spec fn is_moved(
     }
 }
 
-// What a move leaves of its first parcel keeps its breaches, unless it has only open land.
-pub spec fn is_rest_of(parent: Parcel, piece: Parcel, name: Str, entry: Int, day: Date) -> Bool {
-  piece.owner == parent.owner and piece.land.has_reports_of(parent.land) and every breach: Breach {
-    piece.breaches.has(breach)
-      == ((piece.land.has_enrolled() and parent.breaches.has(breach))
-        or is_size_flag(breach, piece.land, name, entry, day))
-  }
-}
-
 // The last of the protected land has gone, or the last that was ever enrolled.
 pub spec fn loses_last(was: Land, now: Land, day: Date) -> Bool {
   (was.has_protected(day) and not now.has_protected(day))
     or (was.has_enrolled() and not now.has_enrolled())
-}
-
-// This land is below the minimum size that its own agreements hold it to, and the breach says so.
-pub spec fn is_size_flag(breach: Breach, land: Land, name: Str, entry: Int, day: Date) -> Bool {
-  land.minimum_size(day) is some(minimum)
-    and land.is_undersized(day, minimum)
-    and breach == Breach { entry, date: day, parcel: name, kind: :division, minimum }
 }
 
 // One portion loses these acres, with the house sites that are stated, or else their fair share. A
