@@ -847,6 +847,32 @@ test "a piece with only open land inherits no breach, and so can't bring one bac
   })
 }
 
+test "a house breach names its portion, as it was when the permit was recorded" with scenarios {
+  input = terms_text + """
+    2024-01-01 add 101: 60 acres owned by Ada
+    2024-01-01 enroll 101 as A1
+    2024-02-01 notice 101: 30 acres
+    2024-05-01 permit 101 on A1
+    2024-12-01 notice 101
+    """
+  expected = """
+    Standing on 2024-12-15
+
+    Parcel 101 (Ada): 60 acres, 60 protected, 1 house site left
+      A1/2034  30 acres  1 site   protection ends on 2034-01-01
+      A1/2035  30 acres  0 sites  protection ends on 2035-01-01
+      Next farming report due by 2025-01-01
+      BREACH (house): a house was permitted on 101 on 2024-05-01 with no site left on A1
+
+    1 parcel: 60 acres, 60 protected, 1 house site left
+    Needing attention: 1
+
+    """
+  with_tool(() => {
+    expect run_command("--on 2024-12-15", input: input) == CommandResult { stdout: expected }
+  })
+}
+
 test "the day is today unless it's given" with scenarios {
   with_tool(() => {
     expect run_command("valley").stdout.starts_with("Standing on {time.date(Clock.now())}\n")
