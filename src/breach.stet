@@ -13,7 +13,8 @@ pub data Breach {
   parcel: Text,  // Where it happened, which may since have been divided or merged.
   kind: Kind,
   minimum: Area? = none,  // The minimum size that a division's piece was held to.
-} where (kind is :division) == (minimum is not none)
+  portion: Text? = none,  // A house's portion, as it was named when the permit was recorded.
+} where (kind is :division) == (minimum is not none) and (kind is :house) == (portion is not none)
 
 // With no date, any breach of that kind counts.
 pub fn Breach.is_of(self, kind: Kind, dated: Date?) -> Bool {

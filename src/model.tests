@@ -200,8 +200,8 @@ fn Model.enrolled_fields(self, parcel: Str) -> Int {
   @in_parcel(parcel).count(at => @fields[at].agreement is not none)
 }
 
-fn Model.flag(edit self, parcel: Str, kind: Str, minimum: Int = 0) {
-  @breaches[parcel].add("{kind} {parcel} {@day} {minimum} {@lines.size}")
+fn Model.flag(edit self, parcel: Str, kind: Str, minimum: Int = 0, portion: Str = "-") {
+  @breaches[parcel].add("{kind} {parcel} {@day} {minimum} {portion} {@lines.size}")
 }
 
 fn Model.amend(edit self) {
@@ -378,7 +378,7 @@ fn Model.permit(edit self, parcel: Str) {
   if not plot.is_protected(@day) { return }
   match fields.first_where(at => @fields[at].has_site and @fields[at].label() == plot.label()) {
     some(at) => @fields[at].has_site = false
-    none => @flag(parcel, "house")
+    none => @flag(parcel, "house", portion: plot.label())
   }
 }
 
@@ -619,7 +619,8 @@ fn Model.step(edit self) {
 }
 
 fn as_flag(breach: Breach) -> Text {
-  "{breach.kind} {breach.parcel} {breach.date} {breach.minimum?.units else 0} {breach.entry}"
+  details = "{breach.minimum?.units else 0} {breach.portion else "-"}"
+  "{breach.kind} {breach.parcel} {breach.date} {details} {breach.entry}"
 }
 
 fn Model.expect_parcel(self, found: ParcelStanding) {
@@ -649,10 +650,10 @@ fn Model.summary(self, fields: [Int]) -> Text {
 }
 
 fn Model.breach_line(self, breach: Str) -> Text {
-  [kind, parcel, day, size, _] = breach.words().list() else panic("flag wrote it")
+  [kind, parcel, day, size, portion, _] = breach.words().list() else panic("flag wrote it")
   minimum = size.to_int() else panic("flag wrote it")
   "BREACH ({kind}): " + match kind {
-    "house" => "a house was permitted on {parcel} on {day} with no site left"
+    "house" => "a house was permitted on {parcel} on {day} with no site left on {portion}"
     "farming" => "a report on {day} said that {parcel} wasn't being farmed"
     else => "a division on {day} left {parcel} with less than {acreage(minimum)} protected"
   }
