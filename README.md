@@ -66,7 +66,7 @@ Every other line is a date such as `2024-03-01`, and then one of these entries. 
 | `divide 101: 102 gets 150 acres, 103 gets 50 acres` | Replaces it with pieces, which must add up exactly. |
 | `merge 102 103 into 104` | Replaces parcels of one owner with a single one. |
 | `move 101 to 205: 3 acres` | Moves a strip from one parcel to another. Both keep their names and owners. |
-| `permit 101` | Uses up a house site, or is a breach if none is left. |
+| `permit 101` | Uses up a house site, or is a breach if its portion has none left. The breach names the portion as it was called then. |
 | `report 101 farmed` | Files a farming report. `report 101 idle` is a breach. |
 | `resolve 101 division` | Closes its open breaches of one kind: `division`, `house` or `farming`. |
 | `resolve 101 house of 2024-02-01` | Closes just those of that kind and date. It's a mistake if there are none. Breaches of one kind from one day can only be closed together. |
@@ -92,7 +92,7 @@ The first parcel gets a `division` breach if it's left with some protected land 
 
 In your own project, run `stet add DIR county/covenant`, where DIR is this folder, and then write `import county/covenant`. [covenant.stet](covenant.stet) lists what that gives you, and [examples/library.stet](examples/library.stet) is a whole program.
 
-`Register.record` takes one entry, or fails with a `Refusal`. A `resolve` is `:resolve(parcel, kind, date)`, with `none` to close that kind of any date. `standing_of_register` returns each parcel's standing as data. In it, a division's breach has the `minimum` that was applied. `terms_of_register` returns the list of terms as data. `parse_history`, `standing_of_history`, `standing_text`, `terms_of_history` and `terms_text` are what the command calls.
+`Register.record` takes one entry, or fails with a `Refusal`. A `resolve` is `:resolve(parcel, kind, date)`, with `none` to close that kind of any date. `standing_of_register` returns each parcel's standing as data. In it, a division's breach has the `minimum` that was applied, and a house's has its `portion`. `terms_of_register` returns the list of terms as data. `parse_history`, `standing_of_history`, `standing_text`, `terms_of_history` and `terms_text` are what the command calls.
 
 ## What's proved
 
@@ -116,7 +116,7 @@ These hold for every call of `Register.record`, which is the only way to change 
 - **An exit notice** stops exactly the acres that it names from renewing, under the same agreement and terms. They take the house sites that it states, or else a fair share. No acre or site is made or lost, and the owner and breaches don't change.
 - **The end date** that a notice gives comes of stopping just the renewals that are at least that agreement's notice period away. It's never inside the first term.
 - **Land that's moved or put under notice** keeps its report date. If it joins a portion that's already there, the two go by the older date.
-- **A house** on a protected portion uses one of that portion's sites, or is flagged if it has none. Nothing else changes.
+- **A house** on a protected portion uses one of that portion's sites, or is flagged with that portion's name if it has none. Nothing else changes.
 - **A farming report** covers the whole parcel and changes no acres or sites. It's flagged if, and only if, protected land is idle.
 - **A `resolve`** closes just that parcel's breaches of the kind that it names, and of the date, if it gives one. Nothing else changes.
 

@@ -40,7 +40,7 @@ test "--attention lists just the parcels with something wrong" with scenarios {
 
     Parcel a (Ada): 1 acre, 0 protected, 0 house sites left
       A1/2030  1 acre  0 sites  protection ended on 2030-01-01
-      BREACH (house): a house was permitted on a on 2020-03-01 with no site left
+      BREACH (house): a house was permitted on a on 2020-03-01 with no site left on A1/2030
       BREACH (farming): a report on 2029-06-01 said that a wasn't being farmed
 
     2 parcels: 6 acres, 0 protected, 0 house sites left
@@ -787,7 +787,7 @@ test "a resolve with a date settles one house, and leaves another's breach open"
       A2  30 acres  0 sites  renews yearly; notice now would end it on 2034-01-01
       Next farming report due by 2025-01-01
       BREACH (farming): a report on 2024-02-01 said that 101 wasn't being farmed
-      BREACH (house): a house was permitted on 205 on 2024-03-01 with no site left
+      BREACH (house): a house was permitted on 205 on 2024-03-01 with no site left on A2
 
     1 parcel: 60 acres, 60 protected, 0 house sites left
     Needing attention: 1

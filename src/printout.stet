@@ -74,7 +74,10 @@ fn describe(breach: Breach) -> Text {
       minimum = breach.minimum else panic("a division's breach has a minimum")
       "a division on {date} left {parcel} with less than {in_words(minimum)} protected"
     }
-    :house => "a house was permitted on {parcel} on {date} with no site left"
+    :house => {
+      portion = breach.portion else panic("a house's breach has a portion")
+      "a house was permitted on {parcel} on {date} with no site left on {portion}"
+    }
     :farming => "a report on {date} said that {parcel} wasn't being farmed"
   }
 }

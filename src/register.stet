@@ -123,12 +123,11 @@ spec fn is_recorded(
       rules.edits_only(was, now, name) and rules.is_noticed(was[name], now[name], noticed, day)
     :divide(name, shares) => rules.is_divided(was, now, name, shares, number, day)
     :merge(names, into) => rules.is_merged(was, now, names, into)
-    :permit(name, label) => {
-      flag = Breach { entry: number, date: day, parcel: name, kind: :house }
-      rules.edits_only(was, now, name) and any cover: Cover {
-        was[name].land.is_named(cover, label)
-          and rules.is_permitted(was[name], now[name], cover, flag)
-      }
+    :permit(name, label) => rules.edits_only(was, now, name) and any cover: Cover {
+      spec portion = cover.label()
+      spec flag = Breach { entry: number, date: day, parcel: name, kind: :house, portion }
+      was[name].land.is_named(cover, label)
+        and rules.is_permitted(was[name], now[name], cover, flag)
     }
     :report(name, use) => {
       flag = Breach { entry: number, date: day, parcel: name, kind: :farming }
@@ -264,7 +263,8 @@ pub fn Register.record(edit self, entry: Entry) fails Refusal {
     :permit(name, portion) => {
       edit permitted = @parcel(name)
       cover = permitted.land.find(portion)
-      permitted.permit_house(cover, Breach { entry: number, date: day, parcel: name, kind: :house })
+      flag = Breach { entry: number, date: day, parcel: name, kind: :house, portion: cover.label() }
+      permitted.permit_house(cover, flag)
     }
     :report(name, use) =>
       @parcel(name).report(use, Breach { entry: number, date: day, parcel: name, kind: :farming })
