@@ -92,6 +92,7 @@ pub fn Parcel.give_notice(edit self, noticed: Noticed, day: Date) fails Refusal 
 
   claim if fails { identical(self, old self) }
   claim if succeeds { rules.is_noticed(old self, self, noticed, day) }
+  claim if was.has_enrolled() { @land.has_enrolled() }
 
   // Land that already has an end date keeps it, and none becomes open land.
   claim every cover: Cover {
@@ -219,6 +220,36 @@ pub fn Parcel.give_up(edit self, strip: Tract, stated_sites: Size?, day: Date) -
   (cover, @land.split_off(cover, strip.acres, sites))
 }
 
+// Adds a neighbor's strip, and the breaches that come with it. If the strip is protected, this
+// parcel is then held to the minimum size.
+pub fn Parcel.take_in(
+  edit self,
+  cover: Cover,
+  strip: Portion,
+  passed_on: Set<Breach>,
+  name: Str,
+  entry: Int,
+  day: Date,
+) {
+  claim every each: Cover {
+    @land.acres_under(each)
+        == (old @land).acres_under(each) + (if each == cover { strip.acres.units } else { 0 })
+      and @land.sites_under(each)
+        == (old @land).sites_under(each) + (if each == cover { strip.sites } else { 0 })
+  }
+
+  claim every breach: Breach {
+    @breaches.has(breach)
+      == ((old @breaches).has(breach)
+        or passed_on.has(breach)
+        or (cover.is_in_force(day) and rules.is_size_flag(breach, @land, name, entry, day)))
+  }
+
+  @land.add(cover, strip)
+  @breaches.add_all(passed_on)
+  if cover.protects_on(day) { @flag_if_undersized(name, entry, day) }
+}
+
 // Brings the breaches up to date, now that this is only a piece of the parcel that had them. None
 // of them can concern land that was never enrolled.
 pub fn Parcel.judge_as_piece(edit self, name: Str, entry: Int, day: Date) {
@@ -231,7 +262,7 @@ pub fn Parcel.judge_as_piece(edit self, name: Str, entry: Int, day: Date) {
 
 // Adds a breach if a division or a move has left this parcel with some protected acres, but fewer
 // than the minimum size.
-pub fn Parcel.flag_if_undersized(edit self, name: Str, entry: Int, day: Date) {
+fn Parcel.flag_if_undersized(edit self, name: Str, entry: Int, day: Date) {
   claim identical(@land, old @land)
   claim every breach: Breach {
     @breaches.has(breach)
@@ -249,6 +280,7 @@ pub fn Parcel.permit_house(edit self, cover: Cover, flag: Breach) {
   spec sites = (old @land).sites_under(cover)
 
   claim rules.is_permitted(old self, self, cover, flag)
+  claim @land.has_enrolled() == (old @land).has_enrolled()
 
   // A house on protected land always either uses up a site or is flagged.
   claim if cover.is_in_force(flag.date) and sites > 0 { @land.sites_under(cover) == sites - 1 }
@@ -264,6 +296,8 @@ pub fn Parcel.permit_house(edit self, cover: Cover, flag: Breach) {
 // Records a farming report. `flag` is the breach to add if protected land is lying idle.
 pub fn Parcel.report(edit self, use: LandUse, flag: Breach) {
   claim rules.is_reported(old self, self, use, flag)
+  claim @land.has_enrolled() == (old @land).has_enrolled()
+  claim @land.has_enrolled() or identical(@breaches, old @breaches)
 
   @land.mark_reported(flag.date)
   if use is :idle and @land.protected_acres(flag.date) > 0 { @breaches.add(flag) }

@@ -396,6 +396,8 @@ fn Register.merge(edit self, names: [Text], into: Str) fails Refusal {
   claim same_totals(old @parcels, @parcels)
   claim if succeeds { rules.is_merged(old @parcels, @parcels, names, into) }
   claim if rules.can_merge(old @parcels, names, into) { succeeds }
+  claim every day: Date { strands_no_breach(old @parcels, @parcels, day) }
+  claim never fails :too_many_sites(_, _) | :sites_left_over(_, _)
 
   [first, _, ..] = names else fail Refusal.too_few_parcels
   owner = @parcel(first).owner
@@ -468,21 +470,23 @@ fn Register.merge(edit self, names: [Text], into: Str) fails Refusal {
 // held to the minimum size, and so is the second if the strip is protected.
 fn Register.move(edit self, from: Str, to: Str, strip: Tract, sites: Size?, entry: Int, day: Date)
     fails Refusal {
+  spec was = old @parcels
+
   claim if fails { identical(self, old self) }
-  claim same_totals(old @parcels, @parcels)
+  claim same_totals(was, @parcels)
   claim if succeeds {
-    rules.is_moved(old @parcels, @parcels, from, to, strip, sites, entry, day)
+    rules.is_moved(was, @parcels, from, to, strip, sites, entry, day)
   }
 
-  claim succeeds == rules.can_move(old @parcels, from, to, strip, sites, day)
-  claim if succeeds { flags_small_parcels(old @parcels, @parcels, entry, day) }
-  claim strands_no_breach(old @parcels, @parcels, day)
+  claim succeeds == rules.can_move(was, from, to, strip, sites, day)
+  claim if succeeds { flags_small_parcels(was, @parcels, entry, day) }
+  claim strands_no_breach(was, @parcels, day)
 
   // A move is no way to shed a breach or a report: the first parcel keeps some land, its breaches
   // stay with it or else go with the last of its enrolled land, and no land that it gives up counts
   // as reported later than it was.
   claim if succeeds {
-    spec giver = (old @parcels)[from]
+    spec giver = was[from]
     spec heir = if @parcels[from].land.has_enrolled() { from } else { to }
     @parcels[from].land.portions.size > 0
       and @parcels[heir].breaches.has_all(giver.breaches)
@@ -496,11 +500,41 @@ fn Register.move(edit self, from: Str, to: Str, strip: Tract, sites: Size?, entr
   if from == to { fail Refusal.named_twice(from) }
   edit giver = @parcel(from)
   (cover, moved) = giver.give_up(strip, sites, day)
+  prove rules.can_move(was, from, to, strip, sites, day) and giver.land.portions.size > 0
+  prove giver.land.has_lost_last(cover, day) == rules.loses_last(was[from].land, giver.land, day)
   passed_on = if giver.land.has_lost_last(cover, day) { giver.breaches } else { Set<Breach>() }
   giver.judge_as_piece(from, entry, day)
+  prove rules.is_piece_of(was[from], giver, from, entry, day)
+  @parcels[to].take_in(cover, moved, passed_on, to, entry, day)
 
-  edit taker = @parcels[to]
-  taker.land.add(cover, moved)
-  taker.breaches.add_all(passed_on)
-  if cover.protects_on(day) { taker.flag_if_undersized(to, entry, day) }
+  spec now = @parcels
+  prove rules.gains_strip(was[to].land, now[to].land, cover, was[from].land, now[from].land)
+  prove rules.gains_breaches(was[to], now[to], cover, was[from], now[from], to, entry, day)
+  proof move_does_no_harm(was, now, from, to, strip, sites, entry, day)
+}
+
+// The rules against harm follow from the rule for a move.
+proof fn move_does_no_harm(
+  was: Map<Text, Parcel>,
+  now: Map<Text, Parcel>,
+  from: Str,
+  to: Str,
+  strip: Tract,
+  sites: Size?,
+  entry: Int,
+  day: Date,
+) {
+  require rules.is_moved(was, now, from, to, strip, sites, entry, day)
+  require rules.spares_open_land(was)
+
+  claim flags_small_parcels(was, now, entry, day)
+  claim strands_no_breach(was, now, day)
+  claim rules.spares_open_land(now)
+
+  prove if was[to].land.has_enrolled() { now[to].land.has_enrolled() }
+  prove if rules.loses_last(was[from].land, now[from].land, day) { now[to].land.has_enrolled() }
+  prove if was[to].land.has_protected(day) { now[to].land.has_protected(day) }
+  prove if was[from].land.has_protected(day) {
+    now[from].land.has_protected(day) or now[to].land.has_protected(day)
+  }
 }

@@ -19,7 +19,9 @@ pub spec fn edits_only(was: Map<Text, Parcel>, now: Map<Text, Parcel>, name: Str
 
 // No breach shows on a parcel that has only open land.
 pub spec fn spares_open_land(parcels: Map<Text, Parcel>) -> Bool {
-  every _, parcel in parcels { parcel.breaches.is_empty() or parcel.land.has_enrolled() }
+  every _, parcel in parcels {
+    parcel.land.has_enrolled() or every breach: Breach { not parcel.breaches.has(breach) }
+  }
 }
 
 // A parcel comes into the register as open land, with no house sites and no breaches.
@@ -349,8 +351,7 @@ pub spec fn can_move(
 }
 
 // A move takes a strip of one portion from one parcel to another, and touches no third. What's left
-// of the first is a piece of a division. The second keeps its owner and its breaches. It may take
-// on the first's, and is held to the minimum size just if the strip is protected.
+// of the first is a piece of a division. The second keeps its owner.
 pub spec fn is_moved(
   was: Map<Text, Parcel>,
   now: Map<Text, Parcel>,
@@ -375,14 +376,28 @@ pub spec fn is_moved(
       was[from].land.is_named(cover, strip.portion)
         and loses_strip(was[from].land, now[from].land, cover, strip.acres, sites, day)
         and gains_strip(was[to].land, now[to].land, cover, was[from].land, now[from].land)
-        and every breach: Breach {
-          now[to].breaches.has(breach)
-            == (was[to].breaches.has(breach)
-              or (loses_last(was[from].land, now[from].land, day)
-                and was[from].breaches.has(breach))
-              or (cover.is_in_force(day) and is_size_flag(breach, now[to].land, to, entry, day)))
-        }
+        and gains_breaches(was[to], now[to], cover, was[from], now[from], to, entry, day)
     }
+}
+
+// A move's second parcel keeps its breaches, and may take on the giver's. It's held to the minimum
+// size just if the strip is protected.
+pub spec fn gains_breaches(
+  was: Parcel,
+  now: Parcel,
+  strip: Cover,
+  giver_was: Parcel,
+  giver_now: Parcel,
+  name: Str,
+  entry: Int,
+  day: Date,
+) -> Bool {
+  every breach: Breach {
+    now.breaches.has(breach)
+      == (was.breaches.has(breach)
+        or (loses_last(giver_was.land, giver_now.land, day) and giver_was.breaches.has(breach))
+        or (strip.is_in_force(day) and is_size_flag(breach, now.land, name, entry, day)))
+  }
 }
 
 // The last of the protected land has gone, or the last that was ever enrolled.
