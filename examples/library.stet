@@ -19,8 +19,16 @@ fn main() {
   county.record(Entry { date: new_year(2022), event: :add("205", 100, "Bo Lind") })
   strip = Tract { acres: 3 }
   county.record(Entry { date: new_year(2024), event: :move("101", "205", strip, none) })
+
+  // The strip has no house site, so both houses are breaches. The board settles the first.
+  county.record(Entry { date: new_year(2025), event: :permit("205", "A1/2031") })
+  county.record(Entry { date: new_year(2026), event: :permit("205", "A1/2031") })
+  county.record(Entry { date: new_year(2026), event: :resolve("205", :house, new_year(2025)) })
   for parcel in covenant.standing_of_register(county, new_year(2027)).parcels {
     Console.print("{parcel.name}: {parcel.protected_acres} acres, {parcel.sites_left} sites")
+    for breach in parcel.breaches {
+      Console.print("  {breach.kind.name} of {breach.date} on {breach.portion else breach.parcel}")
+    }
   }
 
   terms = covenant.terms_of_register(county, new_year(2027))

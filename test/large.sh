@@ -78,3 +78,20 @@ awk 'BEGIN {
 }' >> moved
 expect_totals moved '50,001 parcels: 8000010 acres, 8000000 protected, 200,000 house sites left' 5000
 expect_agreements moved 50000 8000000
+
+# Each farm lies idle, and gives all its protected land to the same neighbor, which is too small
+# after the first. The board then resolves one day's reports, which are nine in ten of them.
+terms > idle
+awk 'BEGIN {
+  print "2026-06-01 add hub: 10 acres owned by Bo"
+  for (i = 0; i < 50000; i++) {
+    print "2026-06-01 add p" i ": 21 acres owned by Ada"
+    print "2026-06-01 enroll p" i " as A" i ": 20 acres"
+    print (i % 10 ? "2026-06-02" : "2026-06-03") " report p" i " idle"
+    print "2026-06-04 move p" i " to hub: 20 acres of A" i
+  }
+  print "2026-06-05 resolve hub farming of 2026-06-02"
+}' >> idle
+expect_totals idle '50,001 parcels: 1050010 acres, 1000000 protected, 0 house sites left' 1
+printf '%s\n' '5000 (farming): 2026-06-03' '1 (division): 2026-06-04' > expected
+awk '$1 == "BREACH" { print $2, $6 }' out | uniq -c | sed 's/^ *//' | diff expected -
