@@ -1,7 +1,7 @@
 # Notes
 
 ## Open questions
-- **Should a move be flagged when it leaves the first parcel below the minimum size?** The ticket says that a move adds no breach, however small the strip. But it also says that a move does a division, and SPEC.md flags every division that leaves a protected piece too small (rule 5). The ticket lifts that for the strip, and doesn't mention the land that's left. So that land is flagged just as `divide` would flag it, even if it was too small already. Otherwise, moving 199 of 200 protected acres would leave a one-acre parcel with no breach.
+None.
 
 ## Rules that must always hold
 1. Dividing or merging parcels never creates or loses acreage, and every acre keeps its agreement and its end date.
@@ -31,12 +31,13 @@
 - An exit notice can't be withdrawn. The land can be enrolled again once its protection has ended.
 - An enrollment grants one house site for each whole multiple of its own land per site. Houses built before it don't count against them.
 - Land that's enrolled again gets new house sites, whatever other land has kept, since it had become free to build on.
-- House sites that a deed doesn't place are shared by largest remainder, and a piece's tracts of one portion count together. A tie goes to the piece whose tract is written first, to the land under notice, or to the strip that's moved.
+- House sites that a deed doesn't place are shared by largest remainder, and a piece's tracts of one portion count together. A tie goes to the piece whose tract is written first, to the land under notice, or to the strip that's moved. Each strip's share is rounded alone, so many small moves may carry no site.
 - A division has to place every house site of protected land, and can give none to land that was never enrolled. A count that it states for land whose protection has ended, on that day or before, is ignored, however large. A move's count is treated the same way.
 - The minimum size counts all of a piece's protected acres together, and a breach keeps the minimum that was applied. Only a division or a move is flagged for it, never an enrollment or a notice.
 - A division that's too small, or a house with no site, is recorded and flagged, not refused, since it has already happened.
 - A breach stays open until it's resolved, even after a merger, a later report or the end of protection. Each parcel that has it is resolved on its own, so a merger or a move can bring it back from one that wasn't.
-- A farming report covers the whole parcel, and a portion's first is due its own agreement's report period after enrollment. Land that's merged into one portion goes by its oldest report. An overdue report clears when one is filed, or when that land's protection ends.
+- A breach that has passed to another parcel keeps its date, and the name of the parcel where it happened. A `resolve` goes by that date.
+- A farming report covers the whole parcel, and a portion's first is due its own agreement's report period after enrollment. Land that's merged into one portion goes by its oldest report, however small that part is. An overdue report clears when one is filed, or when that land's protection ends.
 - A portion needs a report only if it falls due before the portion's end date. A parcel's date is the earliest among its protected portions that need one. If none does, no report line is printed, and the library's standing says `not_needed`.
 - Names and owners are compared exactly as spelled. Only a history forbids a colon in an owner's name, and `Register.record` takes any. In a history, a parcel's name is one word with no comma or colon. A parcel's name is free again once the parcel is divided or merged. An agreement's name is used only once, has no slash, and isn't `open`.
 - Acreage has at most three decimals and is never rounded. The parcels can total at most 40 billion acres, and no agreement can end after 9999. A report that would fall due after 9999 isn't asked for.

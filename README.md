@@ -155,4 +155,4 @@ Accepting a valid enrollment, notice or division is only tested. But it's proved
 - How portions are named, since the claims use the same names as the code.
 - Printing the standing with its county totals, printing the list of terms, and the command's options and exit codes.
 
-Random histories are compared with a field-by-field model, down to the words that are printed. They vary and amend the terms, enroll parts of parcels, give a piece several tracts, move strips, leave house sites unstated, state any count of those that have lapsed, and include entries that have to be refused. A script runs the built program on a county of 50,000 parcels, and another uses the library from a separate project.
+Random histories are compared with a field-by-field model, down to the words that are printed. They vary and amend the terms, enroll parts of parcels, give a piece several tracts, move strips, resolve breaches by date, leave house sites unstated, state any count of those that have lapsed, and include entries that have to be refused. A script runs the built program on a county of 50,000 parcels, and another uses the library from a separate project.

@@ -1,5 +1,7 @@
 # Reviews
 
+The owner has since decided all nine questions below, which describe the program as it was. Cases 2, 3, 7 and 8 are fixed, and the breach in 6 now names its portion. The rest stay as they were. README.md and NOTES.md have today's rules.
+
 ## 2027-01-08, at 424f352
 
 **No bug found.** Four behaviors of `move` are listed below for the owner to decide.

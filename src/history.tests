@@ -42,6 +42,7 @@ test "each kind of entry is read" {
   expect event_of("enroll a as A1: 1 acre of open")
     == :enroll("a", "A1", Tract { acres: 1, portion: "open" })
   expect event_of("sell a to Trust #2, Lind") == :sell("a", "Trust #2, Lind")
+  expect event_of("sell a to Bo, 40 acres") == :sell("a", "Bo, 40 acres")
   expect event_of("notice a") == :notice("a", :whole)
   expect event_of("notice a: 5 acres with 1 site") == :notice("a", :tract(Tract { acres: 5 }, 1))
   expect event_of("divide a: b gets 5 acres, c gets 6 acres of A1/2030 with 0 sites")

@@ -381,3 +381,20 @@ test "an unprotected strip never flags the second parcel, however small that is"
   register.on("2030-01-01", :move(each("north", "wood"), "lot", Tract { acres: 3 }, none))
   expect register.flags("lot") == []
 }
+
+test "a move flags a first parcel that was too small already, even if the strip is open land" {
+  var register = two_farms()
+  register.on("2013-01-01", :add("lot", 100, "Bo"))
+  register.on("2013-01-01", :enroll("lot", "A3", Tract { acres: 30 }))
+  register.on("2015-01-01", :move("lot", "south", Tract { acres: 1, portion: "open" }, none))
+  expect register.flags("lot") == ["division on lot"] and register.flags("south") == []
+}
+
+test "each move of an even swap is judged alone, in the order written" {
+  there = to_south(3, "A1")
+  back = Event.move("south", "north", Tract { acres: 3, portion: "A2" }, none)
+  (first, second, flags) = each((there, back, 1), (back, there, 0))
+  var register = two_farms()
+  for event in [to_south(119), first, second] { register.on("2015-01-01", event) }
+  expect register.flags("north").size == flags
+}
