@@ -398,3 +398,51 @@ test "each move of an even swap is judged alone, in the order written" {
   for event in [to_south(119), first, second] { register.on("2015-01-01", event) }
   expect register.flags("north").size == flags
 }
+
+// Says whether the parcel of this name equals the other register's, and whether its land does.
+fn Register.compare(self, other: Register, name: Str) -> (Bool, Bool) {
+  (@parcels[name] == other.parcels[name], @parcels[name].land == other.parcels[name].land)
+}
+
+test "a parcel equals its copy again once a move is undone, until its next report" {
+  day = "2024-01-01"
+  var register = Register.new(board_terms)
+  register.on(day, :add("101", 200, "Ada"))
+  register.on(day, :enroll("101", "A1", none))
+  register.on(day, :add("205", 100, "Bo"))
+  kept = register
+  name = each("101", "205")
+  register.on(day, :move("101", "205", Tract { acres: 40 }, none))
+  expect register.compare(kept, name) == (false, false)
+  register.on(day, :move("205", "101", Tract { acres: 40, portion: "A1" }, none))
+  expect register.compare(kept, name) == (true, true)
+  register.on("2025-01-01", :report("101", :farmed))
+  expect register.compare(kept, "101") == (false, false)
+}
+
+test "a parcel equals its copy after a strip with a larger minimum size has come and gone" {
+  day = "2024-01-01"
+  var register = Register.new(board_terms)
+  register.on(day, :add("205", 100, "Bo"))
+  register.on(day, :enroll("205", "A1", none))
+  register.on(day, :amend(:minimum_size(60)))
+  register.on(day, :add("101", 200, "Ada"))
+  register.on(day, :enroll("101", "A2", none))
+  kept = register
+  register.on(day, :move("101", "205", Tract { acres: 3 }, none))
+  register.on(day, :move("205", "101", Tract { acres: 3, portion: "A2" }, none))
+  expect register.compare(kept, each("101", "205")) == (true, true)
+}
+
+test "a parcel that's enrolled again equals one in another register that was enrolled once" {
+  var again = Register.new(board_terms), once = Register.new(board_terms)
+  again.on("2000-01-01", :amend(:minimum_size(60)))
+  again.on("2000-01-01", :add("101", 200, "Ada"))
+  again.on("2000-01-01", :enroll("101", "A1", none))
+  again.on("2000-01-01", :notice("101", :whole))
+  again.on("2005-01-01", :amend(:minimum_size(40)))
+  again.on("2010-01-01", :enroll("101", "A2", none))
+  once.on("2010-01-01", :add("101", 200, "Ada"))
+  once.on("2010-01-01", :enroll("101", "A2", none))
+  expect again.compare(once, "101") == (true, true)
+}
