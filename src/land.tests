@@ -1,3 +1,4 @@
+import random
 import ./agreement { Agreement }
 import ./helpers { board_terms, date }
 import ./terms { Terms }
@@ -50,4 +51,40 @@ test "a portion gives no more than it has, and keeps no sites without land" {
   expect land.split_off(renewing, 100, 1) fails :sites_left_over("A1", 1)
   expect land.split_off(renewing, 30, 2).acres == 30
   expect land.portions[renewing].acres == 70 and land.portions[renewing].sites == 0
+}
+
+// Adds and takes out portions with several minimum sizes, some of which have ended by 2020.
+fn land_with_history(edit rng: random.Rng) -> Land {
+  var covers: List<Cover> = [:open]
+  minimums: List<Area> = [10, 40, 60]
+  for minimum_size in minimums {
+    own = Agreement { ..a1, name: "A{covers.size}", terms: Terms { ..board_terms, minimum_size } }
+    covers.push(:renewing(own))
+    covers.push(:ending(own, date("2020-01-01")))
+  }
+
+  var land = Land.new()
+  for _ in 0..rng.below(20) {
+    cover = covers[rng.below(covers.size)]
+    if land.portions.has(cover) and rng.below(3) > 0 {
+      _ = land.split_off(cover, 10, 1)
+    } else {
+      land.add(cover, Portion { acres: 10, sites: 1, reported: a1.start })
+    }
+  }
+
+  land
+}
+
+// Puts the same portions straight into new land, in the opposite order.
+fn without_history(land: Land) -> Land {
+  var fresh = Land.new()
+  for cover in land.portions.keys().reversed() { fresh.add(cover, land.portions[cover]) }
+  fresh
+}
+
+test "land equals any with the same portions, however it came by them" (seed: u32) {
+  var rng = random.new(seed)
+  land = land_with_history(edit rng)
+  expect land == without_history(land)
 }

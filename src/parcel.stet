@@ -9,6 +9,23 @@ import ./rules
 
 pub data Parcel { owner: Text, land: Land, breaches: Set<Breach> = Set() }
 
+// Users find the parcels that have changed with `==`, so it has to miss no change and report no
+// false one.
+pub proof fn compares_by_contents(one: Parcel, other: Parcel) {
+  spec has_same_portions = every cover: Cover {
+    one.land.acres_under(cover) == other.land.acres_under(cover)
+      and one.land.sites_under(cover) == other.land.sites_under(cover)
+      and one.land.reported(cover) == other.land.reported(cover)
+  }
+
+  spec has_same_breaches = every breach: Breach {
+    one.breaches.has(breach) == other.breaches.has(breach)
+  }
+
+  claim (one.land == other.land) == has_same_portions
+  claim (one == other) == (one.owner == other.owner and has_same_portions and has_same_breaches)
+}
+
 // Some acres of one portion. Its label may be left out if the parcel has only one.
 pub data Tract { acres: Area, portion: Text? = none }
 
