@@ -45,7 +45,10 @@ pub type Land {
     if cover is :renewing(own) | :ending(own, _) { own.terms.minimum_size <= @ample_size }
   }
 
-pub Land is Equal
+// `ample_size` depends on portions that have since gone, so it's left out.
+pub Land is Equal {
+  fn equals(self, other: Land) -> Bool { @portions == other.portions }
+}
 
 pub fn Land.new() -> Land { Land {} }
 
