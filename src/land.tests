@@ -88,3 +88,18 @@ test "land equals any with the same portions, however it came by them" (seed: u3
   land = land_with_history(edit rng)
   expect land == without_history(land)
 }
+
+test "land is ample again once the portion with a larger minimum size has gone" {
+  strict = Cover.renewing(Agreement {
+    ..a1,
+    name: "A2",
+    terms: Terms { ..board_terms, minimum_size: 200 },
+  })
+
+  var land = mixed_land()
+  expect land.is_ample(a1.start)
+  land.add(strict, Portion { acres: 1, sites: 0, reported: a1.start })
+  expect not land.is_ample(a1.start)
+  _ = land.split_off(strict, 1, 0)
+  expect land.is_ample(a1.start)
+}
