@@ -205,6 +205,13 @@ pub fn Land.minimum_size(self, day: Date) -> Area? {
 // Returns true if so much is protected that it meets any minimum size. This stops counting there,
 // so that a parcel with many portions isn't added up again for each strip that it gains.
 pub fn Land.is_ample(self, day: Date) -> Bool {
+  spec meets_every_minimum = every cover, _ in @portions {
+    if cover is :renewing(own) | :ending(own, _) {
+      own.terms.minimum_size.units <= @protected_units(day)
+    }
+  }
+
+  claim result == (@portions.size > 0 and meets_every_minimum)
   claim every minimum: Area {
     if result and @has_minimum(minimum, day) { not @is_undersized(day, minimum) }
   }

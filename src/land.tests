@@ -103,3 +103,10 @@ test "land is ample again once the portion with a larger minimum size has gone" 
   _ = land.split_off(strict, 1, 0)
   expect land.is_ample(a1.start)
 }
+
+test "whether land is ample doesn't depend on how it came by its portions" (seed: u32) {
+  var rng = random.new(seed)
+  land = land_with_history(edit rng)
+  day = date(each("2019-12-31", "2020-01-01"))
+  expect land.is_ample(day) == without_history(land).is_ample(day)
+}
