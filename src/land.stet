@@ -202,8 +202,9 @@ pub fn Land.minimum_size(self, day: Date) -> Area? {
   largest
 }
 
-// Returns true if so much is protected that it meets any minimum size. This stops counting there,
-// so that a parcel with many portions isn't added up again for each strip that it gains.
+// Returns true if so much is protected that it meets every portion's minimum size. This stops
+// counting at `ample_size`, so that a parcel with many portions isn't added up again for each strip
+// that it gains.
 pub fn Land.is_ample(self, day: Date) -> Bool {
   spec meets_every_minimum = every cover, _ in @portions {
     if cover is :renewing(own) | :ending(own, _) {
@@ -222,7 +223,11 @@ pub fn Land.is_ample(self, day: Date) -> Bool {
     if total >= @ample_size { return true }
   }
 
-  false
+  // `ample_size` may come from a portion that has gone.
+  not @portions.is_empty()
+    and not @portions.any(
+      (cover, _) => cover.agreement() is some(own) and total < own.terms.minimum_size
+    )
 }
 
 // Finds the portion with this label. The label may be left out if there's only one portion.
