@@ -873,6 +873,130 @@ test "a house breach names its portion, as it was when the permit was recorded" 
   })
 }
 
+test "a move that's undone leaves the standing as it was" with scenarios {
+  input = terms_text + """
+    2024-01-01 add 101: 200 acres owned by Ada
+    2024-01-01 enroll 101 as A1
+    2024-01-01 add 205: 100 acres owned by Bo
+    2024-05-01 move 101 to 205: 40 acres
+    2024-05-02 move 205 to 101: 40 acres of A1
+    """
+  expected = """
+    Standing on 2024-06-01
+
+    Parcel 101 (Ada): 200 acres, 200 protected, 5 house sites left
+      A1  200 acres  5 sites  renews yearly; notice now would end it on 2034-01-01
+      Next farming report due by 2025-01-01
+
+    Parcel 205 (Bo): 100 acres, 0 protected, 0 house sites left
+      open  100 acres  0 sites  not enrolled
+
+    2 parcels: 300 acres, 200 protected, 5 house sites left
+    Needing attention: 0
+
+    """
+  with_tool(() => {
+    expect run_command("--on 2024-06-01", input: input) == CommandResult { stdout: expected }
+  })
+}
+
+test "a larger minimum size leaves with its strip" with scenarios {
+  input = terms_text + """
+    2024-01-01 add 205: 100 acres owned by Bo
+    2024-01-01 enroll 205 as A1
+    2024-01-01 amend minimum size: 60 acres
+    2024-01-01 add 101: 200 acres owned by Ada
+    2024-01-01 enroll 101 as A2
+    2024-05-01 move 101 to 205: 3 acres
+    2024-05-02 move 205 to 101: 3 acres of A2
+    2024-05-03 move 205 to 101: 55 acres of A1
+    """
+  expected = """
+    Standing on 2024-06-01
+
+    Parcel 101 (Ada): 255 acres, 255 protected, 6 house sites left
+      A1   55 acres  1 site   renews yearly; notice now would end it on 2034-01-01
+      A2  200 acres  5 sites  renews yearly; notice now would end it on 2034-01-01
+      Next farming report due by 2025-01-01
+
+    Parcel 205 (Bo): 45 acres, 45 protected, 1 house site left
+      A1  45 acres  1 site  renews yearly; notice now would end it on 2034-01-01
+      Next farming report due by 2025-01-01
+
+    2 parcels: 300 acres, 300 protected, 7 house sites left
+    Needing attention: 0
+
+    """
+  with_tool(() => {
+    expect run_command("--on 2024-06-01", input: input) == CommandResult { stdout: expected }
+  })
+}
+
+test "a larger minimum size holds while its strip is there" with scenarios {
+  input = terms_text + """
+    2024-01-01 add 205: 100 acres owned by Bo
+    2024-01-01 enroll 205 as A1
+    2024-01-01 amend minimum size: 60 acres
+    2024-01-01 add 101: 200 acres owned by Ada
+    2024-01-01 enroll 101 as A2
+    2024-05-01 move 101 to 205: 3 acres
+    2024-05-02 move 205 to 101: 55 acres of A1
+    2024-05-03 move 205 to 101: 3 acres of A2
+    """
+  expected = """
+    Standing on 2024-06-01
+
+    Parcel 101 (Ada): 255 acres, 255 protected, 6 house sites left
+      A1   55 acres  1 site   renews yearly; notice now would end it on 2034-01-01
+      A2  200 acres  5 sites  renews yearly; notice now would end it on 2034-01-01
+      Next farming report due by 2025-01-01
+
+    Parcel 205 (Bo): 45 acres, 45 protected, 1 house site left
+      A1  45 acres  1 site  renews yearly; notice now would end it on 2034-01-01
+      Next farming report due by 2025-01-01
+      BREACH (division): a division on 2024-05-02 left 205 with less than 60 acres protected
+
+    2 parcels: 300 acres, 300 protected, 7 house sites left
+    Needing attention: 1
+
+    """
+  with_tool(() => {
+    expect run_command("--on 2024-06-01", input: input) == CommandResult { stdout: expected }
+  })
+}
+
+test "land that's enrolled again isn't held to its old minimum size" with scenarios {
+  input = terms_text + """
+    2000-01-01 amend minimum size: 60 acres
+    2000-01-01 add 101: 200 acres owned by Ada
+    2000-01-01 enroll 101 as A1
+    2000-01-01 notice 101
+    2005-01-01 amend minimum size: 40 acres
+    2010-01-01 enroll 101 as A2
+    2010-01-01 add 205: 100 acres owned by Bo
+    2010-05-01 move 101 to 205: 160 acres
+    """
+  expected = """
+    Standing on 2010-06-01
+
+    Parcel 101 (Ada): 40 acres, 40 protected, 1 house site left
+      A2  40 acres  1 site  renews yearly; notice now would end it on 2020-01-01
+      Next farming report due by 2011-01-01
+
+    Parcel 205 (Bo): 260 acres, 160 protected, 4 house sites left
+      A2    160 acres  4 sites  renews yearly; notice now would end it on 2020-01-01
+      open  100 acres  0 sites  not enrolled
+      Next farming report due by 2011-01-01
+
+    2 parcels: 300 acres, 200 protected, 5 house sites left
+    Needing attention: 0
+
+    """
+  with_tool(() => {
+    expect run_command("--on 2010-06-01", input: input) == CommandResult { stdout: expected }
+  })
+}
+
 test "the day is today unless it's given" with scenarios {
   with_tool(() => {
     expect run_command("valley").stdout.starts_with("Standing on {time.date(Clock.now())}\n")
