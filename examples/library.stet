@@ -36,4 +36,15 @@ fn main() {
   for listed in terms.agreements {
     Console.print("{listed.agreement.name}: {listed.agreement.terms.renewal.years} years")
   }
+
+  // A copy shows which parcels change. This move is undone, so only the sale counts.
+  county.record(Entry { date: new_year(2027), event: :add("310", 100, "Di Park") })
+  kept = county
+  field = Tract { acres: 40, portion: "A1/2031" }
+  county.record(Entry { date: new_year(2027), event: :move("101", "310", field, none) })
+  county.record(Entry { date: new_year(2027), event: :move("310", "101", field, none) })
+  county.record(Entry { date: new_year(2027), event: :sell("205", "Cy Moss") })
+  for name, parcel in county.parcels {
+    if kept.parcels.get(name) != parcel { Console.print("{name} has changed") }
+  }
 }

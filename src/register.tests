@@ -446,3 +446,24 @@ test "a parcel that's enrolled again equals one in another register that was enr
   once.on("2010-01-01", :enroll("101", "A2", none))
   expect again.compare(once, "101") == (true, true)
 }
+
+test "open land compares by its report date too, which starts as the day it was added" {
+  var early = Register.new(board_terms), late = Register.new(board_terms)
+  early.on("2020-01-01", :add("wood", 100, "Ada"))
+  late.on("2021-01-01", :add("wood", 100, "Ada"))
+  expect early.compare(late, "wood") == (false, false)
+  early.on("2022-01-01", :report("wood", :farmed))
+  late.on("2022-01-01", :report("wood", :farmed))
+  expect early.compare(late, "wood") == (true, true)
+}
+
+test "a parcel with equal land has changed if its owner or its breach is another" {
+  day = "2014-01-01"
+  var register = two_farms()
+  register.on(day, :report("north", :idle))
+  kept = register
+  register.on(day, :sell("south", "Bo"))
+  register.on(day, :resolve("north", :farming, none))
+  register.on(day, :report("north", :idle))
+  expect register.compare(kept, each("north", "south")) == (false, true)
+}

@@ -13,7 +13,7 @@ use_as_main examples/library.stet
 stet run src/main.stet > out
 printf '%s\n' '101: 197.000 acres, 5 sites' '205: 3.000 acres, 0 sites' \
   '  division of 2024-01-01 on 205' '  house of 2026-01-01 on A1/2031' \
-  'New agreements: 15 years' 'A1: 10 years' | diff - out
+  'New agreements: 15 years' 'A1: 10 years' '205 has changed' | diff - out
 
 # Whatever the command can do, the library's users can too.
 use_as_main src/main.stet
