@@ -1,7 +1,8 @@
 # Notes
 
 ## Open questions
-None.
+1. Should the report date of `open` land count when parcels are compared? It does, since every portion has one that the library's users can read. It starts as the day the parcel was added, though no report is owed. So open parcels added on different days are unequal, and moving older open land into a parcel that has some, and out again, leaves it changed.
+2. Are two breaches the same if they differ only in `entry`, the number of the entry that caused them? They aren't, since that's what tells two on one day apart. So parcels in two registers are unequal if a like breach came at a different place in each history.
 
 ## Rules that must always hold
 1. Dividing or merging parcels never creates or loses acreage, and every acre keeps its agreement and its end date.
@@ -23,6 +24,7 @@ None.
 17. A move of protected land flags each of its two parcels that it leaves with some protected land, but less than the minimum size.
 18. Until it's resolved, a breach shows on some parcel that has land that was ever enrolled, and never on a parcel that has only `open` land.
 19. A `resolve` with a date closes no breach of another date or kind, and changes no other parcel.
+20. Two parcels are equal if, and only if, they have the same owner, portions and open breaches.
 
 ## Other rules
 - The five undated terms hold from the start of a history, wherever they're written, so editing them changes past answers. An `amend` entry changes one term for the enrollments that come after it.

@@ -94,6 +94,8 @@ In your own project, run `stet add DIR county/covenant`, where DIR is this folde
 
 `Register.record` takes one entry, or fails with a `Refusal`. A `resolve` is `:resolve(parcel, kind, date)`, with `none` to close that kind of any date. `standing_of_register` returns each parcel's standing as data. In it, a division's breach has the `minimum` that was applied, and a house's has its `portion`. `terms_of_register` returns the list of terms as data. `parse_history`, `standing_of_history`, `standing_text`, `terms_of_history` and `terms_text` are what the command calls.
 
+To find the parcels that have changed, keep a copy of the register, and later compare its parcels, or their `land`, with `==`. How the land came by its portions doesn't count, in one register or two. Every portion's report date counts, even an `open` one's, and so does each breach's `entry` number.
+
 ## What's proved
 
 The proofs start once a history has been read and sorted, and stop before the answer is put into words. They don't rule out a panic: overflow, indexes, and that a name such as `A1/2031` fits only one portion are checked at run time.
@@ -129,6 +131,11 @@ These entries are always accepted, if they're in date order:
 - A move between two different parcels, if the first has the acres and house sites that it names, keeps some land, and is left with no site that has no land. A count of lapsed sites is ignored. Every other move is refused.
 
 Accepting a valid enrollment, notice or division is only tested. But it's proved that no refusal gives lapsed house sites as its reason.
+
+### Comparing parcels
+
+- Two parcels' lands are equal if, and only if, they have the same portions: the same agreements, terms, end dates, acres, house sites and report dates.
+- Two parcels are equal if, and only if, they have the same owner, equal land and the same open breaches.
 
 ### The standing, as data
 
