@@ -997,6 +997,215 @@ test "land that's enrolled again isn't held to its old minimum size" with scenar
   })
 }
 
+test "--attention lists an overdue report, and a breach that a later report doesn't close"
+    with scenarios {
+  input = terms_text + """
+    2023-05-31 add 101: 80 acres owned by Ada
+    2023-05-31 enroll 101 as A1
+    2023-06-01 add 205: 80 acres owned by Bo
+    2023-06-01 enroll 205 as A2
+    2024-01-01 add 301: 40 acres owned by Cy
+    2024-01-01 enroll 301 as A3
+    2024-03-01 report 301 idle
+    2024-04-01 report 301 farmed
+    """
+  expected = """
+    Standing on 2024-06-01
+
+    Parcel 101 (Ada): 80 acres, 80 protected, 2 house sites left
+      A1  80 acres  2 sites  renews yearly; notice now would end it on 2034-05-31
+      OVERDUE: a farming report was due by 2024-05-31
+
+    Parcel 301 (Cy): 40 acres, 40 protected, 1 house site left
+      A3  40 acres  1 site  renews yearly; notice now would end it on 2034-01-01
+      Next farming report due by 2025-04-01
+      BREACH (farming): a report on 2024-03-01 said that 301 wasn't being farmed
+
+    3 parcels: 200 acres, 200 protected, 5 house sites left
+    Needing attention: 2
+
+    """
+  with_tool(() => {
+    expect run_command("--on 2024-06-01 --attention", input: input)
+      == CommandResult { stdout: expected }
+  })
+}
+
+test "a resolve with no date closes every breach of its kind, and no other" with scenarios {
+  input = terms_text + """
+    2024-01-01 add 101: 40 acres owned by Ada
+    2024-01-01 enroll 101 as A1
+    2024-02-01 permit 101
+    2024-03-01 permit 101
+    2024-04-01 permit 101
+    2024-04-01 report 101 idle
+    2024-05-01 resolve 101 house
+    """
+  expected = """
+    Standing on 2024-06-01
+
+    Parcel 101 (Ada): 40 acres, 40 protected, 0 house sites left
+      A1  40 acres  0 sites  renews yearly; notice now would end it on 2034-01-01
+      Next farming report due by 2025-04-01
+      BREACH (farming): a report on 2024-04-01 said that 101 wasn't being farmed
+
+    1 parcel: 40 acres, 40 protected, 0 house sites left
+    Needing attention: 1
+
+    """
+  with_tool(() => {
+    expect run_command("--on 2024-06-01", input: input) == CommandResult { stdout: expected }
+  })
+}
+
+test "an agreement from a leap day ends on February 28 in a common year" with scenarios {
+  input = terms_text + """
+    2020-02-29 add 101: 80 acres owned by Ada
+    2020-02-29 enroll 101 as A1
+    2020-03-01 notice 101: 40 acres
+    2022-05-01 report 101 farmed
+    """
+  expected = """
+    Standing on 2022-06-01
+
+    Parcel 101 (Ada): 80 acres, 80 protected, 2 house sites left
+      A1       40 acres  1 site  renews yearly; notice now would end it on 2032-02-29
+      A1/2030  40 acres  1 site  protection ends on 2030-02-28
+      Next farming report due by 2023-05-01
+
+    1 parcel: 80 acres, 80 protected, 2 house sites left
+    Needing attention: 0
+
+    """
+  with_tool(() => {
+    expect run_command("--on 2022-06-01", input: input) == CommandResult { stdout: expected }
+  })
+}
+
+test "a notice that's a day late adds a year, which a sale doesn't take back" with scenarios {
+  input = terms_text + """
+    2024-01-01 add 101: 80 acres owned by Ada
+    2024-01-01 enroll 101 as A1
+    2024-01-01 add 205: 80 acres owned by Bo
+    2024-01-01 enroll 205 as A2
+    2024-10-03 notice 101
+    2024-10-04 notice 205
+    2024-10-15 sell 205 to Cy
+    """
+  expected = """
+    Standing on 2024-11-01
+
+    Parcel 101 (Ada): 80 acres, 80 protected, 2 house sites left
+      A1/2034  80 acres  2 sites  protection ends on 2034-01-01
+      Next farming report due by 2025-01-01
+
+    Parcel 205 (Cy): 80 acres, 80 protected, 2 house sites left
+      A2/2035  80 acres  2 sites  protection ends on 2035-01-01
+      Next farming report due by 2025-01-01
+
+    2 parcels: 160 acres, 160 protected, 4 house sites left
+    Needing attention: 0
+
+    """
+  with_tool(() => {
+    expect run_command("--on 2024-11-01", input: input) == CommandResult { stdout: expected }
+  })
+}
+
+test "a file can have CR LF, comments, its latest entry first and its terms last" with scenarios {
+  entries = """
+    # Latest first.
+    2024-06-02 permit 103
+    2024-03-01 divide 101: 102 gets 80 acres, 103 gets 40 acres
+    2024-03-01 sell 103 to Bo
+
+    2024-01-01 add 101: 120 acres owned by Ada
+    2024-01-01 enroll 101 as A1
+
+    # The terms.
+
+    """
+  expected = """
+    Standing on 2024-06-01
+
+    Parcel 102 (Ada): 80 acres, 80 protected, 2 house sites left
+      A1  80 acres  2 sites  renews yearly; notice now would end it on 2034-01-01
+      Next farming report due by 2025-01-01
+
+    Parcel 103 (Bo): 40 acres, 40 protected, 1 house site left
+      A1  40 acres  1 site  renews yearly; notice now would end it on 2034-01-01
+      Next farming report due by 2025-01-01
+
+    2 parcels: 120 acres, 120 protected, 3 house sites left
+    Needing attention: 0
+
+    """
+  county = (entries + terms_text).replace("\n", "\r\n")
+  with_tool(() => {
+    scenarios.write_file("county.txt", county)
+    expect run_command("county.txt --on 2024-06-01") == CommandResult { stdout: expected }
+  })
+}
+
+test "a house or idle land is a breach only until the day that protection ends" with scenarios {
+  input = terms_text + """
+    2010-01-01 add 101: 30 acres owned by Ada
+    2010-01-01 enroll 101 as A1
+    2010-01-01 add 205: 5 acres owned by Bo
+    2010-02-01 notice 101
+    2019-12-31 permit 101
+    2020-01-01 permit 101
+    2020-01-01 report 101 idle
+    2020-01-01 permit 205
+    """
+  expected = """
+    Standing on 2020-01-01
+
+    Parcel 101 (Ada): 30 acres, 0 protected, 0 house sites left
+      A1/2020  30 acres  0 sites  protection ended on 2020-01-01
+      BREACH (house): a house was permitted on 101 on 2019-12-31 with no site left on A1/2020
+
+    Parcel 205 (Bo): 5 acres, 0 protected, 0 house sites left
+      open  5 acres  0 sites  not enrolled
+
+    2 parcels: 35 acres, 0 protected, 0 house sites left
+    Needing attention: 1
+
+    """
+  with_tool(() => {
+    expect run_command("--on 2020-01-01", input: input) == CommandResult { stdout: expected }
+  })
+}
+
+test "a merger of two owners' parcels is a mistake on its line" with scenarios {
+  input = terms_text + """
+    2024-01-01 add 101: 80 acres owned by Ada
+    2024-01-01 enroll 101 as A1
+    2024-01-01 add 205: 5 acres owned by Bo
+    2024-03-01 merge 101 205 into 206
+    """
+  with_tool(() => {
+    expect run_command("--on 2024-06-01", input: input) == CommandResult {
+      exit_code: 1,
+      stderr: "covenant: line 9: the owners differ (Ada and Bo), so enter a sale first\n",
+    }
+  })
+}
+
+test "a division that doesn't add up is a mistake, even after the day reported on" with scenarios {
+  input = terms_text + """
+    2024-01-01 add 101: 120 acres owned by Ada
+    2024-01-01 enroll 101 as A1
+    2024-07-01 divide 101: 102 gets 80 acres, 103 gets 39.999 acres
+    """
+  with_tool(() => {
+    expect run_command("--on 2024-06-01", input: input) == CommandResult {
+      exit_code: 1,
+      stderr: "covenant: line 8: no parcel gets the last 0.001 acres of portion A1\n",
+    }
+  })
+}
+
 test "the day is today unless it's given" with scenarios {
   with_tool(() => {
     expect run_command("valley").stdout.starts_with("Standing on {time.date(Clock.now())}\n")
