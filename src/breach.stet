@@ -20,3 +20,15 @@ pub data Breach {
 pub fn Breach.is_of(self, kind: Kind, dated: Date?) -> Bool {
   @kind == kind and (dated is none or dated == @date)
 }
+
+// Where and when an entry would cause a breach. Whatever may flag one is given this.
+pub data Origin { parcel: Str, entry_number: Int, day: Date }
+
+pub fn Origin.breach(
+  self,
+  kind: Kind,
+  minimum: Area? = none,
+  take portion: Text? = none,
+) -> Breach {
+  Breach { entry: @entry_number, date: @day, parcel: @parcel, kind, minimum, portion }
+}

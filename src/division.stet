@@ -3,7 +3,7 @@ import decimal
 import time { Date }
 import ./acres { Acres }
 import ./agreement { Cover }
-import ./breach { Breach }
+import ./breach { Origin }
 import ./land { Land }
 import ./parcel { Parcel, Tract, acres_under, sites_under }
 import ./refusal { Refusal }
@@ -12,10 +12,12 @@ import ./rules
 // A tract, and the successor that gets it. A successor may get several.
 pub data Share { parcel: Text, tract: Tract, sites: Size? = none }
 
-// Returns the parcels that replace `parent`, in the division that's recorded as entry number
-// `entry`.
-pub fn successors(parent: Parcel, shares: [Share], entry: Int, day: Date) -> Map<Text, Parcel>
+// Returns the parcels that replace `parent`. A piece's new breach has its own name in place of the
+// one in `origin`.
+pub fn successors(parent: Parcel, shares: [Share], origin: Origin) -> Map<Text, Parcel>
     fails Refusal {
+  spec day = origin.day
+
   claim if succeeds {
     every cover: Cover {
       acres_under(result, cover) == parent.land.acres_under(cover)
@@ -33,13 +35,7 @@ pub fn successors(parent: Parcel, shares: [Share], entry: Int, day: Date) -> Map
         and (if piece.land.has_enrolled() { piece.breaches.has_all(parent.breaches) })
         and if piece.land.minimum_size(day) is some(minimum)
             and piece.land.is_undersized(day, minimum) {
-              piece.breaches.has(Breach {
-                entry,
-                date: day,
-                parcel: name,
-                kind: :division,
-                minimum,
-              })
+              piece.breaches.has(rules.division_breach(Origin { ..origin, parcel: name }, minimum))
             } else {
               parent.breaches.has_all(piece.breaches)
             }
@@ -49,7 +45,7 @@ pub fn successors(parent: Parcel, shares: [Share], entry: Int, day: Date) -> Map
   claim if succeeds {
     every name, piece in result {
       shares.any(share => share.parcel == name)
-        and rules.is_piece_of(parent, piece, name, entry, day)
+        and rules.is_piece_of(parent, piece, Origin { ..origin, parcel: name })
         and piece.land.units() == rules.units_given(shares, name)
         and rules.has_deeded_acres(parent.land, piece.land, shares, name)
         and rules.has_deeded_sites(parent.land, piece.land, shares, name, day)
@@ -63,7 +59,7 @@ pub fn successors(parent: Parcel, shares: [Share], entry: Int, day: Date) -> Map
     parent.land.has_unlapsed(label, day)
   }
 
-  lands = divide(parent.land, shares, day)
+  lands = divide(parent.land, shares, origin.day)
   var pieces = Map<Text, Parcel>()
   for name, land in lands {
     invariant every done, _ in pieces { not _rest.has(done) }
@@ -76,7 +72,7 @@ pub fn successors(parent: Parcel, shares: [Share], entry: Int, day: Date) -> Map
     }
 
     var piece = Parcel { ..parent, land }
-    piece.judge_as_piece(name, entry, day)
+    piece.judge_as_piece(Origin { ..origin, parcel: name })
     pieces[name] = piece
   }
 

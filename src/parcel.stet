@@ -2,7 +2,7 @@
 import time { Date }
 import ./acres { Acres, Area }
 import ./agreement { Agreement, Cover }
-import ./breach { Breach, Kind }
+import ./breach { Breach, Kind, Origin }
 import ./land { Land, Portion }
 import ./refusal { Refusal }
 import ./rules
@@ -239,14 +239,12 @@ pub fn Parcel.give_up(edit self, strip: Tract, stated_sites: Size?, day: Date) -
 
 // Adds a neighbor's strip, and the breaches that come with it. If the strip is protected, this
 // parcel is then held to the minimum size.
-pub fn Parcel.take_in(
+internal fn Parcel.take_in(
   edit self,
   cover: Cover,
   strip: Portion,
   passed_on: Set<Breach>,
-  name: Str,
-  entry: Int,
-  day: Date,
+  origin: Origin,
 ) {
   claim every each: Cover {
     @land.acres_under(each)
@@ -259,65 +257,70 @@ pub fn Parcel.take_in(
     @breaches.has(breach)
       == ((old @breaches).has(breach)
         or passed_on.has(breach)
-        or (cover.is_in_force(day) and rules.is_size_flag(breach, @land, name, entry, day)))
+        or (cover.is_in_force(origin.day) and rules.is_size_flag(breach, @land, origin)))
   }
 
   @land.add(cover, strip)
   @breaches.add_all(passed_on)
-  if cover.protects_on(day) { @flag_if_undersized(name, entry, day) }
+  if cover.protects_on(origin.day) { @flag_if_undersized(origin) }
 }
 
 // Brings the breaches up to date, now that this is only a piece of the parcel that had them. None
 // of them can concern land that was never enrolled.
-pub fn Parcel.judge_as_piece(edit self, name: Str, entry: Int, day: Date) {
+internal fn Parcel.judge_as_piece(edit self, origin: Origin) {
   claim identical(@land, old @land)
-  claim rules.is_piece_of(old self, self, name, entry, day)
+  claim rules.is_piece_of(old self, self, origin)
 
   if @land.is_all_open() { @breaches = Set() }
-  @flag_if_undersized(name, entry, day)
+  @flag_if_undersized(origin)
 }
 
 // Adds a breach if a division or a move has left this parcel with some protected acres, but fewer
 // than the minimum size.
-fn Parcel.flag_if_undersized(edit self, name: Str, entry: Int, day: Date) {
+fn Parcel.flag_if_undersized(edit self, origin: Origin) {
   claim identical(@land, old @land)
   claim every breach: Breach {
     @breaches.has(breach)
-      == ((old @breaches).has(breach) or rules.is_size_flag(breach, @land, name, entry, day))
+      == ((old @breaches).has(breach) or rules.is_size_flag(breach, @land, origin))
   }
 
+  day = origin.day
   if @land.is_ample(day) { return }
   if @land.minimum_size(day) is some(minimum) and @land.protected_acres(day) < minimum {
-    @breaches.add(Breach { entry, date: day, parcel: name, kind: :division, minimum })
+    @breaches.add(origin.breach(:division, minimum))
   }
 }
 
-// Records a house permit on one portion. `flag` is the breach to add if there's no site for it.
-pub fn Parcel.permit_house(edit self, cover: Cover, flag: Breach) {
+// Records a house permit on one portion, which is a breach if there's no site for it.
+internal fn Parcel.permit_house(edit self, cover: Cover, origin: Origin) {
   spec sites = (old @land).sites_under(cover)
 
-  claim rules.is_permitted(old self, self, cover, flag)
+  claim rules.is_permitted(old self, self, cover, origin)
   claim @land.has_enrolled() == (old @land).has_enrolled()
 
   // A house on protected land always either uses up a site or is flagged.
-  claim if cover.is_in_force(flag.date) and sites > 0 { @land.sites_under(cover) == sites - 1 }
-  claim if cover.is_in_force(flag.date) and sites == 0 {
-    @breaches.has(flag)
+  claim if cover.is_in_force(origin.day) and sites > 0 { @land.sites_under(cover) == sites - 1 }
+  claim if cover.is_in_force(origin.day) and sites == 0 {
+    @breaches.has(rules.house_breach(origin, cover.label()))
   } else {
     @breaches == old @breaches
   }
 
-  if cover.protects_on(flag.date) and not @land.use_site(cover) { @breaches.add(flag) }
+  if cover.protects_on(origin.day) and not @land.use_site(cover) {
+    @breaches.add(origin.breach(:house, portion: cover.label()))
+  }
 }
 
-// Records a farming report. `flag` is the breach to add if protected land is lying idle.
-pub fn Parcel.report(edit self, use: LandUse, flag: Breach) {
-  claim rules.is_reported(old self, self, use, flag)
+// Records a farming report, which is a breach if protected land is lying idle.
+internal fn Parcel.report(edit self, use: LandUse, origin: Origin) {
+  claim rules.is_reported(old self, self, use, origin)
   claim @land.has_enrolled() == (old @land).has_enrolled()
   claim @land.has_enrolled() or identical(@breaches, old @breaches)
 
-  @land.mark_reported(flag.date)
-  if use is :idle and @land.protected_acres(flag.date) > 0 { @breaches.add(flag) }
+  @land.mark_reported(origin.day)
+  if use is :idle and @land.protected_acres(origin.day) > 0 {
+    @breaches.add(origin.breach(:farming))
+  }
 }
 
 // Closes this parcel's open breaches of one kind, or with a date, just those from that day.

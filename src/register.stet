@@ -2,7 +2,7 @@
 import time { Date }
 import ./acres { Acres, Area, max_acres }
 import ./agreement { Agreement, Cover }
-import ./breach { Breach, Kind }
+import ./breach { Breach, Kind, Origin }
 import ./division { Share }
 import ./land { Land }
 import ./parcel { LandUse, Noticed, Parcel, Tract, acres_under, sites_under }
@@ -80,7 +80,7 @@ spec fn strands_no_breach(was: Map<Text, Parcel>, now: Map<Text, Parcel>, day: D
 spec fn flags_small_parcels(
   was: Map<Text, Parcel>,
   now: Map<Text, Parcel>,
-  entry: Int,
+  entry_number: Int,
   day: Date,
 ) -> Bool {
   every name, parcel in now {
@@ -90,7 +90,9 @@ spec fn flags_small_parcels(
           and parcel.land.acres_under(cover) != earlier.land.acres_under(cover)
           and parcel.land.minimum_size(day) is some(minimum)
           and parcel.land.is_undersized(day, minimum) {
-        parcel.breaches.has(Breach { entry, date: day, parcel: name, kind: :division, minimum })
+        parcel.breaches.has(
+          rules.division_breach(Origin { parcel: name, entry_number, day }, minimum)
+        )
       }
     }
   }
@@ -101,7 +103,7 @@ spec fn is_recorded(
   was: Map<Text, Parcel>,
   now: Map<Text, Parcel>,
   entry: Entry,
-  number: Int,
+  entry_number: Int,
   terms: Terms,
 ) -> Bool {
   day = entry.date
@@ -121,22 +123,23 @@ spec fn is_recorded(
       and identical(now[name], Parcel { ..was[name], owner: buyer })
     :notice(name, noticed) =>
       rules.edits_only(was, now, name) and rules.is_noticed(was[name], now[name], noticed, day)
-    :divide(name, shares) => rules.is_divided(was, now, name, shares, number, day)
+    :divide(name, shares) =>
+      rules.is_divided(was, now, Origin { parcel: name, entry_number, day }, shares)
     :merge(names, into) => rules.is_merged(was, now, names, into)
     :permit(name, label) => rules.edits_only(was, now, name) and any cover: Cover {
-      spec portion = cover.label()
-      spec flag = Breach { entry: number, date: day, parcel: name, kind: :house, portion }
+      spec origin = Origin { parcel: name, entry_number, day }
       was[name].land.is_named(cover, label)
-        and rules.is_permitted(was[name], now[name], cover, flag)
+        and rules.is_permitted(was[name], now[name], cover, origin)
     }
     :report(name, use) => {
-      flag = Breach { entry: number, date: day, parcel: name, kind: :farming }
-      rules.edits_only(was, now, name) and rules.is_reported(was[name], now[name], use, flag)
+      origin = Origin { parcel: name, entry_number, day }
+      rules.edits_only(was, now, name) and rules.is_reported(was[name], now[name], use, origin)
     }
     :resolve(name, kind, dated) =>
       rules.edits_only(was, now, name) and rules.is_resolved(was[name], now[name], kind, dated)
     :amend(_) => identical(now, was)
-    :move(from, to, strip, sites) => rules.is_moved(was, now, from, to, strip, sites, number, day)
+    :move(from, to, strip, sites) =>
+      rules.is_moved(was, now, Origin { parcel: from, entry_number, day }, to, strip, sites)
   }
 }
 
@@ -250,7 +253,7 @@ pub fn Register.record(edit self, entry: Entry) fails Refusal {
   claim if entry.event is :enroll(_, name, _) and (old @agreements).has(name) { fails }
 
   day = entry.date
-  number = @entries + 1
+  entry_number = @entries + 1
   if @latest is some(latest) and day < latest { fail Refusal.out_of_order(latest) }
   match entry.event {
     :add(name, acres, owner) => @add(name, acres, owner, day)
@@ -258,23 +261,22 @@ pub fn Register.record(edit self, entry: Entry) fails Refusal {
       @enroll(name, Agreement { name: agreement, start: day, terms: @terms }, tract)
     :sell(name, buyer) => @parcel(name).owner = buyer
     :notice(name, noticed) => @parcel(name).give_notice(noticed, day)
-    :divide(name, shares) => @divide(name, shares, number, day)
+    :divide(name, shares) => @divide(Origin { parcel: name, entry_number, day }, shares)
     :merge(names, into) => @merge(names, into)
     :permit(name, portion) => {
+      origin = Origin { parcel: name, entry_number, day }
       edit permitted = @parcel(name)
-      cover = permitted.land.find(portion)
-      flag = Breach { entry: number, date: day, parcel: name, kind: :house, portion: cover.label() }
-      permitted.permit_house(cover, flag)
+      permitted.permit_house(permitted.land.find(portion), origin)
     }
-    :report(name, use) =>
-      @parcel(name).report(use, Breach { entry: number, date: day, parcel: name, kind: :farming })
+    :report(name, use) => @parcel(name).report(use, Origin { parcel: name, entry_number, day })
     :resolve(name, kind, dated) => @parcel(name).resolve(kind, dated)
     :amend(amendment) => @terms.amend(amendment)
-    :move(from, to, strip, sites) => @move(from, to, strip, sites, number, day)
+    :move(from, to, strip, sites) =>
+      @move(Origin { parcel: from, entry_number, day }, to, strip, sites)
   }
 
   @latest = day
-  @entries = number
+  @entries = entry_number
 }
 
 fn Register.parcel(self, name: Str) -> edit Parcel fails Refusal {
@@ -297,13 +299,15 @@ fn Register.enroll(edit self, name: Str, agreement: Agreement, tract: Tract?) fa
   @agreements.add(agreement.name)
 }
 
-// One piece may keep the name of the parcel that's divided.
-fn Register.divide(edit self, name: Str, shares: [Share], entry: Int, day: Date) fails Refusal {
+// Divides `origin`'s parcel. One piece may keep its name.
+fn Register.divide(edit self, origin: Origin, shares: [Share]) fails Refusal {
   spec was = old @parcels
+  spec name = origin.parcel
+  spec day = origin.day
 
   claim if fails { identical(self, old self) }
   claim same_totals(was, @parcels)
-  claim if succeeds { rules.is_divided(was, @parcels, name, shares, entry, day) }
+  claim if succeeds { rules.is_divided(was, @parcels, origin, shares) }
 
   // Each piece keeps its parent's reports, and its breaches unless it has only open land. It's
   // flagged if it's protected and too small.
@@ -314,13 +318,9 @@ fn Register.divide(edit self, name: Str, shares: [Share], entry: Int, day: Date)
         and (if piece.land.has_enrolled() { piece.breaches.has_all(was[name].breaches) })
         and if piece.land.minimum_size(day) is some(minimum)
             and piece.land.is_undersized(day, minimum) {
-              piece.breaches.has(Breach {
-                entry,
-                date: day,
-                parcel: share.parcel,
-                kind: :division,
-                minimum,
-              })
+              piece.breaches.has(
+                rules.division_breach(Origin { ..origin, parcel: share.parcel }, minimum)
+              )
             }
     }
   }
@@ -331,8 +331,8 @@ fn Register.divide(edit self, name: Str, shares: [Share], entry: Int, day: Date)
     was.get(name) is some(parent) and parent.land.has_unlapsed(label, day)
   }
 
-  pieces = division.successors(@parcel(name), shares, entry, day)
-  @replace(name, pieces)
+  pieces = division.successors(@parcel(origin.parcel), shares, origin)
+  @replace(origin.parcel, pieces)
 }
 
 fn Register.replace(edit self, name: Str, pieces: Map<Text, Parcel>) fails Refusal {
@@ -466,20 +466,19 @@ fn Register.merge(edit self, names: [Text], into: Str) fails Refusal {
   @parcels[into] = merged
 }
 
-// Moves a strip of one parcel's land into another, whoever owns them. What's left of the first is
+// Moves a strip of `origin`'s parcel into another, whoever owns them. What's left of the first is
 // held to the minimum size, and so is the second if the strip is protected.
-fn Register.move(edit self, from: Str, to: Str, strip: Tract, sites: Size?, entry: Int, day: Date)
-    fails Refusal {
+fn Register.move(edit self, origin: Origin, to: Str, strip: Tract, sites: Size?) fails Refusal {
   spec was = old @parcels
+  spec from = origin.parcel
+  spec day = origin.day
 
   claim if fails { identical(self, old self) }
   claim same_totals(was, @parcels)
-  claim if succeeds {
-    rules.is_moved(was, @parcels, from, to, strip, sites, entry, day)
-  }
+  claim if succeeds { rules.is_moved(was, @parcels, origin, to, strip, sites) }
 
   claim succeeds == rules.can_move(was, from, to, strip, sites, day)
-  claim if succeeds { flags_small_parcels(was, @parcels, entry, day) }
+  claim if succeeds { flags_small_parcels(was, @parcels, origin.entry_number, day) }
   claim strands_no_breach(was, @parcels, day)
 
   // A move is no way to shed a breach or a report: the first parcel keeps some land, its breaches
@@ -497,37 +496,47 @@ fn Register.move(edit self, from: Str, to: Str, strip: Tract, sites: Size?, entr
   }
 
   if not @parcels.has(to) { fail Refusal.unknown_parcel(to) }
-  if from == to { fail Refusal.named_twice(from) }
-  edit giver = @parcel(from)
-  (cover, moved) = giver.give_up(strip, sites, day)
+  if origin.parcel == to { fail Refusal.named_twice(to) }
+  edit giver = @parcel(origin.parcel)
+  (cover, moved) = giver.give_up(strip, sites, origin.day)
   prove rules.can_move(was, from, to, strip, sites, day) and giver.land.portions.size > 0
   prove giver.land.has_lost_last(cover, day) == rules.loses_last(was[from].land, giver.land, day)
-  passed_on = if giver.land.has_lost_last(cover, day) { giver.breaches } else { Set<Breach>() }
-  giver.judge_as_piece(from, entry, day)
-  prove rules.is_piece_of(was[from], giver, from, entry, day)
-  @parcels[to].take_in(cover, moved, passed_on, to, entry, day)
+  passed_on = if giver.land.has_lost_last(cover, origin.day) {
+    giver.breaches
+  } else {
+    Set<Breach>()
+  }
+
+  giver.judge_as_piece(origin)
+  prove rules.is_piece_of(was[from], giver, origin)
+  @parcels[to].take_in(cover, moved, passed_on, Origin { ..origin, parcel: to })
 
   spec now = @parcels
   prove rules.gains_strip(was[to].land, now[to].land, cover, was[from].land, now[from].land)
-  prove rules.gains_breaches(was[to], now[to], cover, was[from], now[from], to, entry, day)
-  proof move_does_no_harm(was, now, from, to, strip, sites, entry, day)
+  prove rules.gains_breaches(was[to], now[to], cover, was[from], now[from], Origin {
+    ..origin,
+    parcel: to,
+  })
+
+  proof move_does_no_harm(was, now, origin, to, strip, sites)
 }
 
 // The rules against harm follow from the rule for a move.
 proof fn move_does_no_harm(
   was: Map<Text, Parcel>,
   now: Map<Text, Parcel>,
-  from: Str,
+  origin: Origin,
   to: Str,
   strip: Tract,
   sites: Size?,
-  entry: Int,
-  day: Date,
 ) {
-  require rules.is_moved(was, now, from, to, strip, sites, entry, day)
+  spec from = origin.parcel
+  spec day = origin.day
+
+  require rules.is_moved(was, now, origin, to, strip, sites)
   require rules.spares_open_land(was)
 
-  claim flags_small_parcels(was, now, entry, day)
+  claim flags_small_parcels(was, now, origin.entry_number, day)
   claim strands_no_breach(was, now, day)
   claim rules.spares_open_land(now)
 

@@ -3,7 +3,7 @@
 import time { Date }
 import ./acres { Area }
 import ./agreement { Agreement, Cover }
-import ./breach { Breach, Kind }
+import ./breach { Breach, Kind, Origin }
 import ./division { Share }
 import ./land { Land }
 import ./parcel { LandUse, Noticed, Parcel, Tract }
@@ -111,11 +111,11 @@ pub spec fn ends_stopped_land(was: Land, now: Land, agreement: Agreement, end: D
 
 // A house on protected land uses one of its own portion's sites, or is flagged if there's none.
 // Nothing else changes.
-pub spec fn is_permitted(was: Parcel, now: Parcel, cover: Cover, flag: Breach) -> Bool {
-  needs_site = cover.is_in_force(flag.date)
+pub spec fn is_permitted(was: Parcel, now: Parcel, cover: Cover, origin: Origin) -> Bool {
+  needs_site = cover.is_in_force(origin.day)
   has_site = was.land.sites_under(cover) > 0
   now.owner == was.owner
-    and is_flagged_if(needs_site and not has_site, was, now, flag)
+    and is_flagged_if(needs_site and not has_site, was, now, house_breach(origin, cover.label()))
     and every each: Cover {
       spec used = if each == cover and needs_site and has_site { 1 } else { 0 }
       now.land.acres_under(each) == was.land.acres_under(each)
@@ -125,10 +125,11 @@ pub spec fn is_permitted(was: Parcel, now: Parcel, cover: Cover, flag: Breach) -
 }
 
 // A farming report covers the whole parcel, and is flagged just if protected land is idle.
-pub spec fn is_reported(was: Parcel, now: Parcel, use: LandUse, flag: Breach) -> Bool {
+pub spec fn is_reported(was: Parcel, now: Parcel, use: LandUse, origin: Origin) -> Bool {
+  is_breach = use is :idle and now.land.protected_units(origin.day) > 0
   now.owner == was.owner
-    and is_flagged_if(use is :idle and now.land.protected_units(flag.date) > 0, was, now, flag)
-    and (every _, portion in now.land.portions { portion.reported == flag.date })
+    and is_flagged_if(is_breach, was, now, farming_breach(origin))
+    and (every _, portion in now.land.portions { portion.reported == origin.day })
     and every cover: Cover {
       now.land.acres_under(cover) == was.land.acres_under(cover)
         and now.land.sites_under(cover) == was.land.sites_under(cover)
@@ -163,19 +164,18 @@ pub spec fn is_amended(was: Terms, now: Terms, change: Amendment) -> Bool {
 pub spec fn is_divided(
   was: Map<Text, Parcel>,
   now: Map<Text, Parcel>,
-  parent: Str,
+  origin: Origin,
   shares: [Share],
-  entry: Int,
-  day: Date,
 ) -> Bool {
+  parent = origin.parcel
   was.has(parent) and every name: Text {
     if shares.any(share => share.parcel == name) {
       (name == parent or not was.has(name))
         and now.get(name) is some(piece)
-        and is_piece_of(was[parent], piece, name, entry, day)
+        and is_piece_of(was[parent], piece, Origin { ..origin, parcel: name })
         and piece.land.units() == units_given(shares, name)
         and has_deeded_acres(was[parent].land, piece.land, shares, name)
-        and has_deeded_sites(was[parent].land, piece.land, shares, name, day)
+        and has_deeded_sites(was[parent].land, piece.land, shares, name, origin.day)
     } else if name == parent {
       not now.has(name)
     } else {
@@ -263,19 +263,19 @@ spec fn gives(share: Share, parent: Land, cover: Cover, name: Str) -> Bool {
 
 // A piece has its parent's owner and reports, and its breaches too unless it has only open land.
 // It's flagged just if it's too small.
-pub spec fn is_piece_of(parent: Parcel, piece: Parcel, name: Str, entry: Int, day: Date) -> Bool {
+pub spec fn is_piece_of(parent: Parcel, piece: Parcel, origin: Origin) -> Bool {
   piece.owner == parent.owner and piece.land.has_reports_of(parent.land) and every breach: Breach {
     piece.breaches.has(breach)
       == ((piece.land.has_enrolled() and parent.breaches.has(breach))
-        or is_size_flag(breach, piece.land, name, entry, day))
+        or is_size_flag(breach, piece.land, origin))
   }
 }
 
 // This land is below the minimum size that its own agreements hold it to, and the breach says so.
-pub spec fn is_size_flag(breach: Breach, land: Land, name: Str, entry: Int, day: Date) -> Bool {
-  land.minimum_size(day) is some(minimum)
-    and land.is_undersized(day, minimum)
-    and breach == Breach { entry, date: day, parcel: name, kind: :division, minimum }
+pub spec fn is_size_flag(breach: Breach, land: Land, origin: Origin) -> Bool {
+  land.minimum_size(origin.day) is some(minimum)
+    and land.is_undersized(origin.day, minimum)
+    and breach == division_breach(origin, minimum)
 }
 
 // These are two or more different parcels of one owner, and no other parcel is called `into`.
@@ -355,13 +355,12 @@ pub spec fn can_move(
 pub spec fn is_moved(
   was: Map<Text, Parcel>,
   now: Map<Text, Parcel>,
-  from: Str,
+  origin: Origin,
   to: Str,
   strip: Tract,
   sites: Size?,
-  entry: Int,
-  day: Date,
 ) -> Bool {
+  Origin { parcel: from, day, .. } = origin
   from != to
     and was.has(from)
     and now.has(from)
@@ -370,13 +369,16 @@ pub spec fn is_moved(
     and (every other: Text {
       other == from or other == to or identical(now.get(other), was.get(other))
     })
-    and is_piece_of(was[from], now[from], from, entry, day)
+    and is_piece_of(was[from], now[from], origin)
     and now[to].owner == was[to].owner
     and any cover: Cover {
       was[from].land.is_named(cover, strip.portion)
         and loses_strip(was[from].land, now[from].land, cover, strip.acres, sites, day)
         and gains_strip(was[to].land, now[to].land, cover, was[from].land, now[from].land)
-        and gains_breaches(was[to], now[to], cover, was[from], now[from], to, entry, day)
+        and gains_breaches(was[to], now[to], cover, was[from], now[from], Origin {
+          ..origin,
+          parcel: to,
+        })
     }
 }
 
@@ -388,15 +390,14 @@ pub spec fn gains_breaches(
   strip: Cover,
   giver_was: Parcel,
   giver_now: Parcel,
-  name: Str,
-  entry: Int,
-  day: Date,
+  origin: Origin,
 ) -> Bool {
+  day = origin.day
   every breach: Breach {
     now.breaches.has(breach)
       == (was.breaches.has(breach)
         or (loses_last(giver_was.land, giver_now.land, day) and giver_was.breaches.has(breach))
-        or (strip.is_in_force(day) and is_size_flag(breach, now.land, name, entry, day)))
+        or (strip.is_in_force(day) and is_size_flag(breach, now.land, origin)))
   }
 }
 
@@ -448,6 +449,21 @@ spec fn spares_other_portions(was: Land, now: Land, cover: Cover) -> Bool {
   every other: Cover {
     other == cover or now.portions.get(other) == was.portions.get(other)
   }
+}
+
+pub spec fn division_breach(origin: Origin, minimum: Area) -> Breach {
+  Origin { parcel, entry_number, day } = origin
+  Breach { entry: entry_number, date: day, parcel, kind: :division, minimum }
+}
+
+pub spec fn house_breach(origin: Origin, portion: Text) -> Breach {
+  Origin { parcel, entry_number, day } = origin
+  Breach { entry: entry_number, date: day, parcel, kind: :house, portion }
+}
+
+spec fn farming_breach(origin: Origin) -> Breach {
+  Origin { parcel, entry_number, day } = origin
+  Breach { entry: entry_number, date: day, parcel, kind: :farming }
 }
 
 // `now` has the breaches that `was` has, and `flag` too if the condition holds, and no others.
