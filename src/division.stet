@@ -72,7 +72,8 @@ pub fn successors(parent: Parcel, shares: [Share], origin: Origin) -> Map<Text, 
     }
 
     var piece = Parcel { ..parent, land }
-    piece.judge_as_piece(Origin { ..origin, parcel: name })
+    if piece.land.is_all_open() { piece.breaches = Set() }
+    piece.flag_if_undersized(Origin { ..origin, parcel: name })
     pieces[name] = piece
   }
 

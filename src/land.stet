@@ -158,18 +158,10 @@ pub fn Land.is_all_open(self) -> Bool {
   @portions.all((cover, _) => cover is :open)
 }
 
-// Returns true if a strip under this cover, which has just been taken out, was the last of the
-// protected land, or the last that was ever enrolled.
-pub fn Land.has_lost_last(self, strip: Cover, day: Date) -> Bool {
-  claim result
-    == ((strip.is_in_force(day) and not @has_protected(day))
-      or (strip is not :open and not @has_enrolled()))
+pub fn Land.is_all_unprotected(self, day: Date) -> Bool {
+  claim result == not @has_protected(day)
 
-  if strip.protects_on(day) {
-    not @portions.any((cover, _) => cover.protects_on(day))
-  } else {
-    strip is not :open and @is_all_open()
-  }
+  not @portions.any((cover, _) => cover.protects_on(day))
 }
 
 pub fn Land.sites_left(self, day: Date) -> Int {

@@ -237,47 +237,9 @@ pub fn Parcel.give_up(edit self, strip: Tract, stated_sites: Size?, day: Date) -
   (cover, @land.split_off(cover, strip.acres, sites))
 }
 
-// Adds a neighbor's strip, and the breaches that come with it. If the strip is protected, this
-// parcel is then held to the minimum size.
-internal fn Parcel.take_in(
-  edit self,
-  cover: Cover,
-  strip: Portion,
-  passed_on: Set<Breach>,
-  origin: Origin,
-) {
-  claim every each: Cover {
-    @land.acres_under(each)
-        == (old @land).acres_under(each) + (if each == cover { strip.acres.units } else { 0 })
-      and @land.sites_under(each)
-        == (old @land).sites_under(each) + (if each == cover { strip.sites } else { 0 })
-  }
-
-  claim every breach: Breach {
-    @breaches.has(breach)
-      == ((old @breaches).has(breach)
-        or passed_on.has(breach)
-        or (cover.is_in_force(origin.day) and rules.is_size_flag(breach, @land, origin)))
-  }
-
-  @land.add(cover, strip)
-  @breaches.add_all(passed_on)
-  if cover.protects_on(origin.day) { @flag_if_undersized(origin) }
-}
-
-// Brings the breaches up to date, now that this is only a piece of the parcel that had them. None
-// of them can concern land that was never enrolled.
-internal fn Parcel.judge_as_piece(edit self, origin: Origin) {
-  claim identical(@land, old @land)
-  claim rules.is_piece_of(old self, self, origin)
-
-  if @land.is_all_open() { @breaches = Set() }
-  @flag_if_undersized(origin)
-}
-
 // Adds a breach if a division or a move has left this parcel with some protected acres, but fewer
 // than the minimum size.
-fn Parcel.flag_if_undersized(edit self, origin: Origin) {
+internal fn Parcel.flag_if_undersized(edit self, origin: Origin) {
   claim identical(@land, old @land)
   claim every breach: Breach {
     @breaches.has(breach)

@@ -466,8 +466,7 @@ fn Register.merge(edit self, names: [Text], into: Str) fails Refusal {
   @parcels[into] = merged
 }
 
-// Moves a strip of `origin`'s parcel into another, whoever owns them. What's left of the first is
-// held to the minimum size, and so is the second if the strip is protected.
+// Moves a strip of `origin`'s parcel into another, whoever owns them.
 fn Register.move(edit self, origin: Origin, to: Str, strip: Tract, sites: Size?) fails Refusal {
   spec was = old @parcels
   spec from = origin.parcel
@@ -500,24 +499,33 @@ fn Register.move(edit self, origin: Origin, to: Str, strip: Tract, sites: Size?)
   edit giver = @parcel(origin.parcel)
   (cover, moved) = giver.give_up(strip, sites, origin.day)
   prove rules.can_move(was, from, to, strip, sites, day) and giver.land.portions.size > 0
-  prove giver.land.has_lost_last(cover, day) == rules.loses_last(was[from].land, giver.land, day)
-  passed_on = if giver.land.has_lost_last(cover, origin.day) {
-    giver.breaches
+
+  // The breaches go with the last of the protected land, or the last that was ever enrolled.
+  is_protected = cover.protects_on(origin.day)
+  is_last = if is_protected {
+    giver.land.is_all_unprotected(origin.day)
   } else {
-    Set<Breach>()
+    cover is not :open and giver.land.is_all_open()
   }
 
-  giver.judge_as_piece(origin)
+  prove is_last == rules.loses_last(was[from].land, giver.land, day)
+  passed_on = if is_last { giver.breaches } else { Set<Breach>() }
+
+  // What's left of the giver is judged as a piece of a division is.
+  if giver.land.is_all_open() { giver.breaches = Set() }
+  giver.flag_if_undersized(origin)
   prove rules.is_piece_of(was[from], giver, origin)
-  @parcels[to].take_in(cover, moved, passed_on, Origin { ..origin, parcel: to })
+
+  // The taker is held to the minimum size only if the strip is protected.
+  taker_origin = Origin { ..origin, parcel: to }
+  edit taker = @parcels[to]
+  taker.land.add(cover, moved)
+  taker.breaches.add_all(passed_on)
+  if is_protected { taker.flag_if_undersized(taker_origin) }
 
   spec now = @parcels
   prove rules.gains_strip(was[to].land, now[to].land, cover, was[from].land, now[from].land)
-  prove rules.gains_breaches(was[to], now[to], cover, was[from], now[from], Origin {
-    ..origin,
-    parcel: to,
-  })
-
+  prove rules.gains_breaches(was[to], now[to], cover, was[from], now[from], taker_origin)
   proof move_does_no_harm(was, now, origin, to, strip, sites)
 }
 
