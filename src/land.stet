@@ -39,13 +39,15 @@ pub fn Portion.sites_with(self, acres: Area) -> Size {
 
 pub type Land {
   pub readonly portions: Map<Cover, Portion> = Map(),
-  ample_size: Acres = 0,  // No agreement that this land has been under has a larger minimum size.
+  // No portion has a larger minimum size. It's kept only to speed up `unmet_minimum`, and may come
+  // from a portion that has lapsed or gone.
+  minimum_ceiling: Acres = 0,
 }
   claim every cover, _ in @portions {
-    if cover is :renewing(own) | :ending(own, _) { own.terms.minimum_size <= @ample_size }
+    if cover is :renewing(own) | :ending(own, _) { own.terms.minimum_size <= @minimum_ceiling }
   }
 
-// `ample_size` depends on portions that have since gone, so it's left out.
+// `minimum_ceiling` depends on portions that have since gone, so it's left out.
 pub Land is Equal {
   fn equals(self, other: Land) -> Bool { @portions == other.portions }
 }
@@ -176,7 +178,7 @@ pub fn Land.sites_left(self, day: Date) -> Int {
 }
 
 // Returns the largest minimum size among the agreements that protect any of this land on `day`, or
-// none if it has no protection.
+// none if it has no protection. Claims use this to check `unmet_minimum`, which mustn't call it.
 pub fn Land.minimum_size(self, day: Date) -> Area? {
   claim if result is some(largest) { @has_minimum(largest, day) }
   claim every minimum: Area {
@@ -194,32 +196,36 @@ pub fn Land.minimum_size(self, day: Date) -> Area? {
   largest
 }
 
-// Returns true if so much is protected that it meets every portion's minimum size. This stops
-// counting at `ample_size`, so that a parcel with many portions isn't added up again for each strip
-// that it gains.
-pub fn Land.is_ample(self, day: Date) -> Bool {
-  spec meets_every_minimum = every cover, _ in @portions {
-    if cover is :renewing(own) | :ending(own, _) {
-      own.terms.minimum_size.units <= @protected_units(day)
-    }
-  }
-
-  claim result == (@portions.size > 0 and meets_every_minimum)
+// Returns the minimum size that this land is held to on `day`, if it has some protected acres but
+// fewer than that.
+pub fn Land.unmet_minimum(self, day: Date) -> Area? {
   claim every minimum: Area {
-    if result and @has_minimum(minimum, day) { not @is_undersized(day, minimum) }
+    (result == minimum) == (@minimum_size(day) == minimum and @is_undersized(day, minimum))
   }
 
-  var total: Acres = 0
+  var protected: Acres = 0, largest: Acres = 0
   for cover, portion in @portions {
-    if cover.protects_on(day) { total += portion.acres }
-    if total >= @ample_size { return true }
+    invariant largest == 0
+      or any minimum: Area { minimum == largest and @has_minimum(minimum, day) }
+    invariant every done, _ in @portions {
+      if not _rest.has(done)
+          and done.is_in_force(day)
+          and done is :renewing(own) | :ending(own, _) {
+        own.terms.minimum_size <= largest
+      }
+    }
+
+    if cover.protects_on(day) and cover.agreement() is some(agreement) {
+      protected += portion.acres
+      largest = max(largest, agreement.terms.minimum_size)
+    }
+
+    // This shortcut changes no answer. It saves adding up all of a parcel's many portions again for
+    // each strip that it gains.
+    if protected >= @minimum_ceiling { return none }
   }
 
-  // `ample_size` may come from a portion that has gone.
-  not @portions.is_empty()
-    and not @portions.any(
-      (cover, _) => cover.agreement() is some(own) and total < own.terms.minimum_size
-    )
+  if protected < largest { largest } else { none }
 }
 
 // Finds the portion with this label. The label may be left out if there's only one portion.
@@ -266,7 +272,10 @@ pub fn Land.add(edit self, cover: Cover, portion: Portion) {
     other == cover or @portions.get(other) == (old @portions).get(other)
   }
 
-  if cover.agreement() is some(own) { @ample_size = max(@ample_size, own.terms.minimum_size) }
+  if cover.agreement() is some(own) {
+    @minimum_ceiling = max(@minimum_ceiling, own.terms.minimum_size)
+  }
+
   @portions[cover] = if @portions.get(cover) is some(held) {
     Portion {
       acres: held.acres + portion.acres,

@@ -89,7 +89,7 @@ test "land equals any with the same portions, however it came by them" (seed: u3
   expect land == without_history(land)
 }
 
-test "land is ample again once the portion with a larger minimum size has gone" {
+test "land meets its minimum size again once the portion with a larger one has gone" {
   strict = Cover.renewing(Agreement {
     ..a1,
     name: "A2",
@@ -97,16 +97,24 @@ test "land is ample again once the portion with a larger minimum size has gone" 
   })
 
   var land = mixed_land()
-  expect land.is_ample(a1.start)
+  expect land.unmet_minimum(a1.start) is none
   land.add(strict, Portion { acres: 1, sites: 0, reported: a1.start })
-  expect not land.is_ample(a1.start)
+  expect land.unmet_minimum(a1.start) == 200
   _ = land.split_off(strict, 1, 0)
-  expect land.is_ample(a1.start)
+  expect land.unmet_minimum(a1.start) is none
 }
 
-test "whether land is ample doesn't depend on how it came by its portions" (seed: u32) {
+test "land meets its minimum size again once the portion with a larger one has lapsed" {
+  strict = Agreement { ..a1, name: "A2", terms: Terms { ..board_terms, minimum_size: 200 } }
+  var land = mixed_land()
+  land.add(:ending(strict, date("2025-01-01")), Portion { acres: 1, sites: 0, reported: a1.start })
+  expect land.unmet_minimum(date("2024-12-31")) == 200
+  expect land.unmet_minimum(date("2025-01-01")) is none
+}
+
+test "whether land is too small doesn't depend on how it came by its portions" (seed: u32) {
   var rng = random.new(seed)
   land = land_with_history(edit rng)
   day = date(each("2019-12-31", "2020-01-01"))
-  expect land.is_ample(day) == without_history(land).is_ample(day)
+  expect land.unmet_minimum(day) == without_history(land).unmet_minimum(day)
 }

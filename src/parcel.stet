@@ -246,9 +246,7 @@ internal fn Parcel.flag_if_undersized(edit self, origin: Origin) {
       == ((old @breaches).has(breach) or rules.is_size_flag(breach, @land, origin))
   }
 
-  day = origin.day
-  if @land.is_ample(day) { return }
-  if @land.minimum_size(day) is some(minimum) and @land.protected_acres(day) < minimum {
+  if @land.unmet_minimum(origin.day) is some(minimum) {
     @breaches.add(origin.breach(:division, minimum))
   }
 }
