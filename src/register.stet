@@ -37,129 +37,28 @@ pub type Register {
 
 pub fn Register.new(terms: Terms) -> Register { Register { terms } }
 
-// The county has the same acres and house sites under each agreement and end date. An agreement
-// includes its terms, so no acre has come under different ones.
-spec fn same_totals(was: Map<Text, Parcel>, now: Map<Text, Parcel>) -> Bool {
-  every cover: Cover {
-    acres_under(now, cover) == acres_under(was, cover)
-      and sites_under(now, cover) == sites_under(was, cover)
-  }
-}
-
-spec fn is_open(parcels: Map<Text, Parcel>, breach: Breach) -> Bool {
-  any name: Text {
-    parcels.get(name) is some(parcel) and parcel.breaches.has(breach)
-  }
-}
-
-spec fn is_on_enrolled_land(parcels: Map<Text, Parcel>, breach: Breach) -> Bool {
-  any name: Text {
-    parcels.get(name) is some(parcel) and parcel.breaches.has(breach) and parcel.land.has_enrolled()
-  }
-}
-
-spec fn is_on_protected_land(parcels: Map<Text, Parcel>, breach: Breach, day: Date) -> Bool {
-  any name: Text {
-    parcels.get(name) is some(parcel)
-      and parcel.breaches.has(breach)
-      and parcel.land.has_protected(day)
-  }
-}
-
-// A breach that showed on some parcel with protected land still does, and likewise with land that
-// was ever enrolled.
-spec fn strands_no_breach(was: Map<Text, Parcel>, now: Map<Text, Parcel>, day: Date) -> Bool {
-  every breach: Breach {
-    (if is_on_protected_land(was, breach, day) { is_on_protected_land(now, breach, day) })
-      and if is_on_enrolled_land(was, breach) { is_on_enrolled_land(now, breach) }
-  }
-}
-
-// Each parcel that has gained or lost protected land, and is left with some but less than its
-// minimum size, has a breach from this entry.
-spec fn flags_small_parcels(
-  was: Map<Text, Parcel>,
-  now: Map<Text, Parcel>,
-  entry_number: Int,
-  day: Date,
-) -> Bool {
-  every name, parcel in now {
-    every cover: Cover {
-      if cover.is_in_force(day)
-          and was.get(name) is some(earlier)
-          and parcel.land.acres_under(cover) != earlier.land.acres_under(cover)
-          and parcel.land.minimum_size(day) is some(minimum)
-          and parcel.land.is_undersized(day, minimum) {
-        parcel.breaches.has(
-          rules.division_breach(Origin { parcel: name, entry_number, day }, minimum)
-        )
-      }
-    }
-  }
-}
-
-// The entry has done what rules.stet says that it must, and has changed no other parcel.
-spec fn is_recorded(
-  was: Map<Text, Parcel>,
-  now: Map<Text, Parcel>,
-  entry: Entry,
-  entry_number: Int,
-  terms: Terms,
-) -> Bool {
-  day = entry.date
-  match entry.event {
-    :add(name, acres, owner) => not was.has(name)
-      and rules.spares_others(was, now, name)
-      and now.get(name) is some(added)
-      and rules.is_added(added, acres, owner)
-    :enroll(name, agreement, tract) => rules.edits_only(was, now, name)
-      and rules.is_enrolled(
-        was[name],
-        now[name],
-        Agreement { name: agreement, start: day, terms },
-        tract,
-      )
-    :sell(name, buyer) => rules.edits_only(was, now, name)
-      and identical(now[name], Parcel { ..was[name], owner: buyer })
-    :notice(name, noticed) =>
-      rules.edits_only(was, now, name) and rules.is_noticed(was[name], now[name], noticed, day)
-    :divide(name, shares) =>
-      rules.is_divided(was, now, Origin { parcel: name, entry_number, day }, shares)
-    :merge(names, into) => rules.is_merged(was, now, names, into)
-    :permit(name, label) => rules.edits_only(was, now, name) and any cover: Cover {
-      spec origin = Origin { parcel: name, entry_number, day }
-      was[name].land.is_named(cover, label)
-        and rules.is_permitted(was[name], now[name], cover, origin)
-    }
-    :report(name, use) => {
-      origin = Origin { parcel: name, entry_number, day }
-      rules.edits_only(was, now, name) and rules.is_reported(was[name], now[name], use, origin)
-    }
-    :resolve(name, kind, dated) =>
-      rules.edits_only(was, now, name) and rules.is_resolved(was[name], now[name], kind, dated)
-    :amend(_) => identical(now, was)
-    :move(from, to, strip, sites) =>
-      rules.is_moved(was, now, Origin { parcel: from, entry_number, day }, to, strip, sites)
-  }
-}
-
 // Records an entry, which can't be earlier than the one before it.
 pub fn Register.record(edit self, entry: Entry) fails Refusal {
   spec was = old @parcels
   spec is_in_order = not (old @latest is some(last) and last > entry.date)
 
-  claim if fails { identical(self, old self) }
+  // What an entry does.
 
-  claim if entry.event is :divide(_, _) | :merge(_, _) | :move(_, _, _, _) {
-    same_totals(was, @parcels)
-  }
+  // An entry follows the rule for its kind, or else is refused and changes nothing.
+  claim if succeeds { rules.is_recorded(was, @parcels, entry, @entries, @terms) }
+  claim if fails { identical(self, old self) }
 
   // A sale changes the owner's name and nothing else.
   claim if succeeds and entry.event is :sell(name, buyer) {
     was.has(name) and identical(@parcels.get(name), Parcel { ..was[name], owner: buyer })
   }
 
-  claim if succeeds { is_recorded(was, @parcels, entry, @entries, @terms) }
+  // Entries are numbered, and taken in date order.
+  claim if succeeds {
+    is_in_order and @latest == entry.date and @entries == old @entries + 1
+  }
+
+  // Terms and agreements.
 
   // Only an amendment changes the terms for new agreements.
   claim if succeeds and entry.event is :amend(amendment) {
@@ -168,9 +67,20 @@ pub fn Register.record(edit self, entry: Entry) fails Refusal {
     @terms == old @terms
   }
 
-  // Entries are numbered, and taken in date order.
-  claim if succeeds {
-    is_in_order and @latest == entry.date and @entries == old @entries + 1
+  // An agreement's name is used only once, so that an entry can't be applied to another's land.
+  claim every name: Text {
+    @agreements.has(name)
+      == ((old @agreements).has(name)
+        or (succeeds and entry.event is :enroll(_, new, _) and new == name))
+  }
+
+  claim if entry.event is :enroll(_, name, _) and (old @agreements).has(name) { fails }
+
+  // Acres and house sites.
+
+  // Redrawing boundaries never makes or loses any.
+  claim if entry.event is :divide(_, _) | :merge(_, _) | :move(_, _, _, _) {
+    rules.same_totals(was, @parcels)
   }
 
   // Whatever the entry, land that has an end date keeps it until that day.
@@ -180,22 +90,26 @@ pub fn Register.record(edit self, entry: Entry) fails Refusal {
     }
   }
 
+  // Breaches.
+
   // A breach goes away only if the board resolves its kind, and gives no date but its own.
   claim every breach: Breach {
-    if is_open(was, breach) and not is_open(@parcels, breach) {
+    if rules.is_open(was, breach) and not rules.is_open(@parcels, breach) {
       entry.event is :resolve(_, kind, dated) and rules.is_named_breach(breach, kind, dated)
     }
   }
 
   // Redrawing boundaries never takes all the protected or enrolled land away from a breach.
   claim if entry.event is :divide(_, _) | :merge(_, _) | :move(_, _, _, _) {
-    strands_no_breach(was, @parcels, entry.date)
+    rules.strands_no_breach(was, @parcels, entry.date)
   }
 
   // A move is no way to get round the minimum size.
   claim if succeeds and entry.event is :move(_, _, _, _) {
-    flags_small_parcels(was, @parcels, @entries, entry.date)
+    rules.flags_small_parcels(was, @parcels, @entries, entry.date)
   }
+
+  // Which entries are accepted.
 
   // A sale, a report or a house is never turned away, if it's on land that's in the register.
   claim if entry.event is :sell(name, _) | :report(name, _) {
@@ -231,7 +145,7 @@ pub fn Register.record(edit self, entry: Entry) fails Refusal {
   // Nor is an amendment, even one that restates a value.
   claim if entry.event is :amend(_) { succeeds == is_in_order }
 
-  // A move is refused for just the mistakes that rules.stet lists.
+  // A move is refused for just the mistakes that `can_move` rules out.
   claim if entry.event is :move(from, to, strip, sites) {
     succeeds == (is_in_order and rules.can_move(was, from, to, strip, sites, entry.date))
   }
@@ -242,15 +156,6 @@ pub fn Register.record(edit self, entry: Entry) fails Refusal {
       and was.get(name) is some(parcel)
       and parcel.land.has_unlapsed(label, entry.date)
   }
-
-  // An agreement's name is used only once, so that an entry can't be applied to another's land.
-  claim every name: Text {
-    @agreements.has(name)
-      == ((old @agreements).has(name)
-        or (succeeds and entry.event is :enroll(_, new, _) and new == name))
-  }
-
-  claim if entry.event is :enroll(_, name, _) and (old @agreements).has(name) { fails }
 
   day = entry.date
   entry_number = @entries + 1
@@ -306,7 +211,7 @@ fn Register.divide(edit self, origin: Origin, shares: [Share]) fails Refusal {
   spec day = origin.day
 
   claim if fails { identical(self, old self) }
-  claim same_totals(was, @parcels)
+  claim rules.same_totals(was, @parcels)
   claim if succeeds { rules.is_divided(was, @parcels, origin, shares) }
 
   // Each piece keeps its parent's reports, and its breaches unless it has only open land. It's
@@ -325,7 +230,7 @@ fn Register.divide(edit self, origin: Origin, shares: [Share]) fails Refusal {
     }
   }
 
-  claim strands_no_breach(was, @parcels, day)
+  claim rules.strands_no_breach(was, @parcels, day)
 
   claim if fails :too_many_sites(label, _) | :sites_left_over(label, _) {
     was.get(name) is some(parent) and parent.land.has_unlapsed(label, day)
@@ -393,10 +298,10 @@ fn Register.replace(edit self, name: Str, pieces: Map<Text, Parcel>) fails Refus
 // The merged parcel may keep the name of one that it replaces.
 fn Register.merge(edit self, names: [Text], into: Str) fails Refusal {
   claim if fails { identical(self, old self) }
-  claim same_totals(old @parcels, @parcels)
+  claim rules.same_totals(old @parcels, @parcels)
   claim if succeeds { rules.is_merged(old @parcels, @parcels, names, into) }
   claim if rules.can_merge(old @parcels, names, into) { succeeds }
-  claim every day: Date { strands_no_breach(old @parcels, @parcels, day) }
+  claim every day: Date { rules.strands_no_breach(old @parcels, @parcels, day) }
   claim never fails :too_many_sites(_, _) | :sites_left_over(_, _)
 
   [first, _, ..] = names else fail Refusal.too_few_parcels
@@ -473,12 +378,15 @@ fn Register.move(edit self, origin: Origin, to: Str, strip: Tract, sites: Size?)
   spec day = origin.day
 
   claim if fails { identical(self, old self) }
-  claim same_totals(was, @parcels)
+  claim rules.same_totals(was, @parcels)
   claim if succeeds { rules.is_moved(was, @parcels, origin, to, strip, sites) }
 
   claim succeeds == rules.can_move(was, from, to, strip, sites, day)
-  claim if succeeds { flags_small_parcels(was, @parcels, origin.entry_number, day) }
-  claim strands_no_breach(was, @parcels, day)
+  claim if succeeds {
+    rules.flags_small_parcels(was, @parcels, origin.entry_number, day)
+  }
+
+  claim rules.strands_no_breach(was, @parcels, day)
 
   // A move is no way to shed a breach or a report: the first parcel keeps some land, its breaches
   // stay with it or else go with the last of its enrolled land, and no land that it gives up counts
@@ -526,32 +434,5 @@ fn Register.move(edit self, origin: Origin, to: Str, strip: Tract, sites: Size?)
   spec now = @parcels
   prove rules.gains_strip(was[to].land, now[to].land, cover, was[from].land, now[from].land)
   prove rules.gains_breaches(was[to], now[to], cover, was[from], now[from], taker_origin)
-  proof move_does_no_harm(was, now, origin, to, strip, sites)
-}
-
-// The rules against harm follow from the rule for a move.
-proof fn move_does_no_harm(
-  was: Map<Text, Parcel>,
-  now: Map<Text, Parcel>,
-  origin: Origin,
-  to: Str,
-  strip: Tract,
-  sites: Size?,
-) {
-  spec from = origin.parcel
-  spec day = origin.day
-
-  require rules.is_moved(was, now, origin, to, strip, sites)
-  require rules.spares_open_land(was)
-
-  claim flags_small_parcels(was, now, origin.entry_number, day)
-  claim strands_no_breach(was, now, day)
-  claim rules.spares_open_land(now)
-
-  prove if was[to].land.has_enrolled() { now[to].land.has_enrolled() }
-  prove if rules.loses_last(was[from].land, now[from].land, day) { now[to].land.has_enrolled() }
-  prove if was[to].land.has_protected(day) { now[to].land.has_protected(day) }
-  prove if was[from].land.has_protected(day) {
-    now[from].land.has_protected(day) or now[to].land.has_protected(day)
-  }
+  proof rules.move_does_no_harm(was, now, origin, to, strip, sites)
 }

@@ -1,13 +1,56 @@
-// What each kind of entry has to do, as a comparison of before and after. `Register.record` claims
-// all of these. None of this is built, and the code mustn't share it.
+// The rules that `Register.record` claims, as comparisons of before and after. None of this is
+// built, and the code mustn't share it.
+//
+// Start at `is_recorded`, which names the rule for each kind of entry. The rules against harm come
+// last. They say what must never happen, so that a mistake in an entry's own rule is caught.
 import time { Date }
 import ./acres { Area }
 import ./agreement { Agreement, Cover }
 import ./breach { Breach, Kind, Origin }
 import ./division { Share }
 import ./land { Land }
-import ./parcel { LandUse, Noticed, Parcel, Tract }
+import ./parcel { LandUse, Noticed, Parcel, Tract, acres_under, sites_under }
+import ./register { Entry }
 import ./terms { Amendment, Terms }
+
+// The entry has done what the rule for its kind says, and has changed no other parcel.
+pub spec fn is_recorded(
+  was: Map<Text, Parcel>,
+  now: Map<Text, Parcel>,
+  entry: register.Entry,
+  entry_number: Int,
+  terms: Terms,
+) -> Bool {
+  day = entry.date
+  match entry.event {
+    :add(name, acres, owner) => not was.has(name)
+      and spares_others(was, now, name)
+      and now.get(name) is some(added)
+      and is_added(added, acres, owner)
+    :enroll(name, agreement, tract) => edits_only(was, now, name)
+      and is_enrolled(was[name], now[name], Agreement { name: agreement, start: day, terms }, tract)
+    :sell(name, buyer) =>
+      edits_only(was, now, name) and identical(now[name], Parcel { ..was[name], owner: buyer })
+    :notice(name, noticed) =>
+      edits_only(was, now, name) and is_noticed(was[name], now[name], noticed, day)
+    :divide(name, shares) =>
+      is_divided(was, now, Origin { parcel: name, entry_number, day }, shares)
+    :merge(names, into) => is_merged(was, now, names, into)
+    :permit(name, label) => edits_only(was, now, name) and any cover: Cover {
+      spec origin = Origin { parcel: name, entry_number, day }
+      was[name].land.is_named(cover, label) and is_permitted(was[name], now[name], cover, origin)
+    }
+    :report(name, use) => {
+      origin = Origin { parcel: name, entry_number, day }
+      edits_only(was, now, name) and is_reported(was[name], now[name], use, origin)
+    }
+    :resolve(name, kind, dated) =>
+      edits_only(was, now, name) and is_resolved(was[name], now[name], kind, dated)
+    :amend(_) => identical(now, was)
+    :move(from, to, strip, sites) =>
+      is_moved(was, now, Origin { parcel: from, entry_number, day }, to, strip, sites)
+  }
+}
 
 pub spec fn spares_others(was: Map<Text, Parcel>, now: Map<Text, Parcel>, name: Str) -> Bool {
   every other: Text { other == name or identical(now.get(other), was.get(other)) }
@@ -15,13 +58,6 @@ pub spec fn spares_others(was: Map<Text, Parcel>, now: Map<Text, Parcel>, name: 
 
 pub spec fn edits_only(was: Map<Text, Parcel>, now: Map<Text, Parcel>, name: Str) -> Bool {
   was.has(name) and now.has(name) and spares_others(was, now, name)
-}
-
-// No breach shows on a parcel that has only open land.
-pub spec fn spares_open_land(parcels: Map<Text, Parcel>) -> Bool {
-  every _, parcel in parcels {
-    parcel.land.has_enrolled() or every breach: Breach { not parcel.breaches.has(breach) }
-  }
 }
 
 // A parcel comes into the register as open land, with no house sites and no breaches.
@@ -476,4 +512,99 @@ pub spec fn is_flagged_if(condition: Bool, was: Parcel, now: Parcel, flag: Breac
 spec fn older(one: Date?, other: Date?) -> Date? {
   a = one else return other
   if other is some(b) and b < a { b } else { a }
+}
+
+// The rules against harm.
+
+// The county has the same acres and house sites under each agreement and end date. An agreement
+// includes its terms, so no acre has come under different ones.
+pub spec fn same_totals(was: Map<Text, Parcel>, now: Map<Text, Parcel>) -> Bool {
+  every cover: Cover {
+    acres_under(now, cover) == acres_under(was, cover)
+      and sites_under(now, cover) == sites_under(was, cover)
+  }
+}
+
+// No breach shows on a parcel that has only open land.
+pub spec fn spares_open_land(parcels: Map<Text, Parcel>) -> Bool {
+  every _, parcel in parcels {
+    parcel.land.has_enrolled() or every breach: Breach { not parcel.breaches.has(breach) }
+  }
+}
+
+pub spec fn is_open(parcels: Map<Text, Parcel>, breach: Breach) -> Bool {
+  any name: Text {
+    parcels.get(name) is some(parcel) and parcel.breaches.has(breach)
+  }
+}
+
+spec fn is_on_enrolled_land(parcels: Map<Text, Parcel>, breach: Breach) -> Bool {
+  any name: Text {
+    parcels.get(name) is some(parcel) and parcel.breaches.has(breach) and parcel.land.has_enrolled()
+  }
+}
+
+spec fn is_on_protected_land(parcels: Map<Text, Parcel>, breach: Breach, day: Date) -> Bool {
+  any name: Text {
+    parcels.get(name) is some(parcel)
+      and parcel.breaches.has(breach)
+      and parcel.land.has_protected(day)
+  }
+}
+
+// A breach that showed on some parcel with protected land still does, and likewise with land that
+// was ever enrolled.
+pub spec fn strands_no_breach(was: Map<Text, Parcel>, now: Map<Text, Parcel>, day: Date) -> Bool {
+  every breach: Breach {
+    (if is_on_protected_land(was, breach, day) { is_on_protected_land(now, breach, day) })
+      and if is_on_enrolled_land(was, breach) { is_on_enrolled_land(now, breach) }
+  }
+}
+
+// Each parcel that has gained or lost protected land, and is left with some but less than its
+// minimum size, has a breach from this entry.
+pub spec fn flags_small_parcels(
+  was: Map<Text, Parcel>,
+  now: Map<Text, Parcel>,
+  entry_number: Int,
+  day: Date,
+) -> Bool {
+  every name, parcel in now {
+    every cover: Cover {
+      if cover.is_in_force(day)
+          and was.get(name) is some(earlier)
+          and parcel.land.acres_under(cover) != earlier.land.acres_under(cover)
+          and parcel.land.minimum_size(day) is some(minimum)
+          and parcel.land.is_undersized(day, minimum) {
+        parcel.breaches.has(division_breach(Origin { parcel: name, entry_number, day }, minimum))
+      }
+    }
+  }
+}
+
+// The rules against harm follow from the rule for a move.
+pub proof fn move_does_no_harm(
+  was: Map<Text, Parcel>,
+  now: Map<Text, Parcel>,
+  origin: Origin,
+  to: Str,
+  strip: Tract,
+  sites: Size?,
+) {
+  spec from = origin.parcel
+  spec day = origin.day
+
+  require is_moved(was, now, origin, to, strip, sites)
+  require spares_open_land(was)
+
+  claim flags_small_parcels(was, now, origin.entry_number, day)
+  claim strands_no_breach(was, now, day)
+  claim spares_open_land(now)
+
+  prove if was[to].land.has_enrolled() { now[to].land.has_enrolled() }
+  prove if loses_last(was[from].land, now[from].land, day) { now[to].land.has_enrolled() }
+  prove if was[to].land.has_protected(day) { now[to].land.has_protected(day) }
+  prove if was[from].land.has_protected(day) {
+    now[from].land.has_protected(day) or now[to].land.has_protected(day)
+  }
 }
