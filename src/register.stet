@@ -237,7 +237,14 @@ fn Register.divide(edit self, origin: Origin, shares: [Share]) fails Refusal {
   }
 
   pieces = division.successors(@parcel(origin.parcel), shares, origin)
+  prove every cover, _ in was[name].land.portions {
+    any _, piece in pieces { piece.land.portions.has(cover) }
+  } by {
+    prove acres_under(pieces, cover) > 0
+  }
+
   @replace(origin.parcel, pieces)
+  proof rules.division_does_no_harm(was, @parcels, origin, shares)
 }
 
 fn Register.replace(edit self, name: Str, pieces: Map<Text, Parcel>) fails Refusal {
@@ -404,35 +411,58 @@ fn Register.move(edit self, origin: Origin, to: Str, strip: Tract, sites: Size?)
 
   if not @parcels.has(to) { fail Refusal.unknown_parcel(to) }
   if origin.parcel == to { fail Refusal.named_twice(to) }
-  edit giver = @parcel(origin.parcel)
-  (cover, moved) = giver.give_up(strip, sites, origin.day)
-  prove rules.can_move(was, from, to, strip, sites, day) and giver.land.portions.size > 0
+  if not @parcels.has(origin.parcel) { fail Refusal.unknown_parcel(origin.parcel) }
+  @parcels.edit_two(origin.parcel, to, (giver, taker) => {
+    move_strip(edit giver, edit taker, origin, to, strip, sites)
+  })
+
+  proof rules.move_does_no_harm(was, @parcels, origin, to, strip, sites)
+}
+
+// Passes the strip from one parcel to the other, and decides which breaches each then has.
+fn move_strip(
+  edit giver: Parcel,
+  edit taker: Parcel,
+  origin: Origin,
+  to: Str,
+  strip: Tract,
+  sites: Size?,
+) fails Refusal {
+  claim succeeds == rules.can_give((old giver).land, strip, sites, origin.day)
+  claim if fails { identical(giver, old giver) and identical(taker, old taker) }
+  claim if succeeds {
+    rules.passes_strip(old giver, giver, old taker, taker, origin, to, strip, sites)
+  }
+
+  claim if succeeds { giver.land.portions.size > 0 }
+  claim every each: Cover {
+    giver.land.acres_under(each) + taker.land.acres_under(each)
+        == (old giver).land.acres_under(each) + (old taker).land.acres_under(each)
+      and giver.land.sites_under(each) + taker.land.sites_under(each)
+        == (old giver).land.sites_under(each) + (old taker).land.sites_under(each)
+  }
+
+  day = origin.day
+  (cover, moved) = giver.give_up(strip, sites, day)
+  taker.land.add(cover, moved)
 
   // The breaches go with the last of the protected land, or the last that was ever enrolled.
-  is_protected = cover.protects_on(origin.day)
-  is_last = if is_protected {
-    giver.land.is_all_unprotected(origin.day)
+  is_last = if cover.protects_on(day) {
+    giver.land.is_all_unprotected(day)
   } else {
     cover is not :open and giver.land.is_all_open()
   }
 
-  prove is_last == rules.loses_last(was[from].land, giver.land, day)
-  passed_on = if is_last { giver.breaches } else { Set<Breach>() }
+  prove is_last == rules.loses_last((old giver).land, giver.land, day)
+  if is_last { taker.breaches.add_all(giver.breaches) }
 
   // What's left of the giver is judged as a piece of a division is.
   if giver.land.is_all_open() { giver.breaches = Set() }
   giver.flag_if_undersized(origin)
-  prove rules.is_piece_of(was[from], giver, origin)
 
   // The taker is held to the minimum size only if the strip is protected.
   taker_origin = Origin { ..origin, parcel: to }
-  edit taker = @parcels[to]
-  taker.land.add(cover, moved)
-  taker.breaches.add_all(passed_on)
-  if is_protected { taker.flag_if_undersized(taker_origin) }
-
-  spec now = @parcels
-  prove rules.gains_strip(was[to].land, now[to].land, cover, was[from].land, now[from].land)
-  prove rules.gains_breaches(was[to], now[to], cover, was[from], now[from], taker_origin)
-  proof rules.move_does_no_harm(was, now, origin, to, strip, sites)
+  if cover.protects_on(day) { taker.flag_if_undersized(taker_origin) }
+  prove rules.gains_strip((old taker).land, taker.land, cover, (old giver).land, giver.land)
+  prove rules.gains_breaches(old taker, taker, cover, old giver, giver, taker_origin)
 }

@@ -363,8 +363,7 @@ pub spec fn inherits(merged: Parcel, parent: Parcel) -> Bool {
     }
 }
 
-// These are two different parcels, and the first has the strip and some land besides. A count of
-// house sites that haven't lapsed is no more than the portion has, and leaves none without land.
+// These are two different parcels, and the first can give the strip.
 pub spec fn can_move(
   parcels: Map<Text, Parcel>,
   from: Str,
@@ -376,18 +375,23 @@ pub spec fn can_move(
   from != to
     and parcels.has(to)
     and parcels.get(from) is some(giver)
-    and any cover, portion in giver.land.portions {
-      spec is_part = strip.acres < portion.acres
-      giver.land.is_named(cover, strip.portion)
-        and (is_part or (strip.acres == portion.acres and giver.land.portions.size > 1))
-        and if sites is some(stated) and not cover.is_lapsed(day) {
-          stated == portion.sites or (is_part and stated < portion.sites)
-        }
-    }
+    and can_give(giver.land, strip, sites, day)
 }
 
-// A move takes a strip of one portion from one parcel to another, and touches no third. What's left
-// of the first is a piece of a division. The second keeps its owner.
+// This land has the strip and some land besides. A count of house sites that haven't lapsed is no
+// more than the portion has, and leaves none without land.
+pub spec fn can_give(land: Land, strip: Tract, sites: Size?, day: Date) -> Bool {
+  any cover, portion in land.portions {
+    spec is_part = strip.acres < portion.acres
+    land.is_named(cover, strip.portion)
+      and (is_part or (strip.acres == portion.acres and land.portions.size > 1))
+      and if sites is some(stated) and not cover.is_lapsed(day) {
+        stated == portion.sites or (is_part and stated < portion.sites)
+      }
+  }
+}
+
+// A move passes a strip from `origin`'s parcel to another, and touches no third.
 pub spec fn is_moved(
   was: Map<Text, Parcel>,
   now: Map<Text, Parcel>,
@@ -396,7 +400,7 @@ pub spec fn is_moved(
   strip: Tract,
   sites: Size?,
 ) -> Bool {
-  Origin { parcel: from, day, .. } = origin
+  from = origin.parcel
   from != to
     and was.has(from)
     and now.has(from)
@@ -405,17 +409,28 @@ pub spec fn is_moved(
     and (every other: Text {
       other == from or other == to or identical(now.get(other), was.get(other))
     })
-    and is_piece_of(was[from], now[from], origin)
-    and now[to].owner == was[to].owner
-    and any cover: Cover {
-      was[from].land.is_named(cover, strip.portion)
-        and loses_strip(was[from].land, now[from].land, cover, strip.acres, sites, day)
-        and gains_strip(was[to].land, now[to].land, cover, was[from].land, now[from].land)
-        and gains_breaches(was[to], now[to], cover, was[from], now[from], Origin {
-          ..origin,
-          parcel: to,
-        })
-    }
+    and passes_strip(was[from], now[from], was[to], now[to], origin, to, strip, sites)
+}
+
+// The strip comes from one portion. What's left of the giver is a piece of a division, and the
+// taker keeps its owner.
+pub spec fn passes_strip(
+  giver_was: Parcel,
+  giver: Parcel,
+  taker_was: Parcel,
+  taker: Parcel,
+  origin: Origin,
+  to: Str,
+  strip: Tract,
+  sites: Size?,
+) -> Bool {
+  taker_origin = Origin { ..origin, parcel: to }
+  is_piece_of(giver_was, giver, origin) and taker.owner == taker_was.owner and any cover: Cover {
+    giver_was.land.is_named(cover, strip.portion)
+      and loses_strip(giver_was.land, giver.land, cover, strip.acres, sites, origin.day)
+      and gains_strip(taker_was.land, taker.land, cover, giver_was.land, giver.land)
+      and gains_breaches(taker_was, taker, cover, giver_was, giver, taker_origin)
+  }
 }
 
 // A move's second parcel keeps its breaches, and may take on the giver's. It's held to the minimum
@@ -580,6 +595,23 @@ pub spec fn flags_small_parcels(
       }
     }
   }
+}
+
+// A division strands no breach, since each of the parent's portions is in some piece.
+pub proof fn division_does_no_harm(
+  was: Map<Text, Parcel>,
+  now: Map<Text, Parcel>,
+  origin: Origin,
+  shares: [Share],
+) {
+  require is_divided(was, now, origin, shares)
+  require every cover, _ in was[origin.parcel].land.portions {
+    any share in shares {
+      now.get(share.parcel) is some(piece) and piece.land.portions.has(cover)
+    }
+  }
+
+  claim strands_no_breach(was, now, origin.day)
 }
 
 // The rules against harm follow from the rule for a move.
