@@ -31,19 +31,6 @@ pub fn successors(parent: Parcel, shares: [Share], origin: Origin) -> Map<Text, 
 
   claim if succeeds {
     every name, piece in result {
-      piece.land.has_reports_of(parent.land)
-        and (if piece.land.has_enrolled() { piece.breaches.has_all(parent.breaches) })
-        and if piece.land.minimum_size(day) is some(minimum)
-            and piece.land.is_undersized(day, minimum) {
-              piece.breaches.has(rules.division_breach(Origin { ..origin, parcel: name }, minimum))
-            } else {
-              parent.breaches.has_all(piece.breaches)
-            }
-    }
-  }
-
-  claim if succeeds {
-    every name, piece in result {
       shares.any(share => share.parcel == name)
         and rules.is_piece_of(parent, piece, Origin { ..origin, parcel: name })
         and piece.land.units() == rules.units_given(shares, name)

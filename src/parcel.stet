@@ -65,13 +65,6 @@ pub fn Parcel.enroll(edit self, agreement: Agreement, tract: Tract?) fails Refus
   claim if fails { identical(self, old self) }
   claim if succeeds { rules.is_enrolled(old self, self, agreement, tract) }
 
-  // Enrolling again is no way to change the end date or the house sites of protected land.
-  claim every cover: Cover {
-    if cover.is_in_force(agreement.start) and cover != :renewing(agreement) {
-      @land.portions.get(cover) == (old @land).portions.get(cover)
-    }
-  }
-
   // The sites that lapsed with an earlier agreement never get in the way.
   claim never fails :too_many_sites(_, _) | :sites_left_over(_, _)
 
@@ -109,48 +102,15 @@ pub fn Parcel.give_notice(edit self, noticed: Noticed, day: Date) fails Refusal 
 
   claim if fails { identical(self, old self) }
   claim if succeeds { rules.is_noticed(old self, self, noticed, day) }
-  claim if was.has_enrolled() { @land.has_enrolled() }
 
-  // Land that already has an end date keeps it, and none becomes open land.
+  // Enrolled land stays so, and land with an end date keeps it. `is_noticed` covers both, but
+  // they stay because `Register.record` takes a minute to prove without them.
+  claim if was.has_enrolled() { @land.has_enrolled() }
   claim every cover: Cover {
     cover is :renewing(_) or @land.acres_under(cover) >= was.acres_under(cover)
   }
 
-  claim @land.acres_under(:open) == was.acres_under(:open)
-
-  // The only end date that land can get is the one that its own agreement gives.
-  claim every agreement: Agreement {
-    every end: Date {
-      if @land.acres_under(:ending(agreement, end)) > was.acres_under(:ending(agreement, end)) {
-        agreement.end_after_notice(day) == end
-      }
-    }
-  }
-
-  // A renewing portion that isn't named keeps its acres and its house sites.
-  claim if noticed is :tract(tract, _) and tract.portion is some(label) {
-    every agreement: Agreement {
-      spec cover = Cover.renewing(agreement)
-      agreement.name == label
-        or (@land.acres_under(cover) == was.acres_under(cover)
-          and @land.sites_under(cover) == was.sites_under(cover))
-    }
-  }
-
-  // A notice on a whole parcel leaves none of it renewing.
-  claim if succeeds and noticed is :whole {
-    every agreement: Agreement { @land.acres_under(:renewing(agreement)) == 0 }
-  }
-
-  // A notice on a tract leaves every other acre renewing.
-  claim if noticed is :tract(tract, _) {
-    every cover: Cover {
-      spec is_named = tract.portion is none or tract.portion == cover.label()
-      @land.acres_under(cover)
-        >= was.acres_under(cover) - if is_named { tract.acres.units } else { 0 }
-    }
-  }
-
+  // House sites that have lapsed never get in the way.
   claim if fails :too_many_sites(label, _) | :sites_left_over(label, _) {
     was.has_unlapsed(label, day)
   }
@@ -180,6 +140,13 @@ pub fn Parcel.give_notice(edit self, noticed: Noticed, day: Date) fails Refusal 
       :renewing(agreement) = cover else fail Refusal.not_renewing
       sites = stated_sites else land.portions[cover].sites_with(tract.acres)
       stop_renewing(edit land, agreement, tract.acres, sites, day)
+      prove rules.stops_named_land(was, land, noticed)
+      prove rules.ends_stopped_land(was, land, agreement, agreement.end_after_notice(day))
+      prove every each: Agreement {
+        rules.ends_stopped_land(was, land, each, each.end_after_notice(day))
+      } by {
+        cases each == agreement
+      }
     }
   }
 
@@ -253,18 +220,7 @@ internal fn Parcel.flag_if_undersized(edit self, origin: Origin) {
 
 // Records a house permit on one portion, which is a breach if there's no site for it.
 internal fn Parcel.permit_house(edit self, cover: Cover, origin: Origin) {
-  spec sites = (old @land).sites_under(cover)
-
   claim rules.is_permitted(old self, self, cover, origin)
-  claim @land.has_enrolled() == (old @land).has_enrolled()
-
-  // A house on protected land always either uses up a site or is flagged.
-  claim if cover.is_in_force(origin.day) and sites > 0 { @land.sites_under(cover) == sites - 1 }
-  claim if cover.is_in_force(origin.day) and sites == 0 {
-    @breaches.has(rules.house_breach(origin, cover.label()))
-  } else {
-    @breaches == old @breaches
-  }
 
   if cover.protects_on(origin.day) and not @land.use_site(cover) {
     @breaches.add(origin.breach(:house, portion: cover.label()))

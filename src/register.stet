@@ -48,11 +48,6 @@ pub fn Register.record(edit self, entry: Entry) fails Refusal {
   claim if succeeds { rules.is_recorded(was, @parcels, entry, @entries, @terms) }
   claim if fails { identical(self, old self) }
 
-  // A sale changes the owner's name and nothing else.
-  claim if succeeds and entry.event is :sell(name, buyer) {
-    was.has(name) and identical(@parcels.get(name), Parcel { ..was[name], owner: buyer })
-  }
-
   // Entries are numbered, and taken in date order.
   claim if succeeds {
     is_in_order and @latest == entry.date and @entries == old @entries + 1
@@ -213,23 +208,6 @@ fn Register.divide(edit self, origin: Origin, shares: [Share]) fails Refusal {
   claim if fails { identical(self, old self) }
   claim rules.same_totals(was, @parcels)
   claim if succeeds { rules.is_divided(was, @parcels, origin, shares) }
-
-  // Each piece keeps its parent's reports, and its breaches unless it has only open land. It's
-  // flagged if it's protected and too small.
-  claim if succeeds {
-    was.has(name) and every share in shares {
-      @parcels.get(share.parcel) is some(piece)
-        and piece.land.has_reports_of(was[name].land)
-        and (if piece.land.has_enrolled() { piece.breaches.has_all(was[name].breaches) })
-        and if piece.land.minimum_size(day) is some(minimum)
-            and piece.land.is_undersized(day, minimum) {
-              piece.breaches.has(
-                rules.division_breach(Origin { ..origin, parcel: share.parcel }, minimum)
-              )
-            }
-    }
-  }
-
   claim rules.strands_no_breach(was, @parcels, day)
 
   claim if fails :too_many_sites(label, _) | :sites_left_over(label, _) {

@@ -502,12 +502,12 @@ spec fn spares_other_portions(was: Land, now: Land, cover: Cover) -> Bool {
   }
 }
 
-pub spec fn division_breach(origin: Origin, minimum: Area) -> Breach {
+spec fn division_breach(origin: Origin, minimum: Area) -> Breach {
   Origin { parcel, entry_number, day } = origin
   Breach { entry: entry_number, date: day, parcel, kind: :division, minimum }
 }
 
-pub spec fn house_breach(origin: Origin, portion: Text) -> Breach {
+spec fn house_breach(origin: Origin, portion: Text) -> Breach {
   Origin { parcel, entry_number, day } = origin
   Breach { entry: entry_number, date: day, parcel, kind: :house, portion }
 }
