@@ -1,6 +1,6 @@
 import ./acres { Area }
 import ./agreement { Agreement }
-import ./helpers { board_terms, date, portions_of }
+import ./helpers { board_terms, date, gets, portions_of }
 import ./land { Portion }
 
 const a1 = Agreement { name: "A1", start: date("2010-01-01"), terms: board_terms }
@@ -9,10 +9,6 @@ fn enrolled(acres: Area, sites: Size) -> Land {
   var land = Land.new()
   land.add(:renewing(a1), Portion { acres, sites, reported: a1.start })
   land
-}
-
-fn gets(parcel: Str, acres: Area, portion: Text? = none, sites: Size? = none) -> Share {
-  Share { parcel, tract: Tract { acres, portion }, sites }
 }
 
 fn pieces_of(land: Land, shares: [Share]) -> List<Text> {

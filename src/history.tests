@@ -1,7 +1,9 @@
-import ./helpers { board_terms, date, terms_text }
+import ./helpers { board_terms, date, board_terms_text }
 import ./standing
 
-fn event_of(words: Str) -> Event { parse("{terms_text}2020-01-01 {words}").lines[0].entry.event }
+fn event_of(words: Str) -> Event {
+  parse("{board_terms_text}2020-01-01 {words}").lines[0].entry.event
+}
 
 fn mistake_in(text: Str) -> Text {
   _ = parse(text) catch e { return "{e}" }
@@ -9,12 +11,13 @@ fn mistake_in(text: Str) -> Text {
 }
 
 test "the terms are read, whatever the line endings" {
-  expect parse(terms_text).terms == board_terms
-  expect parse("\u{feff}# Notes\r\n\r\n" + terms_text.replace("\n", " \r\n")).terms == board_terms
+  expect parse(board_terms_text).terms == board_terms
+  expect parse("\u{feff}# Notes\r\n\r\n" + board_terms_text.replace("\n", " \r\n")).terms
+    == board_terms
 }
 
 test "an entry after a stray carriage return doesn't become part of the buyer's name" {
-  expect mistake_in("{terms_text}2020-01-01 sell a to Bo\r2020-02-01 notice a")
+  expect mistake_in("{board_terms_text}2020-01-01 sell a to Bo\r2020-02-01 notice a")
     == "line 6: this line has a stray line break in it, so end each line with LF or CR LF"
 }
 
@@ -27,7 +30,7 @@ test "no kind of line swallows the next entry, whatever line break is between th
     "2020-01-01 notice a",
   )
   line_break = each("\n", "\r\n", "\r", "\u{b}", "\u{c}", "\u{85}", "\u{2028}", "\u{2029}")
-  text = "{terms_text}{line}{line_break}2020-02-01 merge x y into z"
+  text = "{board_terms_text}{line}{line_break}2020-02-01 merge x y into z"
   if line_break.ends_with("\n") {
     expect parse(text).lines.last()?.entry.event == Event.merge(["x", "y"], "z")
   } else {
@@ -62,15 +65,15 @@ test "each kind of entry is read" {
 }
 
 test "entries are put in date order, and keep their order within a day" {
-  history = parse("{terms_text}2021-01-01 notice a\n2020-01-01 notice b\n2020-01-01 notice a")
+  history = parse("{board_terms_text}2021-01-01 notice a\n2020-01-01 notice b\n2020-01-01 notice a")
   expect history.lines.map(line => line.number) == [7, 8, 6]
 }
 
 test "each term is given once, in its own unit" {
   expect mistake_in("") == "the terms need a line term: N years"
-  expect mistake_in(terms_text + "term: 5 years") == "line 6: the term line is given twice"
+  expect mistake_in(board_terms_text + "term: 5 years") == "line 6: the term line is given twice"
   expect mistake_in("exit notice: 3 months") == "line 1: expected exit notice: N days"
-  expect mistake_in(terms_text.replace("10 years", "0 years"))
+  expect mistake_in(board_terms_text.replace("10 years", "0 years"))
     == "line 1: 0 years isn't allowed here"
   expect mistake_in("colour: green").starts_with("line 1: expected a date, or one of term, ")
 }
@@ -93,14 +96,14 @@ test "anything else after amend is a mistake on that line" {
     ("term: 5 years, exit notice: 30 days", "expected term: N years"),
     ("term: 0 years", "0 years isn't allowed here"),
   )
-  expect mistake_in("{terms_text}2020-01-01 amend {words}").starts_with("line 6: {start}")
+  expect mistake_in("{board_terms_text}2020-01-01 amend {words}").starts_with("line 6: {start}")
 }
 
 test "an amendment takes just the values that the undated term takes, and means the same" {
   term = each(Term.all)
   amounts = "-1 0 0.0001 0.001 1 1.5 1,200 9999 10000 119988 119989 3652424 3652425 40000000000 40000000000.001 x"
   written = "{term.title}: {each(amounts.words().list())} {term.unit}s"
-  edited = terms_text.replace(terms_text.lines()[Int(term)], written)
+  edited = board_terms_text.replace(board_terms_text.lines()[Int(term)], written)
   if mistake_in(edited) == "no mistake" {
     :amend(amendment) = event_of("amend {written}") else panic("its verb is amend")
     var amended = board_terms
@@ -112,7 +115,7 @@ test "an amendment takes just the values that the undated term takes, and means 
 }
 
 test "an amendment doesn't stand in for an undated term" {
-  expect mistake_in("2000-01-01 amend " + terms_text) == "the terms need a line term: N years"
+  expect mistake_in("2000-01-01 amend " + board_terms_text) == "the terms need a line term: N years"
 }
 
 test "a mistake in an entry gives its line and the form to use" {
@@ -151,26 +154,6 @@ test "a resolve whose date can't be read is never taken to mean every date" {
     == "line 1: expected resolve PARCEL division|house|farming [of DATE]"
 }
 
-// Parcels a and b both have one breach of each kind from 2020-02-01, and two from 2020-03-01.
-fn breaches_after(entry: Str) -> List<List<breach.Breach>> {
-  var text = "{terms_text}2020-01-01 add a: 30 acres owned by Ada\n2020-01-01 enroll a as A1\n"
-  text.add("2020-01-01 add c: 1 acre owned by Bo\n")
-  for day in ["2020-02-01", "2020-03-01", "2020-03-01"] {
-    text.add("{day} permit a\n{day} report a idle\n{day} move a to c: 1 acre\n")
-  }
-
-  text.add("2020-04-01 divide a: a gets 20 acres, b gets 7 acres\n2020-05-01 {entry}")
-  standing.of_history(parse(text), date("2020-05-01")).parcels.map(parcel => parcel.breaches)
-}
-
-test "a resolve with a date closes just one parcel's breaches of that kind and date" {
-  kind = each(Kind.all)
-  day = date(each("2020-02-01", "2020-03-01"))
-  var expected = breaches_after("report a farmed")
-  expected[0].retain(open => (open.kind, open.date) != (kind, day))
-  expect breaches_after("resolve a {kind.name} of {day}") == expected
-}
-
 fn deed_with(count: Str) -> Event { event_of("divide a: b gets 1 acre with {count} sites") }
 
 test "a count of house sites can be any whole number, however large, but nothing else" {
@@ -204,7 +187,7 @@ table whole_parcel_entry(verb: Verb) -> Str {
 
 // Returns the acreage of every portion in the county.
 fn portions_after(entry: Str) -> List<Acres> {
-  written = parse("{terms_text}{two_parcels}\n2020-01-01 {entry}")
+  written = parse("{board_terms_text}{two_parcels}\n2020-01-01 {entry}")
   found = standing.of_history(written, date("2020-01-01"))
   found.parcels.flat_map(parcel => parcel.portions.map(portion => portion.acres))
 }

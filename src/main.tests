@@ -1,7 +1,7 @@
 // These tests run the real main on a simulated machine.
 import tasks
 import server/scenarios { CommandResult, run_command, start_command }
-import ./helpers { date, terms_text }
+import ./helpers { date, board_terms_text }
 import ./history
 import ./printout
 import ./standing
@@ -15,7 +15,7 @@ fn with_tool(scene: fn()) {
 
 // Runs the command on these entries, under agreements that run for two years.
 fn run_history(day: Str, entries: Str) -> CommandResult {
-  run_command("--on {day}", input: terms_text.replace("10 years", "2 years") + entries)
+  run_command("--on {day}", input: board_terms_text.replace("10 years", "2 years") + entries)
 }
 
 test "the example prints its standing, from a file or from standard input" with scenarios {
@@ -27,7 +27,7 @@ test "the example prints its standing, from a file or from standard input" with 
 }
 
 test "--attention lists just the parcels with something wrong" with scenarios {
-  input = terms_text + """
+  input = board_terms_text + """
     2020-01-01 add a: 1 acre owned by Ada
     2020-01-01 enroll a as A1
     2020-01-01 add b: 5 acres owned by Bo
@@ -54,7 +54,7 @@ test "--attention lists just the parcels with something wrong" with scenarios {
 }
 
 test "land stays protected when the calendar has no room for an end date" with scenarios {
-  input = terms_text + """
+  input = board_terms_text + """
     9999-01-01 add a: 40 acres owned by Ada
     9999-01-01 enroll a as A1
 
@@ -213,7 +213,7 @@ test "a portion that needs no report doesn't hide the next one's" with scenarios
 }
 
 test "an amendment binds only the enrollments that are written after it" with scenarios {
-  input = terms_text + """
+  input = board_terms_text + """
     2020-01-01 add 1: 160 acres owned by Ada
     2020-01-01 add 2: 160 acres owned by Bo
     2020-01-01 enroll 1 as A1
@@ -242,7 +242,7 @@ test "an amendment binds only the enrollments that are written after it" with sc
 }
 
 test "one notice ends each portion by its own agreement's terms" with scenarios {
-  input = terms_text + """
+  input = board_terms_text + """
     2010-01-01 add 1: 200 acres owned by Ada
     2010-01-01 enroll 1 as A1: 120 acres
     2015-01-01 amend term: 3 years
@@ -270,7 +270,7 @@ test "one notice ends each portion by its own agreement's terms" with scenarios 
 }
 
 test "each portion's report falls due by its own agreement's period" with scenarios {
-  input = terms_text + """
+  input = board_terms_text + """
     2020-01-01 add 1: 80 acres owned by Ada
     2020-01-01 enroll 1 as A1
     2020-01-01 add 4: 80 acres owned by Bo
@@ -302,7 +302,7 @@ test "each portion's report falls due by its own agreement's period" with scenar
 }
 
 test "a piece is held to the largest minimum among its own agreements" with scenarios {
-  input = terms_text + """
+  input = board_terms_text + """
     2020-01-01 add 1: 200 acres owned by Ada
     2020-01-01 enroll 1 as A1: 160 acres
     2020-02-01 amend minimum size: 60 acres
@@ -343,7 +343,7 @@ test "a piece is held to the largest minimum among its own agreements" with scen
 }
 
 test "land that's enrolled again gets the terms of its new enrollment" with scenarios {
-  input = terms_text + """
+  input = board_terms_text + """
     2000-01-01 add 1: 100 acres owned by Ada
     2000-01-01 enroll 1 as A1
     2000-02-01 notice 1
@@ -388,7 +388,7 @@ test "amending a term leaves the example's standing as it was" with scenarios {
 }
 
 test "--terms lists the terms of each agreement that protects any land" with scenarios {
-  input = terms_text + """
+  input = board_terms_text + """
     2000-01-01 add 9: 50 acres owned by Cy
     2000-01-01 enroll 9 as OLD
     2000-02-01 notice 9
@@ -421,7 +421,7 @@ test "--terms lists the terms of each agreement that protects any land" with sce
 }
 
 test "--terms writes no thousands separators, and no escape codes" with scenarios {
-  input = terms_text + """
+  input = board_terms_text + """
     2020-01-01 amend term: 1000 years
     2020-01-01 amend exit notice: 1095 days
     2020-01-01 amend minimum size: 1200 acres
@@ -446,7 +446,7 @@ test "--terms writes no thousands separators, and no escape codes" with scenario
 }
 
 test "--terms refuses a mistake in a later amendment" with scenarios {
-  input = terms_text + "2020-01-01 amend term: 10 years\n2030-01-01 amend term: 0 years\n"
+  input = board_terms_text + "2020-01-01 amend term: 10 years\n2030-01-01 amend term: 0 years\n"
   with_tool(() => {
     expect run_command("--on 2020-06-01 --terms", input: input)
       == CommandResult { exit_code: 1, stderr: "covenant: line 7: 0 years isn't allowed here\n" }
@@ -455,7 +455,7 @@ test "--terms refuses a mistake in a later amendment" with scenarios {
 
 test "--terms with --attention is a bad option" with scenarios {
   with_tool(() => {
-    refused = run_command("--on 2020-06-01 --terms --attention", input: terms_text)
+    refused = run_command("--on 2020-06-01 --terms --attention", input: board_terms_text)
     expect refused.exit_code == 2 and refused.stdout == ""
     expect refused.stderr.contains("--terms can't be used with --attention")
   })
@@ -470,7 +470,7 @@ const neighbors = """
   """
 
 test "a small strip moves to a neighbor with no breach" with scenarios {
-  input = terms_text + neighbors + "2024-05-01 move 101 to 205: 3 acres"
+  input = board_terms_text + neighbors + "2024-05-01 move 101 to 205: 3 acres"
   expected = """
     Standing on 2024-06-01
 
@@ -493,7 +493,7 @@ test "a small strip moves to a neighbor with no breach" with scenarios {
 }
 
 test "a move can name its portion and its house sites" with scenarios {
-  input = terms_text + neighbors + """
+  input = board_terms_text + neighbors + """
     2024-03-01 notice 101: 80 acres
     2024-05-01 move 101 to 205: 2.5 acres of A1/2034 with 1 site
     """
@@ -520,7 +520,7 @@ test "a move can name its portion and its house sites" with scenarios {
 }
 
 test "a strip wins a tie for a site, and joins its portion under the older report" with scenarios {
-  input = terms_text + """
+  input = board_terms_text + """
     2024-01-01 add 101: 200 acres owned by Ada Reyes
     2024-01-01 enroll 101 as A1
     2024-02-01 divide 101: 102 gets 120 acres, 103 gets 80 acres
@@ -548,7 +548,7 @@ test "a strip wins a tie for a site, and joins its portion under the older repor
 }
 
 test "a move takes open or protected land, and leaves a breach behind" with scenarios {
-  input = terms_text + """
+  input = board_terms_text + """
     2024-01-01 add 101: 200 acres owned by Ada Reyes
     2024-01-01 enroll 101 as A1: 195 acres
     2024-02-01 add 205: 100 acres owned by Bo Lind
@@ -581,7 +581,7 @@ test "a move takes open or protected land, and leaves a breach behind" with scen
 }
 
 test "a move isn't refused over house sites that have lapsed" with scenarios {
-  input = terms_text + """
+  input = board_terms_text + """
     2010-01-01 add 101: 200 acres owned by Ada Reyes
     2010-01-01 enroll 101 as A1
     2010-03-01 notice 101
@@ -615,7 +615,7 @@ test "a move that can't be made is a mistake on its line" with scenarios {
     ("101 to 101: 3 acres", "parcel 101 is named twice"),
     ("101 to 205: 3 acres with 6 sites", "portion A1 has only 5 house sites to give"),
   )
-  input = terms_text + neighbors + "2024-05-01 move {words}"
+  input = board_terms_text + neighbors + "2024-05-01 move {words}"
   with_tool(() => {
     expect run_command("--on 2024-06-01", input: input)
       == CommandResult { exit_code: 1, stderr: "covenant: line 10: {reason}\n" }
@@ -623,7 +623,7 @@ test "a move that can't be made is a mistake on its line" with scenarios {
 }
 
 test "a move that makes a small house lot is flagged" with scenarios {
-  input = terms_text + """
+  input = board_terms_text + """
     2024-01-01 add 101: 200 acres owned by Ada
     2024-01-01 enroll 101 as A1
     2024-01-01 add 205: 0.1 acres owned by Bo
@@ -660,7 +660,7 @@ test "a move that makes a small house lot is flagged" with scenarios {
 }
 
 test "each parcel of a move is held to the minimum size of its own agreements" with scenarios {
-  input = terms_text + """
+  input = board_terms_text + """
     2024-01-01 add 101: 50 acres owned by Ada
     2024-01-01 enroll 101 as A1: 45 acres
     2024-01-01 amend minimum size: 60 acres
@@ -694,7 +694,7 @@ test "each parcel of a move is held to the minimum size of its own agreements" w
 }
 
 test "a breach goes with the last of a parcel's enrolled land" with scenarios {
-  input = terms_text + """
+  input = board_terms_text + """
     2024-01-01 add 101: 201 acres owned by Ada
     2024-01-01 enroll 101 as A1: 200 acres
     2024-01-01 add 205: 1 acre owned by Bo
@@ -723,7 +723,7 @@ test "a breach goes with the last of a parcel's enrolled land" with scenarios {
 }
 
 test "only the last protected strip, and the last enrolled one, pass a breach on" with scenarios {
-  input = terms_text + """
+  input = board_terms_text + """
     2010-01-01 add 101: 201 acres owned by Ada
     2010-01-01 enroll 101 as A1: 200 acres
     2010-02-01 notice 101: 80 acres of A1
@@ -794,7 +794,7 @@ test "a resolve with a date settles one house, and leaves another's breach open"
 
     """
   with_tool(() => {
-    expect run_command("--on 2024-06-01", input: terms_text + two_houses)
+    expect run_command("--on 2024-06-01", input: board_terms_text + two_houses)
       == CommandResult { stdout: expected }
   })
 }
@@ -806,7 +806,7 @@ test "a resolve whose date is bad, or fits no open breach, is a mistake on its l
     ("house of 2024-02-01", "the parcel has no open house breach of 2024-02-01"),
     ("house of 2024-02-30", "2024-02-30 isn't a date such as 2027-01-31"),
   )
-  input = terms_text + two_houses + "2024-05-01 resolve 206 {words}"
+  input = board_terms_text + two_houses + "2024-05-01 resolve 206 {words}"
   with_tool(() => {
     expect run_command("--on 2024-06-01", input: input)
       == CommandResult { exit_code: 1, stderr: "covenant: line 15: {reason}\n" }
@@ -814,7 +814,7 @@ test "a resolve whose date is bad, or fits no open breach, is a mistake on its l
 }
 
 test "a piece with only open land inherits no breach, and so can't bring one back" with scenarios {
-  input = terms_text + """
+  input = board_terms_text + """
     2010-01-01 add 101: 201 acres owned by Ada
     2010-01-01 enroll 101 as A1: 200 acres
     2010-02-01 notice 101: 80 acres of A1
@@ -848,7 +848,7 @@ test "a piece with only open land inherits no breach, and so can't bring one bac
 }
 
 test "a house breach names its portion, as it was when the permit was recorded" with scenarios {
-  input = terms_text + """
+  input = board_terms_text + """
     2024-01-01 add 101: 60 acres owned by Ada
     2024-01-01 enroll 101 as A1
     2024-02-01 notice 101: 30 acres
@@ -874,7 +874,7 @@ test "a house breach names its portion, as it was when the permit was recorded" 
 }
 
 test "a move that's undone leaves the standing as it was" with scenarios {
-  input = terms_text + """
+  input = board_terms_text + """
     2024-01-01 add 101: 200 acres owned by Ada
     2024-01-01 enroll 101 as A1
     2024-01-01 add 205: 100 acres owned by Bo
@@ -901,7 +901,7 @@ test "a move that's undone leaves the standing as it was" with scenarios {
 }
 
 test "a larger minimum size leaves with its strip" with scenarios {
-  input = terms_text + """
+  input = board_terms_text + """
     2024-01-01 add 205: 100 acres owned by Bo
     2024-01-01 enroll 205 as A1
     2024-01-01 amend minimum size: 60 acres
@@ -933,7 +933,7 @@ test "a larger minimum size leaves with its strip" with scenarios {
 }
 
 test "a larger minimum size holds while its strip is there" with scenarios {
-  input = terms_text + """
+  input = board_terms_text + """
     2024-01-01 add 205: 100 acres owned by Bo
     2024-01-01 enroll 205 as A1
     2024-01-01 amend minimum size: 60 acres
@@ -966,7 +966,7 @@ test "a larger minimum size holds while its strip is there" with scenarios {
 }
 
 test "land that's enrolled again isn't held to its old minimum size" with scenarios {
-  input = terms_text + """
+  input = board_terms_text + """
     2000-01-01 amend minimum size: 60 acres
     2000-01-01 add 101: 200 acres owned by Ada
     2000-01-01 enroll 101 as A1
@@ -999,7 +999,7 @@ test "land that's enrolled again isn't held to its old minimum size" with scenar
 
 test "--attention lists an overdue report, and a breach that a later report doesn't close"
     with scenarios {
-  input = terms_text + """
+  input = board_terms_text + """
     2023-05-31 add 101: 80 acres owned by Ada
     2023-05-31 enroll 101 as A1
     2023-06-01 add 205: 80 acres owned by Bo
@@ -1032,7 +1032,7 @@ test "--attention lists an overdue report, and a breach that a later report does
 }
 
 test "a resolve with no date closes every breach of its kind, and no other" with scenarios {
-  input = terms_text + """
+  input = board_terms_text + """
     2024-01-01 add 101: 40 acres owned by Ada
     2024-01-01 enroll 101 as A1
     2024-02-01 permit 101
@@ -1059,7 +1059,7 @@ test "a resolve with no date closes every breach of its kind, and no other" with
 }
 
 test "an agreement from a leap day ends on February 28 in a common year" with scenarios {
-  input = terms_text + """
+  input = board_terms_text + """
     2020-02-29 add 101: 80 acres owned by Ada
     2020-02-29 enroll 101 as A1
     2020-03-01 notice 101: 40 acres
@@ -1083,7 +1083,7 @@ test "an agreement from a leap day ends on February 28 in a common year" with sc
 }
 
 test "a notice that's a day late adds a year, which a sale doesn't take back" with scenarios {
-  input = terms_text + """
+  input = board_terms_text + """
     2024-01-01 add 101: 80 acres owned by Ada
     2024-01-01 enroll 101 as A1
     2024-01-01 add 205: 80 acres owned by Bo
@@ -1140,7 +1140,7 @@ test "a file can have CR LF, comments, its latest entry first and its terms last
     Needing attention: 0
 
     """
-  county = (entries + terms_text).replace("\n", "\r\n")
+  county = (entries + board_terms_text).replace("\n", "\r\n")
   with_tool(() => {
     scenarios.write_file("county.txt", county)
     expect run_command("county.txt --on 2024-06-01") == CommandResult { stdout: expected }
@@ -1148,7 +1148,7 @@ test "a file can have CR LF, comments, its latest entry first and its terms last
 }
 
 test "a house or idle land is a breach only until the day that protection ends" with scenarios {
-  input = terms_text + """
+  input = board_terms_text + """
     2010-01-01 add 101: 30 acres owned by Ada
     2010-01-01 enroll 101 as A1
     2010-01-01 add 205: 5 acres owned by Bo
@@ -1178,7 +1178,7 @@ test "a house or idle land is a breach only until the day that protection ends" 
 }
 
 test "a merger of two owners' parcels is a mistake on its line" with scenarios {
-  input = terms_text + """
+  input = board_terms_text + """
     2024-01-01 add 101: 80 acres owned by Ada
     2024-01-01 enroll 101 as A1
     2024-01-01 add 205: 5 acres owned by Bo
@@ -1193,7 +1193,7 @@ test "a merger of two owners' parcels is a mistake on its line" with scenarios {
 }
 
 test "a division that doesn't add up is a mistake, even after the day reported on" with scenarios {
-  input = terms_text + """
+  input = board_terms_text + """
     2024-01-01 add 101: 120 acres owned by Ada
     2024-01-01 enroll 101 as A1
     2024-07-01 divide 101: 102 gets 80 acres, 103 gets 39.999 acres
@@ -1214,7 +1214,7 @@ test "the day is today unless it's given" with scenarios {
 
 test "a mistake prints no standing, and each failure has its exit code" with scenarios {
   with_tool(() => {
-    expect run_command("", input: terms_text + "2020-01-01 sell a to Bo") == CommandResult {
+    expect run_command("", input: board_terms_text + "2020-01-01 sell a to Bo") == CommandResult {
       exit_code: 1,
       stderr: "covenant: line 6: there's no parcel a on that date\n",
     }
@@ -1230,7 +1230,7 @@ test "a name can't send escape codes to the terminal" with scenarios {
   with_tool(() => {
     added = run_command(
       "--on 2020-01-01",
-      input: terms_text + "2020-01-01 add a: 1 acre owned by \u{1b}[2J",
+      input: board_terms_text + "2020-01-01 add a: 1 acre owned by \u{1b}[2J",
     )
     expect added.stdout.contains("Parcel a (\u{fffd}[2J)")
   })

@@ -1,4 +1,6 @@
-import ./helpers { board_terms, date, portions_of }
+import ./helpers { board_terms, board_terms_text, date, gets, portions_of }
+import ./history
+import ./standing
 
 fn Register.on(edit self, day: Str, event: Event) { @record(Entry { date: date(day), event }) }
 
@@ -10,10 +12,6 @@ fn Register.flags(self, name: Str) -> List<Text> {
 
 fn Register.report_due(self, name: Str, day: Str) -> Date? {
   @parcels[name].land.report_due(date(day))
-}
-
-fn gets(parcel: Str, acres: Area, portion: Text? = none) -> Share {
-  Share { parcel, tract: Tract { acres, portion } }
 }
 
 fn two_farms() -> Register {
@@ -133,10 +131,7 @@ test "land that's enrolled again gets new house sites, whatever other land has k
 test "a deed needn't account for house sites that have lapsed" {
   var register = two_farms()
   register.on("2020-06-01", :notice("north", :whole))
-  halves = Event.divide("north", [
-    Share { ..gets("a", 80), sites: 0 },
-    Share { ..gets("b", 80), sites: 0 },
-  ])
+  halves = Event.divide("north", [gets("a", 80, sites: 0), gets("b", 80, sites: 0)])
   expect register.on("2029-12-31", halves) fails :sites_left_over("A1/2030", 4)
   expect register.on("2030-01-01", halves) succeeds
 }
@@ -144,7 +139,7 @@ test "a deed needn't account for house sites that have lapsed" {
 test "a deed may still place house sites that have lapsed" {
   var register = two_farms()
   register.on("2020-06-01", :notice("north", :whole))
-  register.on("2030-01-01", :divide("north", [Share { ..gets("a", 80), sites: 4 }, gets("b", 80)]))
+  register.on("2030-01-01", :divide("north", [gets("a", 80, sites: 4), gets("b", 80)]))
   expect register.parcels["a"].land.sites_left(date("2030-01-01")) == 0
 }
 
@@ -207,6 +202,28 @@ test "resolving closes one kind of breach on one parcel" {
   expect register.on("2017-01-01", :resolve("b", :house, none)) fails :nothing_to_resolve(
     :house, none,
   )
+}
+
+// Parcels a and b both have one breach of each kind from 2020-02-01, and two from 2020-03-01.
+fn breaches_after(entry: Str) -> List<List<Breach>> {
+  var text =
+    "{board_terms_text}2020-01-01 add a: 30 acres owned by Ada\n2020-01-01 enroll a as A1\n"
+  text.add("2020-01-01 add c: 1 acre owned by Bo\n")
+  for day in ["2020-02-01", "2020-03-01", "2020-03-01"] {
+    text.add("{day} permit a\n{day} report a idle\n{day} move a to c: 1 acre\n")
+  }
+
+  text.add("2020-04-01 divide a: a gets 20 acres, b gets 7 acres\n2020-05-01 {entry}")
+  standing.of_history(history.parse(text), date("2020-05-01")).parcels
+    .map(parcel => parcel.breaches)
+}
+
+test "a resolve with a date closes just one parcel's breaches of that kind and date" {
+  kind = each(Kind.all)
+  day = date(each("2020-02-01", "2020-03-01"))
+  var expected = breaches_after("report a farmed")
+  expected[0].retain(breach => (breach.kind, breach.date) != (kind, day))
+  expect breaches_after("resolve a {kind.name} of {day}") == expected
 }
 
 test "a report is due a year after the enrollment or the last report" {

@@ -1,4 +1,4 @@
-import ./helpers { date, terms_text }
+import ./helpers { date, board_terms_text }
 
 const farm = """
   2010-01-01 add north: 160 acres owned by Ada
@@ -9,7 +9,7 @@ const farm = """
   """
 
 fn north_on(day: Str) -> ParcelStanding {
-  of_history(history.parse(terms_text + farm), date(day)).parcels[0]
+  of_history(history.parse(board_terms_text + farm), date(day)).parcels[0]
 }
 
 test "a portion and its house sites drop out on its end date" {
@@ -36,7 +36,7 @@ test "a report is overdue from the day after it's due" {
 
 test "an entry counts from its own day, but is checked even before it" {
   expect north_on("2030-12-31").owner == "Ada" and north_on("2031-01-01").owner == "Bo"
-  mistaken = history.parse("{terms_text}{farm}\n2040-01-01 sell south to Cy")
+  mistaken = history.parse("{board_terms_text}{farm}\n2040-01-01 sell south to Cy")
   expect of_history(mistaken, date("2020-01-01")) fails Mistake {
     line: 11,
     message: "there's no parcel south on that date",
@@ -44,7 +44,7 @@ test "an entry counts from its own day, but is checked even before it" {
 }
 
 test "a register has no standing before its last entry" {
-  var register = Register.new(history.parse(terms_text).terms)
-  register.record(history.parse(terms_text + farm).lines[0].entry)
+  var register = Register.new(history.parse(board_terms_text).terms)
+  register.record(history.parse(board_terms_text + farm).lines[0].entry)
   expect of_register(register, date("2009-12-31")) fails :out_of_order(_)
 }

@@ -1,6 +1,6 @@
-import ./helpers { board_terms, date, terms_text }
+import ./helpers { board_terms, date, board_terms_text }
 
-const county = terms_text + """
+const county = board_terms_text + """
   2010-01-01 add north: 160 acres owned by Ada
   2010-01-01 enroll north as Z
   2010-06-01 notice north: 40 acres
