@@ -13,17 +13,25 @@ fn with_tool(scene: fn()) {
   scenarios.run(main, autostart: false, files: [("valley", valley.utf8_lossy())], scene)
 }
 
-// Runs the command on these entries, under agreements that run for two years.
-fn run_history(day: Str, entries: Str) -> CommandResult {
-  run_command("--on {day}", input: board_terms_text.replace("10 years", "2 years") + entries)
+// Runs the command on a new machine, with this history as its standard input.
+fn run_tool(arguments: Str, input: Str = "") -> CommandResult {
+  var outcome: CommandResult? = none
+  with_tool(() => { outcome = run_command(arguments, input: input) })
+  outcome else panic("the command was run")
 }
 
+fn printed(stdout: Str) -> CommandResult { CommandResult { stdout } }
+
+fn mistake(line: Int, reason: Str) -> CommandResult {
+  CommandResult { exit_code: 1, stderr: "covenant: line {line}: {reason}\n" }
+}
+
+const two_year_terms_text = board_terms_text.replace("10 years", "2 years")
+
 test "the example prints its standing, from a file or from standard input" with scenarios {
-  expected = CommandResult { stdout: valley_standing.utf8_lossy() }
-  with_tool(() => {
-    expect run_command("valley --on 2027-01-07") == expected
-    expect run_command("--on 2027-01-07", input: valley.utf8_lossy()) == expected
-  })
+  expected = printed(valley_standing.utf8_lossy())
+  expect run_tool("valley --on 2027-01-07") == expected
+  expect run_tool("--on 2027-01-07", valley.utf8_lossy()) == expected
 }
 
 test "--attention lists just the parcels with something wrong" with scenarios {
@@ -47,10 +55,7 @@ test "--attention lists just the parcels with something wrong" with scenarios {
     Needing attention: 1
 
     """
-  with_tool(() => {
-    expect run_command("--on 2030-01-01 --attention", input: input)
-      == CommandResult { stdout: expected }
-  })
+  expect run_tool("--on 2030-01-01 --attention", input) == printed(expected)
 }
 
 test "land stays protected when the calendar has no room for an end date" with scenarios {
@@ -69,41 +74,31 @@ test "land stays protected when the calendar has no room for an end date" with s
     Needing attention: 0
 
     """
-  with_tool(() => {
-    expect run_command("--on 9999-12-31", input: input) == CommandResult { stdout: expected }
-    expect run_command("--on 9999-12-31", input: input + "9999-12-31 notice a") == CommandResult {
-      exit_code: 1,
-      stderr: "covenant: line 8: the agreement would end after the year 9999\n",
-    }
-  })
+  expect run_tool("--on 9999-12-31", input) == printed(expected)
+  expect run_tool("--on 9999-12-31", input + "9999-12-31 notice a")
+    == mistake(8, "the agreement would end after the year 9999")
 }
 
 test "a sale of part of a parcel doesn't sell all of it" with scenarios {
-  entries = """
+  input = two_year_terms_text + """
     2000-01-01 add 2: 160 acres owned by Ada
     2000-01-01 enroll 2 as A
     2003-01-01 sell 2 to Bo: 40 acres
     """
-  with_tool(() => {
-    expect run_history("2003-01-01", entries) == CommandResult {
-      exit_code: 1,
-      stderr: "covenant: line 8: an owner's name can't have a colon in it; to sell a part, divide the parcel first\n",
-    }
-  })
+  expect run_tool("--on 2003-01-01", input) == mistake(
+    8,
+    "an owner's name can't have a colon in it; to sell a part, divide the parcel first",
+  )
 }
 
 test "a parcel can't be added for an owner with a colon in their name" with scenarios {
-  entry = "2000-01-01 add 2: 160 acres owned by Trust #2: Lind"
-  with_tool(() => {
-    expect run_history("2003-01-01", entry) == CommandResult {
-      exit_code: 1,
-      stderr: "covenant: line 6: an owner's name can't have a colon in it\n",
-    }
-  })
+  input = two_year_terms_text + "2000-01-01 add 2: 160 acres owned by Trust #2: Lind"
+  expect run_tool("--on 2003-01-01", input)
+    == mistake(6, "an owner's name can't have a colon in it")
 }
 
 // Its protection ends on 2002-01-01, and its 10 house sites lapse.
-const leaving_farm = """
+const leaving_farm = two_year_terms_text + """
   2000-01-01 add 1: 400 acres owned by Ada
   2000-01-01 enroll 1 as A
   2000-02-01 notice 1
@@ -111,7 +106,7 @@ const leaving_farm = """
   """
 
 test "a deed isn't refused over house sites that have lapsed" with scenarios {
-  entries = leaving_farm + """
+  input = leaving_farm + """
     2005-01-01 divide 1: 2 gets 200 acres with 0 sites, 3 gets 200 acres
     2006-01-01 divide 3: 4 gets 100 acres with 10 sites, 5 gets 100 acres
     2006-01-01 sell 5 to Trust #2, Lind
@@ -132,9 +127,7 @@ test "a deed isn't refused over house sites that have lapsed" with scenarios {
     Needing attention: 0
 
     """
-  with_tool(() => {
-    expect run_history("2007-01-01", entries) == CommandResult { stdout: expected }
-  })
+  expect run_tool("--on 2007-01-01", input) == printed(expected)
 }
 
 test "a deed's count of house sites is ignored from the day that protection ends" with scenarios {
@@ -153,18 +146,13 @@ test "a deed's count of house sites is ignored from the day that protection ends
     Needing attention: 0
 
     """
-  with_tool(() => {
-    expect run_history("2002-01-01", "{leaving_farm}2002-01-01 {deed}")
-      == CommandResult { stdout: expected }
-    expect run_history("2002-01-01", "{leaving_farm}2001-12-31 {deed}") == CommandResult {
-      exit_code: 1,
-      stderr: "covenant: line 9: portion A/2002 has only 10 house sites to give\n",
-    }
-  })
+  expect run_tool("--on 2002-01-01", "{leaving_farm}2002-01-01 {deed}") == printed(expected)
+  expect run_tool("--on 2002-01-01", "{leaving_farm}2001-12-31 {deed}")
+    == mistake(9, "portion A/2002 has only 10 house sites to give")
 }
 
 test "a report is asked for only if it's due before protection ends" with scenarios {
-  entries = leaving_farm + """
+  input = leaving_farm + """
     2000-03-01 divide 1: 2 gets 200 acres, 3 gets 200 acres
     2000-12-31 report 2 farmed
     2001-01-01 report 3 farmed
@@ -183,13 +171,11 @@ test "a report is asked for only if it's due before protection ends" with scenar
     Needing attention: 0
 
     """
-  with_tool(() => {
-    expect run_history("2001-07-01", entries) == CommandResult { stdout: expected }
-  })
+  expect run_tool("--on 2001-07-01", input) == printed(expected)
 }
 
 test "a portion that needs no report doesn't hide the next one's" with scenarios {
-  entries = leaving_farm + """
+  input = leaving_farm + """
     2001-06-01 report 1 farmed
     2001-09-01 add 2: 400 acres owned by Ada
     2001-09-01 enroll 2 as B
@@ -207,9 +193,7 @@ test "a portion that needs no report doesn't hide the next one's" with scenarios
     Needing attention: 0
 
     """
-  with_tool(() => {
-    expect run_history("2001-10-01", entries) == CommandResult { stdout: expected }
-  })
+  expect run_tool("--on 2001-10-01", input) == printed(expected)
 }
 
 test "an amendment binds only the enrollments that are written after it" with scenarios {
@@ -236,9 +220,7 @@ test "an amendment binds only the enrollments that are written after it" with sc
     Needing attention: 0
 
     """
-  with_tool(() => {
-    expect run_command("--on 2020-06-01", input: input) == CommandResult { stdout: expected }
-  })
+  expect run_tool("--on 2020-06-01", input) == printed(expected)
 }
 
 test "one notice ends each portion by its own agreement's terms" with scenarios {
@@ -264,9 +246,7 @@ test "one notice ends each portion by its own agreement's terms" with scenarios 
     Needing attention: 0
 
     """
-  with_tool(() => {
-    expect run_command("--on 2021-01-01", input: input) == CommandResult { stdout: expected }
-  })
+  expect run_tool("--on 2021-01-01", input) == printed(expected)
 }
 
 test "each portion's report falls due by its own agreement's period" with scenarios {
@@ -296,9 +276,7 @@ test "each portion's report falls due by its own agreement's period" with scenar
     Needing attention: 1
 
     """
-  with_tool(() => {
-    expect run_command("--on 2020-10-01", input: input) == CommandResult { stdout: expected }
-  })
+  expect run_tool("--on 2020-10-01", input) == printed(expected)
 }
 
 test "a piece is held to the largest minimum among its own agreements" with scenarios {
@@ -337,9 +315,7 @@ test "a piece is held to the largest minimum among its own agreements" with scen
     Needing attention: 2
 
     """
-  with_tool(() => {
-    expect run_command("--on 2020-06-01", input: input) == CommandResult { stdout: expected }
-  })
+  expect run_tool("--on 2020-06-01", input) == printed(expected)
 }
 
 test "land that's enrolled again gets the terms of its new enrollment" with scenarios {
@@ -368,9 +344,7 @@ test "land that's enrolled again gets the terms of its new enrollment" with scen
     Needing attention: 0
 
     """
-  with_tool(() => {
-    expect run_command("--on 2010-06-01", input: input) == CommandResult { stdout: expected }
-  })
+  expect run_tool("--on 2010-06-01", input) == printed(expected)
 }
 
 test "amending a term leaves the example's standing as it was" with scenarios {
@@ -381,10 +355,8 @@ test "amending a term leaves the example's standing as it was" with scenarios {
     "land per house site: 80 acres",
     "farming report every: 1 month",
   )
-  with_tool(() => {
-    expect run_command("--on 2027-01-07", input: "{valley.utf8_lossy()}2015-01-01 amend {term}")
-      == CommandResult { stdout: valley_standing.utf8_lossy() }
-  })
+  expect run_tool("--on 2027-01-07", "{valley.utf8_lossy()}2015-01-01 amend {term}")
+    == printed(valley_standing.utf8_lossy())
 }
 
 test "--terms lists the terms of each agreement that protects any land" with scenarios {
@@ -414,10 +386,7 @@ test "--terms lists the terms of each agreement that protects any land" with sce
     B2 (enrolled 2010-01-01, 1199.5 acres protected): term 10 years, exit notice 90 days, minimum size 40 acres, land per house site 40 acres, farming report every 12 months
 
     """
-  with_tool(() => {
-    expect run_command("--on 2011-01-01 --terms", input: input)
-      == CommandResult { stdout: expected }
-  })
+  expect run_tool("--on 2011-01-01 --terms", input) == printed(expected)
 }
 
 test "--terms writes no thousands separators, and no escape codes" with scenarios {
@@ -439,29 +408,21 @@ test "--terms writes no thousands separators, and no escape codes" with scenario
     \u{fffd}[2J (enrolled 2020-01-01, 5000 acres protected): term 1000 years, exit notice 1095 days, minimum size 1200 acres, land per house site 1000.5 acres, farming report every 1200 months
 
     """
-  with_tool(() => {
-    expect run_command("--on 2020-01-01 --terms", input: input)
-      == CommandResult { stdout: expected }
-  })
+  expect run_tool("--on 2020-01-01 --terms", input) == printed(expected)
 }
 
 test "--terms refuses a mistake in a later amendment" with scenarios {
   input = board_terms_text + "2020-01-01 amend term: 10 years\n2030-01-01 amend term: 0 years\n"
-  with_tool(() => {
-    expect run_command("--on 2020-06-01 --terms", input: input)
-      == CommandResult { exit_code: 1, stderr: "covenant: line 7: 0 years isn't allowed here\n" }
-  })
+  expect run_tool("--on 2020-06-01 --terms", input) == mistake(7, "0 years isn't allowed here")
 }
 
 test "--terms with --attention is a bad option" with scenarios {
-  with_tool(() => {
-    refused = run_command("--on 2020-06-01 --terms --attention", input: board_terms_text)
-    expect refused.exit_code == 2 and refused.stdout == ""
-    expect refused.stderr.contains("--terms can't be used with --attention")
-  })
+  refused = run_tool("--on 2020-06-01 --terms --attention", board_terms_text)
+  expect refused.exit_code == 2 and refused.stdout == ""
+  expect refused.stderr.contains("--terms can't be used with --attention")
 }
 
-const neighbors = """
+const neighbors = board_terms_text + """
   2024-01-01 add 101: 200 acres owned by Ada Reyes
   2024-01-01 enroll 101 as A1
   2024-02-01 add 205: 100 acres owned by Bo Lind
@@ -470,7 +431,7 @@ const neighbors = """
   """
 
 test "a small strip moves to a neighbor with no breach" with scenarios {
-  input = board_terms_text + neighbors + "2024-05-01 move 101 to 205: 3 acres"
+  input = neighbors + "2024-05-01 move 101 to 205: 3 acres"
   expected = """
     Standing on 2024-06-01
 
@@ -487,13 +448,11 @@ test "a small strip moves to a neighbor with no breach" with scenarios {
     Needing attention: 0
 
     """
-  with_tool(() => {
-    expect run_command("--on 2024-06-01", input: input) == CommandResult { stdout: expected }
-  })
+  expect run_tool("--on 2024-06-01", input) == printed(expected)
 }
 
 test "a move can name its portion and its house sites" with scenarios {
-  input = board_terms_text + neighbors + """
+  input = neighbors + """
     2024-03-01 notice 101: 80 acres
     2024-05-01 move 101 to 205: 2.5 acres of A1/2034 with 1 site
     """
@@ -514,9 +473,7 @@ test "a move can name its portion and its house sites" with scenarios {
     Needing attention: 0
 
     """
-  with_tool(() => {
-    expect run_command("--on 2024-06-01", input: input) == CommandResult { stdout: expected }
-  })
+  expect run_tool("--on 2024-06-01", input) == printed(expected)
 }
 
 test "a strip wins a tie for a site, and joins its portion under the older report" with scenarios {
@@ -542,9 +499,7 @@ test "a strip wins a tie for a site, and joins its portion under the older repor
     Needing attention: 0
 
     """
-  with_tool(() => {
-    expect run_command("--on 2024-06-01", input: input) == CommandResult { stdout: expected }
-  })
+  expect run_tool("--on 2024-06-01", input) == printed(expected)
 }
 
 test "a move takes open or protected land, and leaves a breach behind" with scenarios {
@@ -575,9 +530,7 @@ test "a move takes open or protected land, and leaves a breach behind" with scen
     Needing attention: 1
 
     """
-  with_tool(() => {
-    expect run_command("--on 2024-06-01", input: input) == CommandResult { stdout: expected }
-  })
+  expect run_tool("--on 2024-06-01", input) == printed(expected)
 }
 
 test "a move isn't refused over house sites that have lapsed" with scenarios {
@@ -604,9 +557,7 @@ test "a move isn't refused over house sites that have lapsed" with scenarios {
     Needing attention: 0
 
     """
-  with_tool(() => {
-    expect run_command("--on 2024-06-01", input: input) == CommandResult { stdout: expected }
-  })
+  expect run_tool("--on 2024-06-01", input) == printed(expected)
 }
 
 test "a move that can't be made is a mistake on its line" with scenarios {
@@ -615,11 +566,8 @@ test "a move that can't be made is a mistake on its line" with scenarios {
     ("101 to 101: 3 acres", "parcel 101 is named twice"),
     ("101 to 205: 3 acres with 6 sites", "portion A1 has only 5 house sites to give"),
   )
-  input = board_terms_text + neighbors + "2024-05-01 move {words}"
-  with_tool(() => {
-    expect run_command("--on 2024-06-01", input: input)
-      == CommandResult { exit_code: 1, stderr: "covenant: line 10: {reason}\n" }
-  })
+  input = neighbors + "2024-05-01 move {words}"
+  expect run_tool("--on 2024-06-01", input) == mistake(10, reason)
 }
 
 test "a move that makes a small house lot is flagged" with scenarios {
@@ -654,9 +602,7 @@ test "a move that makes a small house lot is flagged" with scenarios {
     Needing attention: 1
 
     """
-  with_tool(() => {
-    expect run_command("--on 2024-06-01", input: input) == CommandResult { stdout: expected }
-  })
+  expect run_tool("--on 2024-06-01", input) == printed(expected)
 }
 
 test "each parcel of a move is held to the minimum size of its own agreements" with scenarios {
@@ -688,9 +634,7 @@ test "each parcel of a move is held to the minimum size of its own agreements" w
     Needing attention: 2
 
     """
-  with_tool(() => {
-    expect run_command("--on 2024-06-01", input: input) == CommandResult { stdout: expected }
-  })
+  expect run_tool("--on 2024-06-01", input) == printed(expected)
 }
 
 test "a breach goes with the last of a parcel's enrolled land" with scenarios {
@@ -717,9 +661,7 @@ test "a breach goes with the last of a parcel's enrolled land" with scenarios {
     Needing attention: 1
 
     """
-  with_tool(() => {
-    expect run_command("--on 2024-06-01", input: input) == CommandResult { stdout: expected }
-  })
+  expect run_tool("--on 2024-06-01", input) == printed(expected)
 }
 
 test "only the last protected strip, and the last enrolled one, pass a breach on" with scenarios {
@@ -760,12 +702,10 @@ test "only the last protected strip, and the last enrolled one, pass a breach on
     Needing attention: 2
 
     """
-  with_tool(() => {
-    expect run_command("--on 2024-06-01", input: input) == CommandResult { stdout: expected }
-  })
+  expect run_tool("--on 2024-06-01", input) == printed(expected)
 }
 
-const two_houses = """
+const two_houses = board_terms_text + """
   2024-01-01 add 101: 30 acres owned by Ada
   2024-01-01 enroll 101 as A1
   2024-01-01 add 205: 30 acres owned by Ada
@@ -793,10 +733,7 @@ test "a resolve with a date settles one house, and leaves another's breach open"
     Needing attention: 1
 
     """
-  with_tool(() => {
-    expect run_command("--on 2024-06-01", input: board_terms_text + two_houses)
-      == CommandResult { stdout: expected }
-  })
+  expect run_tool("--on 2024-06-01", two_houses) == printed(expected)
 }
 
 test "a resolve whose date is bad, or fits no open breach, is a mistake on its line"
@@ -806,11 +743,8 @@ test "a resolve whose date is bad, or fits no open breach, is a mistake on its l
     ("house of 2024-02-01", "the parcel has no open house breach of 2024-02-01"),
     ("house of 2024-02-30", "2024-02-30 isn't a date such as 2027-01-31"),
   )
-  input = board_terms_text + two_houses + "2024-05-01 resolve 206 {words}"
-  with_tool(() => {
-    expect run_command("--on 2024-06-01", input: input)
-      == CommandResult { exit_code: 1, stderr: "covenant: line 15: {reason}\n" }
-  })
+  input = two_houses + "2024-05-01 resolve 206 {words}"
+  expect run_tool("--on 2024-06-01", input) == mistake(15, reason)
 }
 
 test "a piece with only open land inherits no breach, and so can't bring one back" with scenarios {
@@ -842,9 +776,7 @@ test "a piece with only open land inherits no breach, and so can't bring one bac
     Needing attention: 1
 
     """
-  with_tool(() => {
-    expect run_command("--on 2024-06-01", input: input) == CommandResult { stdout: expected }
-  })
+  expect run_tool("--on 2024-06-01", input) == printed(expected)
 }
 
 test "a house breach names its portion, as it was when the permit was recorded" with scenarios {
@@ -868,9 +800,7 @@ test "a house breach names its portion, as it was when the permit was recorded" 
     Needing attention: 1
 
     """
-  with_tool(() => {
-    expect run_command("--on 2024-12-15", input: input) == CommandResult { stdout: expected }
-  })
+  expect run_tool("--on 2024-12-15", input) == printed(expected)
 }
 
 test "a move that's undone leaves the standing as it was" with scenarios {
@@ -895,9 +825,7 @@ test "a move that's undone leaves the standing as it was" with scenarios {
     Needing attention: 0
 
     """
-  with_tool(() => {
-    expect run_command("--on 2024-06-01", input: input) == CommandResult { stdout: expected }
-  })
+  expect run_tool("--on 2024-06-01", input) == printed(expected)
 }
 
 test "a larger minimum size leaves with its strip" with scenarios {
@@ -927,9 +855,7 @@ test "a larger minimum size leaves with its strip" with scenarios {
     Needing attention: 0
 
     """
-  with_tool(() => {
-    expect run_command("--on 2024-06-01", input: input) == CommandResult { stdout: expected }
-  })
+  expect run_tool("--on 2024-06-01", input) == printed(expected)
 }
 
 test "a larger minimum size holds while its strip is there" with scenarios {
@@ -960,9 +886,7 @@ test "a larger minimum size holds while its strip is there" with scenarios {
     Needing attention: 1
 
     """
-  with_tool(() => {
-    expect run_command("--on 2024-06-01", input: input) == CommandResult { stdout: expected }
-  })
+  expect run_tool("--on 2024-06-01", input) == printed(expected)
 }
 
 test "land that's enrolled again isn't held to its old minimum size" with scenarios {
@@ -992,9 +916,7 @@ test "land that's enrolled again isn't held to its old minimum size" with scenar
     Needing attention: 0
 
     """
-  with_tool(() => {
-    expect run_command("--on 2010-06-01", input: input) == CommandResult { stdout: expected }
-  })
+  expect run_tool("--on 2010-06-01", input) == printed(expected)
 }
 
 test "--attention lists an overdue report, and a breach that a later report doesn't close"
@@ -1025,10 +947,7 @@ test "--attention lists an overdue report, and a breach that a later report does
     Needing attention: 2
 
     """
-  with_tool(() => {
-    expect run_command("--on 2024-06-01 --attention", input: input)
-      == CommandResult { stdout: expected }
-  })
+  expect run_tool("--on 2024-06-01 --attention", input) == printed(expected)
 }
 
 test "a resolve with no date closes every breach of its kind, and no other" with scenarios {
@@ -1053,9 +972,7 @@ test "a resolve with no date closes every breach of its kind, and no other" with
     Needing attention: 1
 
     """
-  with_tool(() => {
-    expect run_command("--on 2024-06-01", input: input) == CommandResult { stdout: expected }
-  })
+  expect run_tool("--on 2024-06-01", input) == printed(expected)
 }
 
 test "an agreement from a leap day ends on February 28 in a common year" with scenarios {
@@ -1077,9 +994,7 @@ test "an agreement from a leap day ends on February 28 in a common year" with sc
     Needing attention: 0
 
     """
-  with_tool(() => {
-    expect run_command("--on 2022-06-01", input: input) == CommandResult { stdout: expected }
-  })
+  expect run_tool("--on 2022-06-01", input) == printed(expected)
 }
 
 test "a notice that's a day late adds a year, which a sale doesn't take back" with scenarios {
@@ -1107,9 +1022,7 @@ test "a notice that's a day late adds a year, which a sale doesn't take back" wi
     Needing attention: 0
 
     """
-  with_tool(() => {
-    expect run_command("--on 2024-11-01", input: input) == CommandResult { stdout: expected }
-  })
+  expect run_tool("--on 2024-11-01", input) == printed(expected)
 }
 
 test "a file can have CR LF, comments, its latest entry first and its terms last" with scenarios {
@@ -1143,7 +1056,7 @@ test "a file can have CR LF, comments, its latest entry first and its terms last
   county = (entries + board_terms_text).replace("\n", "\r\n")
   with_tool(() => {
     scenarios.write_file("county.txt", county)
-    expect run_command("county.txt --on 2024-06-01") == CommandResult { stdout: expected }
+    expect run_command("county.txt --on 2024-06-01") == printed(expected)
   })
 }
 
@@ -1172,9 +1085,7 @@ test "a house or idle land is a breach only until the day that protection ends" 
     Needing attention: 1
 
     """
-  with_tool(() => {
-    expect run_command("--on 2020-01-01", input: input) == CommandResult { stdout: expected }
-  })
+  expect run_tool("--on 2020-01-01", input) == printed(expected)
 }
 
 test "a merger of two owners' parcels is a mistake on its line" with scenarios {
@@ -1184,12 +1095,8 @@ test "a merger of two owners' parcels is a mistake on its line" with scenarios {
     2024-01-01 add 205: 5 acres owned by Bo
     2024-03-01 merge 101 205 into 206
     """
-  with_tool(() => {
-    expect run_command("--on 2024-06-01", input: input) == CommandResult {
-      exit_code: 1,
-      stderr: "covenant: line 9: the owners differ (Ada and Bo), so enter a sale first\n",
-    }
-  })
+  expect run_tool("--on 2024-06-01", input)
+    == mistake(9, "the owners differ (Ada and Bo), so enter a sale first")
 }
 
 test "a division that doesn't add up is a mistake, even after the day reported on" with scenarios {
@@ -1198,12 +1105,8 @@ test "a division that doesn't add up is a mistake, even after the day reported o
     2024-01-01 enroll 101 as A1
     2024-07-01 divide 101: 102 gets 80 acres, 103 gets 39.999 acres
     """
-  with_tool(() => {
-    expect run_command("--on 2024-06-01", input: input) == CommandResult {
-      exit_code: 1,
-      stderr: "covenant: line 8: no parcel gets the last 0.001 acres of portion A1\n",
-    }
-  })
+  expect run_tool("--on 2024-06-01", input)
+    == mistake(8, "no parcel gets the last 0.001 acres of portion A1")
 }
 
 test "the day is today unless it's given" with scenarios {
@@ -1213,27 +1116,19 @@ test "the day is today unless it's given" with scenarios {
 }
 
 test "a mistake prints no standing, and each failure has its exit code" with scenarios {
-  with_tool(() => {
-    expect run_command("", input: board_terms_text + "2020-01-01 sell a to Bo") == CommandResult {
-      exit_code: 1,
-      stderr: "covenant: line 6: there's no parcel a on that date\n",
-    }
+  expect run_tool("", board_terms_text + "2020-01-01 sell a to Bo")
+    == mistake(6, "there's no parcel a on that date")
 
-    expect run_command("x")
-      == CommandResult { exit_code: 2, stderr: "covenant: \"x\": no such file or folder\n" }
-    expect run_command("valley --on 2027-02-30").exit_code == 2
-    expect run_command("--help").stdout.contains("usage")
-  })
+  expect run_tool("x")
+    == CommandResult { exit_code: 2, stderr: "covenant: \"x\": no such file or folder\n" }
+  expect run_tool("valley --on 2027-02-30").exit_code == 2
+  expect run_tool("--help").stdout.contains("usage")
 }
 
 test "a name can't send escape codes to the terminal" with scenarios {
-  with_tool(() => {
-    added = run_command(
-      "--on 2020-01-01",
-      input: board_terms_text + "2020-01-01 add a: 1 acre owned by \u{1b}[2J",
-    )
-    expect added.stdout.contains("Parcel a (\u{fffd}[2J)")
-  })
+  added =
+    run_tool("--on 2020-01-01", board_terms_text + "2020-01-01 add a: 1 acre owned by \u{1b}[2J")
+  expect added.stdout.contains("Parcel a (\u{fffd}[2J)")
 }
 
 // Changes one byte of the example, or truncates it there.
