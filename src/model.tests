@@ -124,6 +124,31 @@ fn Field.protection(self, day: Date) -> Text {
   "protection {tense} on {@end_if_noticed(given)}"
 }
 
+// What a breach is for.
+type Fault = division(minimum: Int) | house(portion: Text) | farming
+
+table Fault.kind(self) -> Str {
+  :division(_) => "division"
+  :house(_)    => "house"
+  :farming     => "farming"
+}
+
+data ModelBreach { entry: Int, day: Date, parcel: Text, fault: Fault }
+
+// A `resolve` that names one of these by its date closes the other too.
+fn ModelBreach.is_like(self, other: ModelBreach) -> Bool {
+  @fault.kind() == other.fault.kind() and @day == other.day
+}
+
+fn ModelBreach.line(self) -> Text {
+  "BREACH ({@fault.kind()}): " + match @fault {
+    :division(minimum) =>
+      "a division on {@day} left {@parcel} with less than {acreage(minimum)} protected"
+    :house(portion) => "a house was permitted on {@parcel} on {@day} with no site left on {portion}"
+    :farming => "a report on {@day} said that {@parcel} wasn't being farmed"
+  }
+}
+
 // An entry, and how the reason begins if it should be refused.
 data Attempt { entry: Text, refusal: Text? = none }
 
@@ -134,7 +159,9 @@ data Model {
   day: Date = date("2000-02-29"),
   fields: List<Field> = [],
   owners: Map<Text, Text> = Map(),
-  breaches: Map<Text, Set<Text>> = Map(),
+  breaches: Map<Text, Set<ModelBreach>> = Map(),  // Each parcel's unresolved ones.
+  flagged: List<ModelBreach> = [],  // Every breach so far, resolved or not.
+  retired: List<Text> = [],  // The parcels that a division or a merger has done away with.
   lines: List<Text> = [],  // Just the valid entries.
   attempts: List<Attempt> = [],
 }
@@ -200,8 +227,16 @@ fn Model.enrolled_fields(self, parcel: Str) -> Int {
   @in_parcel(parcel).count(at => @fields[at].agreement is not none)
 }
 
-fn Model.flag(edit self, parcel: Str, kind: Str, minimum: Int = 0, portion: Str = "-") {
-  @breaches[parcel].add("{kind} {parcel} {@day} {minimum} {portion} {@lines.size}")
+fn Model.flag(edit self, parcel: Str, fault: Fault) {
+  breach = ModelBreach { entry: @lines.size, day: @day, parcel, fault }
+  @breaches[parcel].add(breach)
+  @flagged.push(breach)
+}
+
+fn Model.retire(edit self, parcel: Str) {
+  _ = @owners.swap_remove(parcel)
+  _ = @breaches.swap_remove(parcel)
+  @retired.push(parcel)
 }
 
 fn Model.amend(edit self) {
@@ -313,8 +348,9 @@ fn Model.divide(edit self, parcel: Str) {
 
   for _, by_piece in unstated { @share_sites(by_piece.values()) }
   @write("divide {parcel}: {shares.join(", ")}")
-  owner = @owners.swap_remove(parcel) else panic("it exists")
+  owner = @owners[parcel]
   inherited = @breaches[parcel]
+  if not pieces.has(parcel) { @retire(parcel) }
   for piece, given in pieces {
     for at in given { @fields[at].parcel = piece }
   }
@@ -329,7 +365,7 @@ fn Model.divide(edit self, parcel: Str) {
 fn Model.check_size(edit self, piece: Str) {
   protected = @in_parcel(piece).filter(at => @fields[at].is_protected(@day))
   minimum = protected.map(at => @fields[at].board.minimum).max() else return
-  if @board.field * protected.size < minimum { @flag(piece, "division", minimum) }
+  if @board.field * protected.size < minimum { @flag(piece, :division(minimum)) }
 }
 
 fn Model.move(edit self, parcel: Str, neighbor: Str) {
@@ -364,8 +400,8 @@ fn Model.merge(edit self, parcel: Str, other: Str) {
     if field.parcel == other { field.parcel = parcel }
   }
 
-  _ = @owners.swap_remove(other)
   @breaches[parcel] = @breaches[parcel].union(@breaches[other])
+  @retire(other)
   @write("merge {other} {parcel} into {parcel}")
 }
 
@@ -378,7 +414,7 @@ fn Model.permit(edit self, parcel: Str) {
   if not plot.is_protected(@day) { return }
   match fields.first_where(at => @fields[at].has_site and @fields[at].label() == plot.label()) {
     some(at) => @fields[at].has_site = false
-    none => @flag(parcel, "house", portion: plot.label())
+    none => @flag(parcel, :house(plot.label()))
   }
 }
 
@@ -386,26 +422,25 @@ fn Model.report(edit self, parcel: Str) {
   use = if @rng.below(4) == 0 { "idle" } else { "farmed" }
   @write("report {parcel} {use}")
   for at in @in_parcel(parcel) { @fields[at].reported = @day }
-  if use == "idle" and @protected_fields(parcel) > 0 { @flag(parcel, "farming") }
-}
-
-fn kind_and_date(breach: Str) -> Text {
-  [kind, _, day, ..] = breach.words().list() else panic("flag wrote it")
-  "{kind} of {day}"
+  if use == "idle" and @protected_fields(parcel) > 0 { @flag(parcel, :farming) }
 }
 
 fn Model.resolve(edit self, parcel: Str) {
   breaches = @breaches[parcel].keys()
-  breach = @rng.choice(breaches) else return
-  named = if @rng.below(3) == 0 { Text(breach.cut(' ').0) } else { kind_and_date(breach) }
-  @breaches[parcel].retain(open => not kind_and_date(open).starts_with(named))
-  @write("resolve {parcel} {named}")
+  chosen = @rng.choice(breaches) else return
+  kind = chosen.fault.kind()
+  if @rng.below(3) == 0 {
+    @breaches[parcel].retain(breach => breach.fault.kind() != kind)
+    @write("resolve {parcel} {kind}")
+  } else {
+    @breaches[parcel].retain(breach => not breach.is_like(chosen))
+    @write("resolve {parcel} {kind} of {chosen.day}")
+  }
 }
 
 // Each of these lists entries that should be refused, with their reasons.
 fn Model.bad_names(self, parcel: Str) -> List<(Text, Text)> {
-  // A parcel that was divided or merged is still a key of `breaches`.
-  gone = @breaches.keys().last_where(name => not @owners.has(name)) else "nowhere"
+  gone = @retired.last() else "nowhere"
   var bad: List<(Text, Text)> = [
     ("sell {gone} to Bo", "there's no parcel {gone} "),
     ("report {gone} idle", "there's no parcel {gone} "),
@@ -426,17 +461,16 @@ fn Model.bad_names(self, parcel: Str) -> List<(Text, Text)> {
     bad.push(("enroll {parcel} as {used}", "there's already an agreement {used}"))
   }
 
+  own = @breaches[parcel]
   for kind in ["division", "house", "farming"] {
-    if @breaches[parcel].any(open => open.starts_with(kind)) { continue }
+    if own.any(breach => breach.fault.kind() == kind) { continue }
     bad.push(("resolve {parcel} {kind}", "the parcel has no open {kind} breach"))
   }
 
-  own = @breaches[parcel].map(kind_and_date)
-  known = @breaches.values().flat_map(breaches => breaches.map(kind_and_date))
-  if known.last_where(named => not own.has(named)) is some(named) {
-    bad.push(
-      ("resolve {parcel} {named}", "the parcel has no open {named.replace(" of", " breach of")}")
-    )
+  if @flagged.last_where(past => not own.any(breach => breach.is_like(past))) is some(other) {
+    kind = other.fault.kind()
+    reason = "the parcel has no open {kind} breach of {other.day}"
+    bad.push(("resolve {parcel} {kind} of {other.day}", reason))
   }
 
   bad
@@ -618,9 +652,19 @@ fn Model.step(edit self) {
   }
 }
 
-fn as_flag(breach: Breach) -> Text {
-  details = "{breach.minimum?.units else 0} {breach.portion else "-"}"
-  "{breach.kind} {breach.parcel} {breach.date} {details} {breach.entry}"
+fn as_modeled(breach: Breach) -> ModelBreach {
+  fault: Fault = match (breach.kind, breach.minimum, breach.portion) {
+    (:division, some(minimum), none) => :division(minimum.units)
+    (:house, none, some(portion)) => :house(portion)
+    (:farming, none, none) => :farming
+    else => panic("a breach has just the details of its kind")
+  }
+
+  ModelBreach { entry: breach.entry, day: breach.date, parcel: breach.parcel, fault }
+}
+
+fn Model.breaches_in_order(self, parcel: Str) -> List<ModelBreach> {
+  @breaches[parcel].keys().sorted_by(breach => (breach.entry, breach.parcel[..]))
 }
 
 fn Model.expect_parcel(self, found: ParcelStanding) {
@@ -635,7 +679,7 @@ fn Model.expect_parcel(self, found: ParcelStanding) {
       .group_by(field => field.label())
       .map((label, group) => (label, @board.field * group.size))
       .sorted()
-  expect found.breaches.map(as_flag).sorted() == @breaches[found.name].keys().sorted()
+  expect found.breaches.map(as_modeled) == @breaches_in_order(found.name)
   expect (found.report is :overdue(_)) == protected.any(field => field.report_due() < @day)
 }
 
@@ -647,16 +691,6 @@ fn Model.summary(self, fields: [Int]) -> Text {
   protected = @board.field * fields.count(at => @fields[at].is_protected(@day))
   sites = counted(@sites(fields), "house site")
   "{@acres(fields.size)}, {number(protected)} protected, {sites} left"
-}
-
-fn Model.breach_line(self, breach: Str) -> Text {
-  [kind, parcel, day, size, portion, _] = breach.words().list() else panic("flag wrote it")
-  minimum = size.to_int() else panic("flag wrote it")
-  "BREACH ({kind}): " + match kind {
-    "house" => "a house was permitted on {parcel} on {day} with no site left on {portion}"
-    "farming" => "a report on {day} said that {parcel} wasn't being farmed"
-    else => "a division on {day} left {parcel} with less than {acreage(minimum)} protected"
-  }
 }
 
 fn Model.parcel_lines(self, parcel: Str) -> List<Text> {
@@ -676,9 +710,7 @@ fn Model.parcel_lines(self, parcel: Str) -> List<Text> {
     some(due) => lines.push("Next farming report due by {due}")
   }
 
-  var breaches = @breaches[parcel].keys().sorted()
-  breaches.sort_by(breach => breach.cut_last(' ').1?.to_int() else panic("flag wrote it"))
-  lines + breaches.map(breach => @breach_line(breach))
+  lines + @breaches_in_order(parcel).map(breach => breach.line())
 }
 
 // Compares every word that the board reads, but not the spacing.
