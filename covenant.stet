@@ -1,5 +1,5 @@
-// Follows self-renewing farmland agreements through divisions, mergers, sales and exit notices.
-// This is what other projects import. examples/library.stet shows how to use it.
+// Follows self-renewing farmland agreements through divisions, mergers, boundary moves, sales and
+// exit notices. This is what other projects import. examples/library.stet shows how to use it.
 
 pub module
 

@@ -2,17 +2,19 @@ import time { Date }
 import ./acres { Area }
 
 pub type Kind =
-  | division  // A division left a protected piece below the minimum size.
+  | division  // A division or a move left a parcel with protected land below the minimum size.
   | house     // A house was permitted on protected land with no site left.
   | farming   // A report said that protected land wasn't being farmed.
 
-// A breach stays open, and passes to every successor of its parcel, until the board resolves it.
+// A breach follows the land until the board resolves it. It passes to a merged parcel, to each
+// piece of a division, and to a neighbor that gets the last of the protected or the enrolled land.
+// But a parcel with only open land never has one.
 pub data Breach {
   entry: Int,  // Which entry caused it, counting from 1. This tells two on the same day apart.
   date: Date,
   parcel: Text,  // Where it happened, which may since have been divided or merged.
   kind: Kind,
-  minimum: Area? = none,  // The minimum size that a division's piece was held to.
+  minimum: Area? = none,  // The minimum size that a division or a move held the parcel to.
   portion: Text? = none,  // A house's portion, as it was named when the permit was recorded.
 } where (kind is :division) == (minimum is not none) and (kind is :house) == (portion is not none)
 

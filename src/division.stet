@@ -40,7 +40,7 @@ pub fn successors(parent: Parcel, shares: [Share], origin: Origin) -> Map<Text, 
   }
 
   claim if succeeds { shares.size > 0 }
-  claim if succeeds { rules.spares_open_land(result) }
+  claim if succeeds { rules.has_no_breach_on_open_land(result) }
 
   claim if fails :too_many_sites(label, _) | :sites_left_over(label, _) {
     parent.land.has_unlapsed(label, day)

@@ -239,7 +239,7 @@ internal fn Parcel.report(edit self, use: LandUse, origin: Origin) {
   }
 }
 
-// Closes this parcel's open breaches of one kind, or with a date, just those from that day.
+// Closes this parcel's breaches of one kind, or with a date, just those from that day.
 pub fn Parcel.resolve(edit self, kind: Kind, dated: Date?) fails Refusal {
   claim if fails { identical(self, old self) }
   claim if succeeds {

@@ -33,7 +33,7 @@ pub type Register {
   agreements: Set<Text> = Set(),
   acres_added: Acres = 0,
 }
-  claim rules.spares_open_land(@parcels)
+  claim rules.has_no_breach_on_open_land(@parcels)
 
 pub fn Register.new(terms: Terms) -> Register { Register { terms } }
 
@@ -89,7 +89,7 @@ pub fn Register.record(edit self, entry: Entry) fails Refusal {
 
   // A breach goes away only if the board resolves its kind, and gives no date but its own.
   claim every breach: Breach {
-    if rules.is_open(was, breach) and not rules.is_open(@parcels, breach) {
+    if rules.is_unresolved(was, breach) and not rules.is_unresolved(@parcels, breach) {
       entry.event is :resolve(_, kind, dated) and rules.is_named_breach(breach, kind, dated)
     }
   }
@@ -117,7 +117,7 @@ pub fn Register.record(edit self, entry: Entry) fails Refusal {
     }
   }
 
-  // Nor is a new parcel with a free name, a merger of one owner's land, or closing an open breach.
+  // Nor is a new parcel with a free name, a merger of one owner's land, or resolving a breach.
   claim if entry.event is :add(name, acres, _) {
     succeeds
       == (is_in_order
@@ -227,7 +227,7 @@ fn Register.divide(edit self, origin: Origin, shares: [Share]) fails Refusal {
 
 fn Register.replace(edit self, name: Str, pieces: Map<Text, Parcel>) fails Refusal {
   proved require @parcels.has(name)
-  proved require rules.spares_open_land(pieces)
+  proved require rules.has_no_breach_on_open_land(pieces)
   spec was = old @parcels
 
   claim if fails { identical(self, old self) }

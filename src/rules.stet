@@ -541,13 +541,13 @@ pub spec fn same_totals(was: Map<Text, Parcel>, now: Map<Text, Parcel>) -> Bool 
 }
 
 // No breach shows on a parcel that has only open land.
-pub spec fn spares_open_land(parcels: Map<Text, Parcel>) -> Bool {
+pub spec fn has_no_breach_on_open_land(parcels: Map<Text, Parcel>) -> Bool {
   every _, parcel in parcels {
     parcel.land.has_enrolled() or every breach: Breach { not parcel.breaches.has(breach) }
   }
 }
 
-pub spec fn is_open(parcels: Map<Text, Parcel>, breach: Breach) -> Bool {
+pub spec fn is_unresolved(parcels: Map<Text, Parcel>, breach: Breach) -> Bool {
   any name: Text {
     parcels.get(name) is some(parcel) and parcel.breaches.has(breach)
   }
@@ -627,11 +627,11 @@ pub proof fn move_does_no_harm(
   spec day = origin.day
 
   require is_moved(was, now, origin, to, strip, sites)
-  require spares_open_land(was)
+  require has_no_breach_on_open_land(was)
 
   claim flags_small_parcels(was, now, origin.entry_number, day)
   claim strands_no_breach(was, now, day)
-  claim spares_open_land(now)
+  claim has_no_breach_on_open_land(now)
 
   prove if was[to].land.has_enrolled() { now[to].land.has_enrolled() }
   prove if loses_last(was[from].land, now[from].land, day) { now[to].land.has_enrolled() }

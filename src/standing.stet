@@ -22,7 +22,7 @@ pub data ParcelStanding {
   sites_left: Int,
   portions: List<PortionStanding>,
   report: ReportStatus,
-  breaches: List<Breach>,  // The open ones, oldest first.
+  breaches: List<Breach>,  // The unresolved ones, oldest first.
 }
 
 pub data PortionStanding { label: Text, acres: Acres, sites_left: Int, protection: Protection }

@@ -12,7 +12,7 @@ pub data Renewal { years: Years, notice_days: Days }
 // The terms that the board sets for an agreement.
 pub data Terms {
   renewal: Renewal,
-  minimum_size: Area,     // The least protected land that a division may leave in a piece.
+  minimum_size: Area,     // The least protected land that a division or move may leave a parcel.
   acres_per_site: Area,   // An enrollment grants a house site for each whole multiple of this.
   report_months: Months,  // How long protected land may go without a farming report.
 }
