@@ -25,7 +25,7 @@
 ### House sites
 - Houses built before an enrollment don't count against its house sites. Land that's enrolled again gets new sites, whatever other land has kept, since it had become free to build on.
 - House sites that a deed doesn't place are shared by largest remainder, and a piece's tracts of one portion count together. A tie goes to the piece whose tract is written first, to the land under notice, or to the strip that's moved. Each strip's share is rounded alone, so many small moves may carry no site.
-- A division has to place every house site of protected land, and can give none to land that was never enrolled.
+- A division has to place every house site of protected land, and can give none to land that was never enrolled. No entry can take more sites than a protected portion has, or leave one behind with no land.
 
 ### Breaches
 - The minimum size counts all of a parcel's protected acres together. An enrollment or a notice is never flagged for it.
@@ -34,7 +34,7 @@
 - A breach that has passed to another parcel keeps its date, and the name of the parcel where it happened. A `resolve` goes by that date.
 
 ### Farming reports
-- A portion's first report is due its own agreement's report period after enrollment. Land that's joined into one portion, by a merger or a notice, goes by its oldest report, however small that part is. An overdue report clears when one is filed, or when that land's protection ends.
+- A portion's next report is due its own agreement's report period after its enrollment or its last report, and is overdue from the next day. A notice doesn't change that date. Land that's joined into one portion, by a merger or a notice, goes by its oldest report, however small that part is. An overdue report clears when one is filed, or when that land's protection ends.
 - A portion needs a report only if it falls due before the portion's end date. A parcel's date is the earliest among its protected portions that need one. If none does, no report line is printed, and the library's standing says `not_needed`.
 
 ### Histories and limits

@@ -22,6 +22,11 @@ examples=$(dirname "$0")/../examples
 expect_exit 0 "$PROGRAM" "$examples/valley.txt" --on 2027-01-07
 diff "$examples/valley.out" out
 
+# This is README.md's example of --terms.
+echo '2020-01-01 amend land per house site: 80 acres' |
+  cat "$examples/valley.txt" - | expect_exit 0 "$PROGRAM" --on 2027-01-07 --terms
+sed -n '/^    Terms on/,/^    A2 /{s/^    //;p;}' "$examples/../README.md" | diff - out
+
 # The real clock and time zone give a date.
 expect_exit 0 "$PROGRAM" "$examples/valley.txt"
 expect_text out 'Standing on 2'
