@@ -239,13 +239,12 @@ pub fn Land.find(self, label: Text?) -> Cover fails Refusal {
     every cover: Cover { not @is_named(cover, label) }
   }
 
-  covers = @portions.keys()
   asked = label else {
-    [only] = covers else fail Refusal.portion_needed(@labels())
-    return only
+    if @portions.size != 1 { fail Refusal.portion_needed(@labels()) }
+    return @portions.key_at(0)
   }
 
-  match covers.filter(cover => cover.label() == asked) {
+  match @portions.filter_map((cover, _) => if cover.label() == asked { cover } else { none }) {
     [] => fail Refusal.unknown_portion(asked, @labels())
     [named] => named
     else => panic("no two portions have the same label")

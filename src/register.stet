@@ -387,9 +387,9 @@ fn Register.move(edit self, origin: Origin, to: Str, strip: Tract, sites: Size?)
       }
   }
 
-  if not @parcels.has(to) { fail Refusal.unknown_parcel(to) }
-  if origin.parcel == to { fail Refusal.named_twice(to) }
-  if not @parcels.has(origin.parcel) { fail Refusal.unknown_parcel(origin.parcel) }
+  taker_at = @parcels.position(to) else fail Refusal.unknown_parcel(to)
+  giver_at = @parcels.position(origin.parcel) else fail Refusal.unknown_parcel(origin.parcel)
+  if giver_at == taker_at { fail Refusal.named_twice(to) }
   @parcels.edit_two(origin.parcel, to, (giver, taker) => {
     move_strip(edit giver, edit taker, origin, to, strip, sites)
   })
